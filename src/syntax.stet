@@ -1,0 +1,113 @@
+// What descriptions and machine models have in common: entries with indented lines, and facts.
+
+import ./items { Fact, Item, Kind, State }
+import ./words
+
+// Something wrong in an input file.
+pub data Mistake { line: Int, message: Text }
+
+pub data Line { number: Int, words: List<Text> }
+
+// A line at the margin, and what's indented under it. The lines that begin with `|` are its block,
+// and the others are its clauses.
+pub data Entry { head: Line, clauses: List<Line> = [], block: Text? = none }
+
+pub fn Line.mistake(self, message: Str) -> Mistake { Mistake { line: @number, message } }
+
+pub fn entries(text: Str) -> List<Entry> {
+  var found = List<Entry>()
+  for index, raw in text.lines() {
+    number = index + 1
+    is_indented = raw.starts_with(" ") or raw.starts_with("\t")
+    if is_indented and raw.trim_start().strip_prefix("|") is some(content) {
+      edit entry = entry_above(edit found, number)
+      entry.block = (entry.block.take() else "") + content.trim_prefix(" ") + "\n"
+      continue
+    }
+
+    split = words.split(raw) catch e { fail Mistake { line: number, message: e.message } }
+    if split.is_empty() { continue }
+    line = Line { number, words: split }
+    if is_indented {
+      entry_above(edit found, number).clauses.push(line)
+    } else {
+      found.push(Entry { head: line })
+    }
+  }
+
+  found
+}
+
+fn entry_above(edit found: [Entry], line: Int) -> edit Entry fails Mistake {
+  if found.is_empty() {
+    fail Mistake { line, message: "this line is indented, but has nothing above it" }
+  }
+
+  found[found.size - 1]
+}
+
+// A file has only one spelling, or two declarations could disagree about it unnoticed.
+fn is_plain_path(name: Str) -> Bool {
+  name.strip_prefix("/") is some(rest) and rest.split('/').all(part => part is not "" | "." | "..")
+}
+
+pub fn Line.item(self, kind: Kind, name: Str) -> Item {
+  if name.is_empty() { fail @mistake("a name can't be empty") }
+  if kind is :file and not is_plain_path(name) {
+    fail @mistake("a path must begin with /, and no part of it may be empty, . or ..")
+  }
+
+  Item { kind, name }
+}
+
+table forms(kind: Kind) -> Str {
+  :file    => "`file PATH = TEXT`, `file PATH absent`, or `file PATH` above lines that begin with |"
+  :setting => "`setting NAME = VALUE` or `setting NAME absent`"
+  :service => "`service NAME running` or `service NAME stopped`"
+}
+
+// Reads the fact that begins at this line's word `first`. Returns none if that word isn't a kind.
+pub fn Line.fact(self, first: Size, block: Text? = none) -> Fact? {
+  kind = try Kind.from_name(try @words.get(first))
+  name = @words.get(first + 1) else fail @mistake("expected {forms(kind)}")
+  item = @item(kind, name)
+  state: State = match (kind, @words[first + 2..], block) {
+    (:file, [], some(text)) => :text(text)
+    (:file | :setting, ["=", text], none) => :text(text)
+    (:file | :setting, ["absent"], none) => :absent
+    (:service, ["running"], none) => :running
+    (:service, ["stopped"], none) => :stopped
+    (:service, ["stale"], none) => :stale
+    else => fail @mistake("expected {forms(kind)}")
+  }
+
+  Fact { item, state }
+}
+
+pub fn item_text(item: Item) -> Text { "{item.kind.name} {words.word(item.name)}" }
+
+// Writes a fact on one line.
+pub fn fact_text(fact: Fact) -> Text {
+  state = match fact.state {
+    :text(text) => "= {words.word(text)}"
+    :absent => "absent"
+    :stopped => "stopped"
+    :running => "running"
+    :stale => "stale"
+  }
+
+  "{item_text(fact.item)} {state}"
+}
+
+// Writes a fact as an entry, with a block if it's a file that one can hold.
+pub fn fact_entry(fact: Fact) -> Text {
+  if fact.item.kind is :file
+      and fact.state is :text(text)
+      and text.strip_suffix("\n") is some(body)
+      and body.chars.all(c => c is '\n' | '\t' or not c.is_unsafe_to_print()) {
+    block = body.split('\n').map(line => if line.is_empty() { "  |\n" } else { "  | {line}\n" })
+    return "{item_text(fact.item)}\n{block.join("")}"
+  }
+
+  "{fact_text(fact)}\n"
+}

@@ -1,0 +1,57 @@
+fn fact_of(text: Str) -> Fact? {
+  entry = entries(text)[0]
+  entry.head.fact(0, entry.block)
+}
+
+test "indented lines belong to the entry above them" {
+  expect entries("\u{feff}# top\r\na b\r\n\r\n  c # why\r\n\t| # kept\r\n  |\r\n  |  d\r\ne") == [
+    Entry {
+      head: Line { number: 2, words: ["a", "b"] },
+      clauses: [Line { number: 4, words: ["c"] }],
+      block: "# kept\n\n d\n",
+    },
+    Entry { head: Line { number: 8, words: ["e"] } },
+  ]
+}
+
+test "a mistake gives its line" {
+  expect entries(each("\n  a", "\n  | a", "a\n\"b")) fails Mistake { line: 2, .. }
+}
+
+test "each form of fact is read" {
+  expect fact_of("file /a\n  | x\n  | y")?.state == :text("x\ny\n")
+  expect fact_of("file /a = \"\"")?.state == :text("")
+  expect fact_of("setting a = absent")?.state == :text("absent")
+  expect fact_of(each("file /a absent", "setting a absent"))?.state == :absent
+  expect fact_of("service a stale")?.state == :stale
+  expect fact_of("folder /a") is none
+}
+
+test "a fact in the wrong form is refused" {
+  text = each(
+    "file",
+    "file /a",
+    "file /a running",
+    "file /a = x\n  | y",
+    "setting a\n  | y",
+    "setting a = b c",
+    "setting \"\" = b",
+    "service a",
+    "service a = running",
+    "service a absent",
+  )
+
+  expect fact_of(text) fails Mistake { line: 1, .. }
+}
+
+test "a path has only one spelling" {
+  path = each("etc/a", "/", "/etc//a", "/etc/./a", "/etc/../a", "/etc/a/")
+  expect fact_of("file {path} absent") fails Mistake { line: 1, .. }
+}
+
+test "any file's contents read back" (lines: List<Text>, ends_its_line: Bool) {
+  text = lines.join("\n") + if ends_its_line { "\n" } else { "" }
+  fact = Fact { item: Item { kind: :file, name: "/a b" }, state: :text(text) }
+  expect fact_of(fact_entry(fact)) == fact
+  expect fact_of(fact_text(fact)) == fact
+}
