@@ -1,0 +1,37 @@
+// Reads the declarations in a description, as they're written.
+
+import ./items { Fact, Item, Kind }
+import ./syntax { Entry, Line }
+
+pub data Reference { line: Int, item: Item }
+
+pub data Declaration { line: Int, fact: Fact, requires: List<Reference> = [] }
+
+pub fn parse(text: Str) -> List<Declaration> {
+  syntax.entries(text).map(entry => read_declaration(entry))
+}
+
+fn read_declaration(entry: Entry) -> Declaration {
+  head = entry.head
+  fact = head.fact(0, entry.block)
+    else fail head.mistake("expected file, setting or service, or else an indented line")
+
+  if fact.state is :stale {
+    fail head.mistake("a service is declared running or stopped")
+  }
+
+  var declaration = Declaration { line: head.number, fact }
+  for clause in entry.clauses {
+    match clause.words[..] {
+      ["requires", kind, name] => declaration.requires.push(read_reference(clause, kind, name))
+      else => fail clause.mistake("expected `requires KIND NAME`")
+    }
+  }
+
+  declaration
+}
+
+fn read_reference(clause: Line, kind_name: Str, name: Str) -> Reference {
+  kind = Kind.from_name(kind_name) else fail clause.mistake("expected file, setting or service")
+  Reference { line: clause.number, item: clause.item(kind, name) }
+}

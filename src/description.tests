@@ -1,0 +1,20 @@
+import ./syntax { Mistake }
+
+test "a declaration has a fact and its requirements" {
+  expect parse("\nservice a running\n  requires file /b") == [
+    Declaration {
+      line: 2,
+      fact: Fact { item: Item { kind: :service, name: "a" }, state: :running },
+      requires: [Reference { line: 3, item: Item { kind: :file, name: "/b" } }],
+    },
+  ]
+}
+
+test "nobody can ask for a stale service" {
+  expect parse("service a stale") fails Mistake { line: 1, .. }
+}
+
+test "a clause in the wrong form is refused" {
+  clause = each("requires file /b", "  requires b", "  requires user b", "  wants file /b")
+  expect parse("service a running\n{clause}") fails Mistake { line: 2, .. }
+}

@@ -1,0 +1,88 @@
+// Puts a description's declarations in the order in which each pass takes them.
+
+import graph
+import ./description { Declaration, Reference }
+import ./items { Fact, Item }
+import ./syntax { Mistake }
+
+// A declaration, which names the others by their positions in its list.
+pub data Step { line: Int, fact: Fact, requires: List<Size> }
+
+pub type Plan { pub readonly steps: List<Step> }
+
+// Keeps the written order, except that what a declaration waits for is moved ahead of it.
+pub fn Plan.of(declarations: [Declaration]) -> Plan {
+  written = linked(merged(declarations))
+  order = waits(written).reverse_toposort() catch cycle { fail circle(written, cycle.nodes) }
+
+  var positions = List.filled(written.size, Size(0))
+  for position, index in order { positions[index] = position }
+
+  steps = order.map(index => {
+    step = written[index]
+    Step { ..step, requires: step.requires.map(other => positions[other]) }
+  })
+
+  Plan { steps }
+}
+
+// Declarations of the same fact become one, or a failing repair would be tried once for each.
+fn merged(declarations: [Declaration]) -> List<Declaration> {
+  var by_fact = Map<Fact, Declaration>()
+  for declaration in declarations {
+    if edit by_fact.get(declaration.fact) is some(first) {
+      first.requires.extend(declaration.requires)
+    } else {
+      by_fact[declaration.fact] = declaration
+    }
+  }
+
+  by_fact.values()
+}
+
+fn linked(declarations: [Declaration]) -> List<Step> {
+  var by_item = Map<Item, List<Size>>()
+  for index, declaration in declarations {
+    by_item.get_or_insert(declaration.fact.item, []).push(index)
+  }
+
+  declarations.map(declaration => Step {
+    line: declaration.line,
+    fact: declaration.fact,
+    requires: resolved(declaration.requires, by_item),
+  })
+}
+
+// A reference to an item stands for every declaration of it.
+fn resolved(references: [Reference], by_item: Map<Item, List<Size>>) -> List<Size> {
+  var indexes = Set<Size>()
+  for reference in references {
+    declared = by_item.get(reference.item) else fail Mistake {
+      line: reference.line,
+      message: "{syntax.item_text(reference.item)} isn't declared",
+    }
+
+    indexes.extend(declared)
+  }
+
+  indexes.keys()
+}
+
+// Has an edge from each step to those that must come before it, in their written order.
+fn waits(steps: [Step]) -> graph.Graph {
+  graph.Graph.of(steps, (edges, step) => {
+    for earlier in step.requires.sorted() { edges.add(earlier) }
+  })
+}
+
+fn circle(steps: [Step], nodes: [u32]) -> Mistake {
+  var message = "these wait for each other in a circle, so none can go first"
+  for at, node in nodes {
+    step = steps[node]
+    next = steps[nodes[(at + 1) % nodes.size]]
+    message.add("\n  line {step.line}: {syntax.item_text(step.fact.item)}")
+    message.add(" requires {syntax.item_text(next.fact.item)}")
+  }
+
+  Mistake { line: steps[nodes[0]].line, message }
+}

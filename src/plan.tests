@@ -1,0 +1,55 @@
+fn plan_of(text: Str) -> Plan { Plan.of(description.parse(text)) }
+
+fn names_in_order(text: Str) -> Text {
+  plan_of(text).steps.map(step => step.fact.item.name).join(" ")
+}
+
+test "the written order is kept, but for requirements, which move ahead" {
+  text = """
+    setting a = 1
+    setting b = 1
+      requires setting e
+      requires setting d
+    setting c = 1
+    setting d = 1
+    setting e = 1
+    """
+  expect names_in_order(text) == "a d e b c"
+  expect plan_of(text).steps[3].requires == [2, 1]
+  expect names_in_order("") == ""
+}
+
+test "declarations that agree are one, with the requirements of both" {
+  text = "setting a = 1\nsetting b = 1\nsetting a = 1\n  requires setting b"
+  expect names_in_order(text) == "b a"
+}
+
+test "a requirement covers each declaration of its item" {
+  text = "setting a = 1\n  requires setting b\nsetting b = 1\nsetting b = 2"
+  expect plan_of(text).steps[2].requires == [0, 1]
+}
+
+test "a requirement has to be declared" {
+  expect plan_of("setting a = 1\n  requires service a") fails Mistake {
+    line: 2,
+    message: "service a isn't declared",
+  }
+}
+
+test "a circle is refused, and only its members are named" {
+  text = """
+    setting a = 1
+      requires setting b
+    setting b = 1
+      requires setting c
+    setting c = 1
+      requires setting b
+    """
+  message = """
+    these wait for each other in a circle, so none can go first
+      line 3: setting b requires setting c
+      line 5: setting c requires setting b
+    """
+  expect plan_of(text) fails Mistake(mistake) and mistake == Mistake { line: 3, message }
+  expect plan_of("setting a = 1\n  requires setting a") fails Mistake { line: 1, .. }
+}
