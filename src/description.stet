@@ -5,7 +5,12 @@ import ./syntax { Entry, Line }
 
 pub data Reference { line: Int, item: Item }
 
-pub data Declaration { line: Int, fact: Fact, requires: List<Reference> = [] }
+pub data Declaration {
+  line: Int,
+  fact: Fact,
+  requires: List<Reference> = [],
+  notifies: List<Reference> = [],
+}
 
 pub fn parse(text: Str) -> List<Declaration> {
   syntax.entries(text).map(entry => read_declaration(entry))
@@ -24,7 +29,10 @@ fn read_declaration(entry: Entry) -> Declaration {
   for clause in entry.clauses {
     match clause.words[..] {
       ["requires", kind, name] => declaration.requires.push(read_reference(clause, kind, name))
-      else => fail clause.mistake("expected `requires KIND NAME`")
+      ["notifies", "service", name] => {
+        declaration.notifies.push(read_reference(clause, "service", name))
+      }
+      else => fail clause.mistake("expected `requires KIND NAME` or `notifies service NAME`")
     }
   }
 

@@ -18,3 +18,9 @@ test "a clause in the wrong form is refused" {
   clause = each("requires file /b", "  requires b", "  requires user b", "  wants file /b")
   expect parse("service a running\n{clause}") fails Mistake { line: 2, .. }
 }
+
+test "only a service can be notified" {
+  expect parse("setting a = 1\n  notifies service b")[0].notifies
+    == [Reference { line: 2, item: Item { kind: :service, name: "b" } }]
+  expect parse("setting a = 1\n  notifies file /b") fails Mistake { line: 2, .. }
+}

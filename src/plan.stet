@@ -6,7 +6,7 @@ import ./items { Fact, Item }
 import ./syntax { Mistake }
 
 // A declaration, which names the others by their positions in its list.
-pub data Step { line: Int, fact: Fact, requires: List<Size> }
+pub data Step { line: Int, fact: Fact, requires: List<Size>, notifies: List<Size> }
 
 pub type Plan { pub readonly steps: List<Step> }
 
@@ -20,10 +20,19 @@ pub fn Plan.of(declarations: [Declaration]) -> Plan {
 
   steps = order.map(index => {
     step = written[index]
-    Step { ..step, requires: step.requires.map(other => positions[other]) }
+    Step {
+      ..step,
+      requires: step.requires.map(other => positions[other]),
+      notifies: step.notifies.map(other => positions[other]),
+    }
   })
 
   Plan { steps }
+}
+
+// Names each service once, even one that has two declarations.
+pub fn Plan.notified_by(self, step: Step) -> Set<Item> {
+  Set.of(step.notifies.map(service => @steps[service].fact.item))
 }
 
 // Declarations of the same fact become one, or a failing repair would be tried once for each.
@@ -32,6 +41,7 @@ fn merged(declarations: [Declaration]) -> List<Declaration> {
   for declaration in declarations {
     if edit by_fact.get(declaration.fact) is some(first) {
       first.requires.extend(declaration.requires)
+      first.notifies.extend(declaration.notifies)
     } else {
       by_fact[declaration.fact] = declaration
     }
@@ -50,6 +60,7 @@ fn linked(declarations: [Declaration]) -> List<Step> {
     line: declaration.line,
     fact: declaration.fact,
     requires: resolved(declaration.requires, by_item),
+    notifies: resolved(declaration.notifies, by_item),
   })
 }
 
@@ -68,10 +79,15 @@ fn resolved(references: [Reference], by_item: Map<Item, List<Size>>) -> List<Siz
   indexes.keys()
 }
 
-// Has an edge from each step to those that must come before it, in their written order.
+// Has an edge from each step to those that it requires or is notified by, in their written order.
 fn waits(steps: [Step]) -> graph.Graph {
-  graph.Graph.of(steps, (edges, step) => {
-    for earlier in step.requires.sorted() { edges.add(earlier) }
+  var awaited = steps.map(step => step.requires)
+  for index, step in steps {
+    for service in step.notifies { awaited[service].push(index) }
+  }
+
+  graph.Graph.of(awaited, (edges, indexes) => {
+    for index in indexes.sorted() { edges.add(index) }
   })
 }
 
@@ -79,9 +95,10 @@ fn circle(steps: [Step], nodes: [u32]) -> Mistake {
   var message = "these wait for each other in a circle, so none can go first"
   for at, node in nodes {
     step = steps[node]
-    next = steps[nodes[(at + 1) % nodes.size]]
+    next = nodes[(at + 1) % nodes.size]
+    relation = if step.requires.has(next) { "requires" } else { "is notified by" }
     message.add("\n  line {step.line}: {syntax.item_text(step.fact.item)}")
-    message.add(" requires {syntax.item_text(next.fact.item)}")
+    message.add(" {relation} {syntax.item_text(steps[next].fact.item)}")
   }
 
   Mistake { line: steps[nodes[0]].line, message }

@@ -53,3 +53,27 @@ test "a circle is refused, and only its members are named" {
   expect plan_of(text) fails Mistake(mistake) and mistake == Mistake { line: 3, message }
   expect plan_of("setting a = 1\n  requires setting a") fails Mistake { line: 1, .. }
 }
+
+test "a service comes after all that notify it" {
+  text = """
+    setting a = 1
+      notifies service s
+    service s running
+    setting b = 1
+    setting b = 1
+      notifies service s
+    """
+  expect names_in_order(text) == "a b s"
+  expect plan_of(text).steps.map(step => step.notifies) == [[2], [2], []]
+  expect plan_of("setting a = 1\n  notifies service s") fails Mistake { line: 2, .. }
+}
+
+test "nothing can both require a service and notify it" {
+  text = "service s running\nsetting a = 1\n  requires service s\n  notifies service s"
+  message = """
+    these wait for each other in a circle, so none can go first
+      line 1: service s is notified by setting a
+      line 2: setting a requires service s
+    """
+  expect plan_of(text) fails Mistake(mistake) and mistake.message == message
+}

@@ -3,6 +3,7 @@
 import ./items { Action }
 import ./pass { Turn }
 import ./plan { Plan, Step }
+import ./syntax
 import ./words
 
 pub fn pass_text(number: Int, plan: Plan, turns: [Turn]) -> Text {
@@ -10,7 +11,12 @@ pub fn pass_text(number: Int, plan: Plan, turns: [Turn]) -> Text {
   for at, turn in turns {
     match turn {
       :matched => {}
-      :repaired(action) => lines.add("  {action_text(action, plan.steps[at])}\n")
+      :repaired(action) => {
+        lines.add("  {action_text(action, plan.steps[at])}\n")
+        for service in plan.notified_by(plan.steps[at]) {
+          lines.add("    notifies {syntax.item_text(service)}\n")
+        }
+      }
     }
   }
 
