@@ -1,13 +1,21 @@
-// The modeled computer.
+// The modeled computer, and the script of how it misbehaves.
 
-import ./items { Item, State }
+import ./items { Action, Fact, Item, State }
+
+pub type Times = Int where it >= 1
+
+// An action fails this many more times, or always if `times` is none.
+pub data Failure { times: Times?, reason: Text }
 
 pub data Machine {
   // Absent items are left out, so that two machines that are alike are also equal.
   states: Map<Item, State> = Map(),
+  failures: Map<Action, Failure> = Map(),
 }
 
 pub fn Machine.state_of(self, item: Item) -> State { @states.get(item) else :absent }
+
+pub fn Machine.has(self, fact: Fact) -> Bool { items.satisfies(@state_of(fact.item), fact.state) }
 
 pub fn Machine.put(edit self, item: Item, state: State) {
   if state is :absent { _ = @states.swap_remove(item) } else { @states[item] = state }
@@ -17,4 +25,16 @@ pub fn Machine.put(edit self, item: Item, state: State) {
 // A service that isn't running needs none, since it will see the change when it starts.
 pub fn Machine.notify(edit self, service: Item) {
   if @state_of(service) is :running { @put(service, :stale) }
+}
+
+// Returns the failure that's scripted for this action, and counts it off.
+pub fn Machine.use_failure(edit self, action: Action) -> Failure? {
+  failure = try @failures.get(action)
+  match failure.times {
+    none => {}
+    some(1) => _ = @failures.swap_remove(action)
+    some(times) => @failures[action] = Failure { ..failure, times: times - 1 }
+  }
+
+  failure
 }

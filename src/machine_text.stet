@@ -1,32 +1,98 @@
 // Reads and writes the text model of a machine.
 
-import ./items { Fact }
-import ./machine { Machine }
-import ./syntax
+import ./items { Action, Fact, Verb }
+import ./machine { Failure, Machine, Times }
+import ./syntax { Entry, Line }
+import ./words
 
 pub fn parse(text: Str) -> Machine {
   var machine = Machine {}
   for entry in syntax.entries(text) {
-    head = entry.head
-    fact = head.fact(0, entry.block) else fail head.mistake("expected file, setting or service")
-    if entry.clauses.first() is some(clause) {
-      fail clause.mistake("in a machine, only a file's contents go under an item")
+    match entry.head.words[0] {
+      "fail" => read_failure(entry, edit machine)
+      else => read_item(entry, edit machine)
     }
-
-    if machine.states.has(fact.item) {
-      fail head.mistake("{syntax.item_text(fact.item)} is listed twice")
-    }
-
-    machine.states[fact.item] = fact.state
   }
 
   machine.states.retain((_, state) => state is not :absent)
   machine
 }
 
-// The items are sorted, so that equal machines have the same text.
+fn read_item(entry: Entry, edit machine: Machine) {
+  head = entry.head
+  fact = head.fact(0, entry.block) else fail head.mistake("expected file, setting, service or fail")
+  if entry.clauses.first() is some(clause) {
+    fail clause.mistake("in a machine, only a file's contents go under an item")
+  }
+
+  if machine.states.has(fact.item) {
+    fail head.mistake("{syntax.item_text(fact.item)} is listed twice")
+  }
+
+  machine.states[fact.item] = fact.state
+}
+
+const failure_form =
+  "expected `fail ACTION NAME`, then `always`, `once` or `N times`, and then any reason in quotes"
+
+fn read_failure(entry: Entry, edit machine: Machine) {
+  head = entry.head
+  [_, verb, name, ..] = head.words[..] else fail head.mistake(failure_form)
+  action = read_action(head, verb, name)
+  (times, rest): (Times?, [Text]) = match head.words[3..] {
+    ["always", ..] => (none, head.words[4..])
+    ["once", ..] => (1, head.words[4..])
+    [count, "times" | "time", ..] => (read_times(head, count), head.words[5..])
+    else => fail head.mistake(failure_form)
+  }
+
+  if rest.size > 1 or entry.block is not none or not entry.clauses.is_empty() {
+    fail head.mistake(failure_form)
+  }
+
+  if machine.failures.has(action) {
+    fail head.mistake("`fail {syntax.action_text(action)}` is listed twice")
+  }
+
+  machine.failures[action] = Failure { times, reason: rest.first() else "" }
+}
+
+fn read_action(line: Line, verb_name: Str, name: Str) -> Action {
+  verb = Verb.from_name(verb_name)
+    else fail line.mistake("an action is one of {Verb.all.map(known => known.name).join(", ")}")
+
+  Action { verb, name: line.item(verb.kind, name).name }
+}
+
+fn read_times(line: Line, digits: Str) -> Times {
+  if digits.parse_digits(10) is some(count) and Times.of(count) is some(times) { return times }
+  fail line.mistake("the number of times must be from 1 to {Int.max_value()}")
+}
+
+// Everything is sorted, so that equal machines have the same text.
 pub fn render(machine: Machine) -> Text {
   var facts = machine.states.map((item, state) => Fact { item, state })
   facts.sort_by(fact => (Int(fact.item.kind), fact.item.name[..]))
-  facts.map(fact => syntax.fact_entry(fact)).join("")
+
+  var text = facts.map(fact => syntax.fact_entry(fact)).join("")
+  for action in in_order(machine.failures.keys()) {
+    text.add(failure_entry(action, machine.failures[action]))
+  }
+
+  text
+}
+
+fn in_order(actions: [Action]) -> List<Action> {
+  actions.sorted_by(action => (Int(action.verb), action.name[..]))
+}
+
+fn failure_entry(action: Action, failure: Failure) -> Text {
+  times = match failure.times {
+    none => "always"
+    some(1) => "once"
+    some(count) => "{count} times"
+  }
+
+  reason = if failure.reason.is_empty() { "" } else { " {words.quoted(failure.reason)}" }
+  "fail {syntax.action_text(action)} {times}{reason}\n"
 }

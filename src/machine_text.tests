@@ -33,3 +33,36 @@ test "a description isn't a machine" {
   expect parse("service a running\n  requires service b") fails Mistake { line: 2, .. }
   expect parse("package a") fails Mistake { line: 1, .. }
 }
+
+test "scripted failures are written after the items" {
+  text = """
+    fail restart ntpd 1 time
+    fail start uplink 3 times "dish is iced over"
+    fail write /a always full
+    service ntpd running
+    """
+  expect render(parse(text)) == """
+    service ntpd running
+    fail write /a always "full"
+    fail start uplink 3 times "dish is iced over"
+    fail restart ntpd once
+
+    """
+}
+
+test "a failure in the wrong form is refused" {
+  line = each(
+    "fail",
+    "fail start a",
+    "fail launch a once",
+    "fail write a once",
+    "fail start a 0 times",
+    "fail start a -1 times",
+    "fail start a 9223372036854775808 times",
+    "fail start a once a b",
+    "fail start a once\n  | x",
+    "fail stop a always",
+  )
+
+  expect parse("fail stop a once\n{line}") fails Mistake { line: 2, .. }
+}

@@ -6,7 +6,9 @@ fn one_pass(wanted: Str, found: Str) -> (Text, Text) {
   plan = Plan.of(description.parse(wanted))
   var machine = machine_text.parse(found)
   turns = run(plan, edit machine).filter_map(turn => match turn {
-    :matched => none
+    :matched | :blocked(_, none) => none
+    :failed(action, _) => "can't {action.verb.name} {action.name}"
+    :blocked(by, some(action)) => "{action.name} waits for {plan.steps[by].fact.item.name}"
     :repaired(action) => "{action.verb.name} {action.name}"
   })
 
@@ -49,4 +51,43 @@ test "a restart can call for another, and what requires a service follows its re
       notifies service t
     """
   expect one_pass(wanted, "service s stale\nservice t running").0 == "restart s, restart t, set c"
+}
+
+test "a failure blocks what requires it, even through one that needs no repair, and nothing else" {
+  wanted = """
+    setting a = 1
+    setting b = 1
+      requires setting a
+    setting c = 1
+      requires setting b
+    setting d = 1
+    """
+  expect one_pass(wanted, "setting b = 1\nfail set a always")
+    == ("can't set a, c waits for a, set d", "setting b = 1, setting d = 1, fail set a always")
+}
+
+test "a failure is counted off only when its action is tried" {
+  expect one_pass("setting a = 1", "fail set a 2 times").1 == "fail set a once"
+  expect one_pass("setting a = 1", "fail set a once") == ("can't set a", "")
+  expect one_pass("setting a = 1", "fail unset a once").1 == "setting a = 1, fail unset a once"
+}
+
+test "a change that failed calls for no restart, and holds none back" {
+  found = "service s running\nfail set a always"
+  expect one_pass(two_changes, found).0 == "can't set a, set b, restart s"
+  expect one_pass(two_changes, "{found}\nsetting b = 1").0 == "can't set a"
+}
+
+test "a restart that fails or is blocked stays due" {
+  expect one_pass(two_changes, "service s running\nfail restart s once")
+    == ("set a, set b, can't restart s", "setting a = 1, setting b = 1, service s stale")
+
+  wanted = "{two_changes}\nservice s running\n  requires setting b"
+  expect one_pass(wanted, "service s running\nfail set b once")
+    == ("set a, can't set b, s waits for b", "setting a = 1, service s stale")
+}
+
+test "a requirement that has been undone since its turn blocks too" {
+  wanted = "setting a = 1\nsetting a = 2\nsetting b = 1\n  requires setting a"
+  expect one_pass(wanted, "").0 == "set a, set a, b waits for a"
 }

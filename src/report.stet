@@ -10,12 +10,20 @@ pub fn pass_text(number: Int, plan: Plan, turns: [Turn]) -> Text {
   var lines = ""
   for at, turn in turns {
     match turn {
-      :matched => {}
+      :matched | :blocked(_, none) => {}
       :repaired(action) => {
         lines.add("  {action_text(action, plan.steps[at])}\n")
         for service in plan.notified_by(plan.steps[at]) {
           lines.add("    notifies {syntax.item_text(service)}\n")
         }
+      }
+      :failed(action, reason) => {
+        because = if reason.is_empty() { "" } else { ": {words.quoted(reason)}" }
+        lines.add("  FAILED to {action_text(action, plan.steps[at])}{because}\n")
+      }
+      :blocked(by, some(action)) => {
+        lines.add("  blocked: {action_text(action, plan.steps[at])} ")
+        lines.add("{obstacle_text(plan.steps[by], turns[by])}\n")
       }
     }
   }
@@ -24,7 +32,13 @@ pub fn pass_text(number: Int, plan: Plan, turns: [Turn]) -> Text {
 }
 
 fn action_text(action: Action, step: Step) -> Text {
-  var text = "{action.verb.name} {words.word(action.name)}"
+  var text = syntax.action_text(action)
   if action.verb is :set and step.fact.state is :text(value) { text.add(" = {words.word(value)}") }
   "{text} (line {step.line})"
 }
+
+fn obstacle_text(step: Step, turn: Turn) -> Text {
+  "needs {step_text(step)}, which {if turn is :failed(_, _) { "failed" } else { "was undone" }}"
+}
+
+fn step_text(step: Step) -> Text { "{syntax.item_text(step.fact.item)} (line {step.line})" }

@@ -1,6 +1,6 @@
 // What descriptions and machine models have in common: entries with indented lines, and facts.
 
-import ./items { Fact, Item, Kind, State }
+import ./items { Action, Fact, Item, Kind, State }
 import ./words
 
 // Something wrong in an input file.
@@ -85,6 +85,8 @@ pub fn Line.fact(self, first: Size, block: Text? = none) -> Fact? {
 }
 
 pub fn item_text(item: Item) -> Text { "{item.kind.name} {words.word(item.name)}" }
+
+pub fn action_text(action: Action) -> Text { "{action.verb.name} {words.word(action.name)}" }
 
 // Writes a fact on one line.
 pub fn fact_text(fact: Fact) -> Text {
