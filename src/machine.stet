@@ -5,12 +5,13 @@ import ./items { Action, Fact, Item, State }
 pub type Times = Int where it >= 1
 
 // An action fails this many more times, or always if `times` is none.
-pub data Failure { times: Times?, reason: Text }
+pub data Failure { times: Times?, reason: Text, leaves: List<Fact> }
 
 pub data Machine {
   // Absent items are left out, so that two machines that are alike are also equal.
   states: Map<Item, State> = Map(),
   failures: Map<Action, Failure> = Map(),
+  side_effects: Map<Action, List<Fact>> = Map(),  // what else an action does when it succeeds
 }
 
 pub fn Machine.state_of(self, item: Item) -> State { @states.get(item) else :absent }
@@ -25,6 +26,14 @@ pub fn Machine.put(edit self, item: Item, state: State) {
 // A service that isn't running needs none, since it will see the change when it starts.
 pub fn Machine.notify(edit self, service: Item) {
   if @state_of(service) is :running { @put(service, :stale) }
+}
+
+// Starting a service that's already up isn't a restart, so one that's due stays due.
+pub fn Machine.leave(edit self, facts: [Fact]) {
+  for fact in facts {
+    if fact.state is :running and @state_of(fact.item) is :stale { continue }
+    @put(fact.item, fact.state)
+  }
 }
 
 // Returns the failure that's scripted for this action, and counts it off.

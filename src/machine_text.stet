@@ -10,6 +10,7 @@ pub fn parse(text: Str) -> Machine {
   for entry in syntax.entries(text) {
     match entry.head.words[0] {
       "fail" => read_failure(entry, edit machine)
+      "after" => read_side_effects(entry, edit machine)
       else => read_item(entry, edit machine)
     }
   }
@@ -20,7 +21,9 @@ pub fn parse(text: Str) -> Machine {
 
 fn read_item(entry: Entry, edit machine: Machine) {
   head = entry.head
-  fact = head.fact(0, entry.block) else fail head.mistake("expected file, setting, service or fail")
+  fact = head.fact(0, entry.block)
+    else fail head.mistake("expected file, setting, service, fail or after")
+
   if entry.clauses.first() is some(clause) {
     fail clause.mistake("in a machine, only a file's contents go under an item")
   }
@@ -46,15 +49,38 @@ fn read_failure(entry: Entry, edit machine: Machine) {
     else => fail head.mistake(failure_form)
   }
 
-  if rest.size > 1 or entry.block is not none or not entry.clauses.is_empty() {
-    fail head.mistake(failure_form)
-  }
-
+  if rest.size > 1 { fail head.mistake(failure_form) }
   if machine.failures.has(action) {
     fail head.mistake("`fail {syntax.action_text(action)}` is listed twice")
   }
 
-  machine.failures[action] = Failure { times, reason: rest.first() else "" }
+  machine.failures[action] = Failure {
+    times,
+    reason: rest.first() else "",
+    leaves: read_leaves(entry),
+  }
+}
+
+fn read_side_effects(entry: Entry, edit machine: Machine) {
+  head = entry.head
+  [_, verb, name] = head.words[..] else fail head.mistake("expected `after ACTION NAME`")
+  action = read_action(head, verb, name)
+  if machine.side_effects.has(action) {
+    fail head.mistake("`after {syntax.action_text(action)}` is listed twice")
+  }
+
+  machine.side_effects[action] = read_leaves(entry)
+}
+
+fn read_leaves(entry: Entry) -> List<Fact> {
+  if entry.block is not none {
+    fail entry.head.mistake("only `leaves` lines go under this, as in `leaves file PATH = TEXT`")
+  }
+
+  entry.clauses.map(clause => {
+    if clause.words[0] == "leaves" and clause.fact(1) is some(fact) { return fact }
+    fail clause.mistake("expected `leaves`, and then a file, a setting or a service")
+  })
 }
 
 fn read_action(line: Line, verb_name: Str, name: Str) -> Action {
@@ -79,6 +105,10 @@ pub fn render(machine: Machine) -> Text {
     text.add(failure_entry(action, machine.failures[action]))
   }
 
+  for action in in_order(machine.side_effects.keys()) {
+    text.add("after {syntax.action_text(action)}\n{leaves_lines(machine.side_effects[action])}")
+  }
+
   text
 }
 
@@ -94,5 +124,9 @@ fn failure_entry(action: Action, failure: Failure) -> Text {
   }
 
   reason = if failure.reason.is_empty() { "" } else { " {words.quoted(failure.reason)}" }
-  "fail {syntax.action_text(action)} {times}{reason}\n"
+  "fail {syntax.action_text(action)} {times}{reason}\n{leaves_lines(failure.leaves)}"
+}
+
+fn leaves_lines(facts: [Fact]) -> Text {
+  facts.map(fact => "  leaves {syntax.fact_text(fact)}\n").join("")
 }

@@ -66,3 +66,30 @@ test "a failure in the wrong form is refused" {
 
   expect parse("fail stop a once\n{line}") fails Mistake { line: 2, .. }
 }
+
+test "what an action leaves behind is written under it, in its order" {
+  text = """
+    fail write /a once "disk full"
+      leaves file /a = "half\\n"
+    after start dhcp
+      leaves service dns stopped
+      leaves file /b absent
+
+    """
+  expect render(parse(text)) == text
+}
+
+test "a side effect in the wrong form is refused" {
+  lines = each(
+    "after start",
+    "after start b once",
+    "after start a",
+    "after start b\n  | x",
+    "  leaves",
+    "  leaves user a",
+    "  leaves file /a",
+    "  makes file /a absent",
+  )
+
+  expect parse("after start a\n{lines}") fails Mistake { line: 2, .. }
+}

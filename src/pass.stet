@@ -1,13 +1,16 @@
 // One pass over a plan, in which each declaration has one turn.
 
-import ./items { Action }
+import ./items { Action, Fact }
 import ./machine { Machine }
 import ./plan { Plan, Step }
 
+// An action that was tried, and what the machine's script made it leave behind.
+pub data Attempt { action: Action, leaves: List<Fact> }
+
 pub type Turn =
   | matched
-  | repaired(Action)
-  | failed(Action, reason: Text)
+  | repaired(Attempt)
+  | failed(Attempt, reason: Text)
   // `by` is the step where the trouble began. A step that needs no repair is blocked too, so that
   // it passes the block on.
   | blocked(by: Size, needed: Action?)
@@ -23,11 +26,16 @@ fn take_turn(plan: Plan, step: Step, earlier: [Turn], edit machine: Machine) -> 
   needed = step.fact.repair(machine.state_of(step.fact.item))
   if obstacle(plan, step, earlier, machine) is some(by) { return :blocked(by, needed) }
   action = needed else return :matched
-  if machine.use_failure(action) is some(failure) { return :failed(action, failure.reason) }
+  if machine.use_failure(action) is some(failure) {
+    machine.leave(failure.leaves)
+    return :failed(Attempt { action, leaves: failure.leaves }, failure.reason)
+  }
 
+  leaves = copy (machine.side_effects.get(action) else [])
   machine.put(step.fact.item, step.fact.state)
+  machine.leave(leaves)
   for service in step.notifies { machine.notify(plan.steps[service].fact.item) }
-  :repaired(action)
+  :repaired(Attempt { action, leaves })
 }
 
 // Returns the step that keeps this one from going ahead: one that it requires and that has failed,

@@ -7,9 +7,9 @@ fn one_pass(wanted: Str, found: Str) -> (Text, Text) {
   var machine = machine_text.parse(found)
   turns = run(plan, edit machine).filter_map(turn => match turn {
     :matched | :blocked(_, none) => none
-    :failed(action, _) => "can't {action.verb.name} {action.name}"
+    :failed(Attempt { action, .. }, _) => "can't {action.verb.name} {action.name}"
     :blocked(by, some(action)) => "{action.name} waits for {plan.steps[by].fact.item.name}"
-    :repaired(action) => "{action.verb.name} {action.name}"
+    :repaired(Attempt { action, .. }) => "{action.verb.name} {action.name}"
   })
 
   (turns.join(", "), machine_text.render(machine).lines().join(", "))
@@ -90,4 +90,17 @@ test "a restart that fails or is blocked stays due" {
 test "a requirement that has been undone since its turn blocks too" {
   wanted = "setting a = 1\nsetting a = 2\nsetting b = 1\n  requires setting a"
   expect one_pass(wanted, "").0 == "set a, set a, b waits for a"
+}
+
+test "a failure leaves its own effects, and a success leaves the others" {
+  script = "fail set a once\n  leaves setting a = half\nafter set a\n  leaves setting b = 1"
+  expect one_pass("setting a = 1", script).1.starts_with("setting a = half, after")
+  expect one_pass("setting a = 1", "after set a\n  leaves setting b = 1").1
+    .starts_with("setting a = 1, setting b = 1, after")
+}
+
+test "a side effect can't make a service skip its restart" {
+  found = "service s running\nsetting b = 0\nafter set c\n  leaves service s running"
+  wanted = "setting a = 1\n  notifies service s\nsetting c = 1\nservice s running"
+  expect one_pass(wanted, found).0 == "set a, set c, restart s"
 }

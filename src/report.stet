@@ -1,7 +1,7 @@
 // Words what happened, for the technician.
 
 import ./items { Action }
-import ./pass { Turn }
+import ./pass { Attempt, Turn }
 import ./plan { Plan, Step }
 import ./syntax
 import ./words
@@ -11,15 +11,16 @@ pub fn pass_text(number: Int, plan: Plan, turns: [Turn]) -> Text {
   for at, turn in turns {
     match turn {
       :matched | :blocked(_, none) => {}
-      :repaired(action) => {
-        lines.add("  {action_text(action, plan.steps[at])}\n")
+      :repaired(attempt) => {
+        lines.add("  {action_text(attempt.action, plan.steps[at])}\n{leaves_lines(attempt)}")
         for service in plan.notified_by(plan.steps[at]) {
           lines.add("    notifies {syntax.item_text(service)}\n")
         }
       }
-      :failed(action, reason) => {
+      :failed(attempt, reason) => {
         because = if reason.is_empty() { "" } else { ": {words.quoted(reason)}" }
-        lines.add("  FAILED to {action_text(action, plan.steps[at])}{because}\n")
+        lines.add("  FAILED to {action_text(attempt.action, plan.steps[at])}{because}\n")
+        lines.add(leaves_lines(attempt))
       }
       :blocked(by, some(action)) => {
         lines.add("  blocked: {action_text(action, plan.steps[at])} ")
@@ -35,6 +36,10 @@ fn action_text(action: Action, step: Step) -> Text {
   var text = syntax.action_text(action)
   if action.verb is :set and step.fact.state is :text(value) { text.add(" = {words.word(value)}") }
   "{text} (line {step.line})"
+}
+
+fn leaves_lines(attempt: Attempt) -> Text {
+  attempt.leaves.map(fact => "    leaves {syntax.fact_text(fact)}\n").join("")
 }
 
 fn obstacle_text(step: Step, turn: Turn) -> Text {
