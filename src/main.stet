@@ -6,7 +6,7 @@ import cli
 import io
 import ./description
 import ./machine_text
-import ./pass
+import ./passes { Ending }
 import ./plan { Plan }
 import ./report
 import ./syntax { Mistake }
@@ -22,6 +22,13 @@ Options is cli.Cli { description as "DESCRIPTION", machine as "MACHINE" }
 // Why the command couldn't do its job.
 type Trouble { message: Text }
 
+fn exit_code(ending: Ending) -> u8 {
+  match ending {
+    :settled => 0
+    :looped(cycle) => if cycle.is_fight() { 3 } else { 1 }
+  }
+}
+
 fn load<T: Owned>(file: cli.File, parse: fn(Str) -> T fails Mistake) -> T {
   text = io.read_text(file.path()) catch e { fail Trouble { message: "{file}: {e.reason}" } }
   parse(text) catch e { fail Trouble { message: "{file}:{e.line}: {e.message}" } }
@@ -30,14 +37,19 @@ fn load<T: Owned>(file: cli.File, parse: fn(Str) -> T fails Mistake) -> T {
 fn settle(options: Options) -> u8 {
   plan = load(options.description, text => Plan.of(description.parse(text)))
   var machine = load(options.machine, text => machine_text.parse(text))
-  io.with_stdout(add => {
-    add(report.pass_text(1, plan, pass.run(plan, edit machine)))
-    add("\n# The resulting machine\n{machine_text.render(machine)}")
-  }) catch e {
+  outcome = passes.repeat(plan, edit machine, (number, turns) => {
+    print(report.pass_text(number, plan, turns))
+  })
+
+  print("\n{report.outcome_text(outcome)}")
+  print("\n# The resulting machine\n{machine_text.render(machine)}")
+  exit_code(outcome.ending)
+}
+
+fn print(text: Str) {
+  io.with_stdout(add => add(text)) catch e {
     fail Trouble { message: "the output is incomplete: {e}" }
   }
-
-  0
 }
 
 fn main() -> u8 {

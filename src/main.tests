@@ -33,6 +33,10 @@ test "it prints the repairs in order, and then the machine" with scenarios {
       unset proxy (line 6)
       remove /tmp/old (line 7)
       stop games (line 8)
+    pass 2
+      nothing to do
+
+    Settled in 2 passes.
 
     # The resulting machine
     file /etc/ntp.conf
@@ -63,5 +67,53 @@ test "so does a mistake in the machine" with scenarios {
   stderr = "settle: found:3: expected `service NAME running` or `service NAME stopped`\n"
   with_files("", "\n\nservice a", () => {
     expect run_command("wanted found") == CommandResult { exit_code: 2, stderr }
+  })
+}
+
+test "a failure that lasts leaves the machine stuck, with its effects" with scenarios {
+  wanted = """
+    service uplink running
+    service mail running
+      requires service uplink
+    setting zone = UTC
+      notifies service ntpd
+    service ntpd running
+    """
+  found = """
+    service ntpd running
+    fail start uplink always "dish is iced over"
+      leaves setting dish = jammed
+    fail restart ntpd once
+    """
+  stdout = """
+    pass 1
+      FAILED to start uplink (line 1): "dish is iced over"
+        leaves setting dish = jammed
+      blocked: start mail (line 2) needs service uplink (line 1), which failed
+      set zone = UTC (line 4)
+        notifies service ntpd
+      FAILED to restart ntpd (line 6)
+    pass 2
+      FAILED to start uplink (line 1): "dish is iced over"
+        leaves setting dish = jammed
+      blocked: start mail (line 2) needs service uplink (line 1), which failed
+      restart ntpd (line 6)
+    pass 3
+      FAILED to start uplink (line 1): "dish is iced over"
+        leaves setting dish = jammed
+      blocked: start mail (line 2) needs service uplink (line 1), which failed
+
+    Stuck: pass 3 would repeat forever.
+
+    # The resulting machine
+    setting dish = jammed
+    setting zone = UTC
+    service ntpd running
+    fail start uplink always "dish is iced over"
+      leaves setting dish = jammed
+
+    """
+  with_files(wanted, found, () => {
+    expect run_command("wanted found") == CommandResult { exit_code: 1, stdout }
   })
 }

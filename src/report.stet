@@ -2,6 +2,7 @@
 
 import ./items { Action }
 import ./pass { Attempt, Turn }
+import ./passes { Outcome }
 import ./plan { Plan, Step }
 import ./syntax
 import ./words
@@ -30,6 +31,22 @@ pub fn pass_text(number: Int, plan: Plan, turns: [Turn]) -> Text {
   }
 
   "pass {number}\n{if lines.is_empty() { "  nothing to do\n" } else { lines }}"
+}
+
+pub fn outcome_text(outcome: Outcome) -> Text {
+  match outcome.ending {
+    :settled => "Settled in {outcome.passes.with_noun("pass", "passes")}.\n"
+    :looped(cycle) => {
+      verdict = if cycle.is_fight() { "Never settles" } else { "Stuck" }
+      repeated = if cycle.since + 1 == outcome.passes {
+        "pass {outcome.passes}"
+      } else {
+        "passes {cycle.since + 1} to {outcome.passes}"
+      }
+
+      "{verdict}: {repeated} would repeat forever.\n"
+    }
+  }
 }
 
 fn action_text(action: Action, step: Step) -> Text {

@@ -1,0 +1,50 @@
+// Repeats passes until the machine settles, or until it's certain that it never will.
+
+import xxh
+import ./machine { Machine }
+import ./machine_text
+import ./pass { Turn }
+import ./plan { Plan }
+
+pub data StepTurn { step: Size, turn: Turn }
+
+// The passes after `since` would repeat forever. `turns` has each different turn in them that
+// found something wrong or was blocked.
+pub data Loop { since: Int, turns: List<StepTurn> }
+
+pub type Ending = settled | looped(Loop)
+
+pub data Outcome { passes: Int, ending: Ending }
+
+// Calls `show` with each pass's number and turns, as it's made.
+pub fn repeat<E>(plan: Plan, edit machine: Machine, show: fn(Int, [Turn]) fails E) -> Outcome {
+  // A pass depends only on the machine, so one that comes back has entered a loop. Keeping just a
+  // hash of each saves memory, and `loop_of` makes sure of a match.
+  var seen = Map<u64, Int>(), passes = 0
+  loop {
+    if seen.put(xxh.xxh64(machine_text.render(machine)), passes) is some(since)
+        and loop_of(plan, machine, passes - since) is some(turns) {
+      return Outcome { passes, ending: :looped(Loop { since, turns }) }
+    }
+
+    turns = pass.run(plan, edit machine)
+    passes += 1
+    show(passes, turns)
+    if turns.all(turn => turn is :matched) { return Outcome { passes, ending: :settled } }
+  }
+}
+
+// Returns the turns of the next `length` passes, if they would bring the machine back to this.
+fn loop_of(plan: Plan, start: Machine, length: Int) -> List<StepTurn>? {
+  var machine = copy start, turns = Set<StepTurn>()
+  for _ in 0..length {
+    for step, turn in pass.run(plan, edit machine) {
+      if turn is not :matched { turns.add(StepTurn { step, turn }) }
+    }
+  }
+
+  if machine == start { turns.keys().sorted_by(found => found.step) } else { none }
+}
+
+// Whether repairs that succeed are being undone. If not, only failures are in the way.
+pub fn Loop.is_fight(self) -> Bool { @turns.any(found => found.turn is :repaired(_)) }

@@ -1,0 +1,52 @@
+import ./description
+
+fn summary(wanted: Str, found: Str) -> Text {
+  var machine = machine_text.parse(found)
+  outcome = repeat(Plan.of(description.parse(wanted)), edit machine, (_, _) => {})
+  match outcome.ending {
+    :settled => "settled in {outcome.passes}"
+    :looped(cycle) => {
+      "{if cycle.is_fight() { "fight" } else { "stuck" }} from {cycle.since} to {outcome.passes}"
+    }
+  }
+}
+
+test "the last pass of a machine that settles finds nothing to do" {
+  expect summary("", "") == "settled in 1"
+  expect summary("setting a = 1", "setting a = 1") == "settled in 1"
+  expect summary("setting a = 1", "") == "settled in 2"
+}
+
+test "a failure is tried again in each pass, until its script runs out" {
+  expect summary("setting a = 1", "fail set a 3 times") == "settled in 5"
+  expect summary("setting a = 1", "fail set a always") == "stuck from 0 to 1"
+  expect summary("setting a = 1\nsetting b = 1", "fail set a always") == "stuck from 1 to 2"
+}
+
+test "being undone once isn't a fight" {
+  found = "after start s\n  leaves setting a = 2"
+  expect summary("setting a = 1\nservice s running", found) == "settled in 3"
+}
+
+test "declarations that disagree are a fight, though each pass ends as it began" {
+  expect summary("setting a = 1\nsetting a = 2", "setting a = 2") == "fight from 0 to 1"
+  expect summary("setting a = 1\nsetting a absent", "") == "fight from 0 to 1"
+}
+
+test "a fight can take several passes to come round" {
+  found = """
+    after set a
+      leaves setting c = 0
+    after set b
+      leaves setting a = 0
+    after set c
+      leaves setting b = 0
+    setting a = 1
+    setting b = 1
+    """
+  expect summary("setting a = 1\nsetting b = 1\nsetting c = 1", found) == "fight from 1 to 3"
+}
+
+test "a hash that matches by chance isn't taken for a loop" {
+  expect loop_of(Plan.of(description.parse("setting a = 1")), Machine {}, 1) is none
+}
