@@ -41,7 +41,7 @@ fn settle(options: Options) -> u8 {
     print(report.pass_text(number, plan, turns))
   })
 
-  print("\n{report.outcome_text(outcome)}")
+  print("\n{report.outcome_text(plan, outcome)}")
   print("\n# The resulting machine\n{machine_text.render(machine)}")
   exit_code(outcome.ending)
 }

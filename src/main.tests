@@ -117,3 +117,53 @@ test "a failure that lasts leaves the machine stuck, with its effects" with scen
     expect run_command("wanted found") == CommandResult { exit_code: 1, stdout }
   })
 }
+
+test "declarations that keep undoing each other are exposed" with scenarios {
+  wanted = """
+    file /etc/resolv.conf = local
+      notifies service dhcp
+    service dhcp running
+    setting heat = on
+    setting heat = off
+    service fan running
+      requires setting heat
+    """
+  found = """
+    service dhcp running
+    setting heat = off
+    file /etc/resolv.conf = remote
+    after restart dhcp
+      leaves file /etc/resolv.conf = remote
+    """
+  stdout = """
+    pass 1
+      write /etc/resolv.conf (line 1)
+        notifies service dhcp
+      restart dhcp (line 3)
+        leaves file /etc/resolv.conf = remote
+      set heat = on (line 4)
+      set heat = off (line 5)
+      blocked: start fan (line 6) needs setting heat (line 4), which was undone
+
+    Never settles: pass 1 would repeat forever.
+      file /etc/resolv.conf (line 1) keeps being undone
+        by service dhcp (line 3), whose restart leaves file /etc/resolv.conf = remote
+      service dhcp (line 3) keeps being undone
+        by file /etc/resolv.conf (line 1), which calls for another restart
+      setting heat (line 4) keeps being undone
+        by setting heat (line 5), which wants setting heat = off
+      setting heat (line 5) keeps being undone
+        by setting heat (line 4), which wants setting heat = on
+
+    # The resulting machine
+    file /etc/resolv.conf = remote
+    setting heat = off
+    service dhcp running
+    after restart dhcp
+      leaves file /etc/resolv.conf = remote
+
+    """
+  with_files(wanted, found, () => {
+    expect run_command("wanted found") == CommandResult { exit_code: 3, stdout }
+  })
+}

@@ -1,5 +1,6 @@
 // Words what happened, for the technician.
 
+import ./fights { Undoing }
 import ./items { Action }
 import ./pass { Attempt, Turn }
 import ./passes { Outcome }
@@ -33,20 +34,41 @@ pub fn pass_text(number: Int, plan: Plan, turns: [Turn]) -> Text {
   "pass {number}\n{if lines.is_empty() { "  nothing to do\n" } else { lines }}"
 }
 
-pub fn outcome_text(outcome: Outcome) -> Text {
+pub fn outcome_text(plan: Plan, outcome: Outcome) -> Text {
   match outcome.ending {
     :settled => "Settled in {outcome.passes.with_noun("pass", "passes")}.\n"
     :looped(cycle) => {
-      verdict = if cycle.is_fight() { "Never settles" } else { "Stuck" }
       repeated = if cycle.since + 1 == outcome.passes {
         "pass {outcome.passes}"
       } else {
         "passes {cycle.since + 1} to {outcome.passes}"
       }
 
-      "{verdict}: {repeated} would repeat forever.\n"
+      if not cycle.is_fight() { return "Stuck: {repeated} would repeat forever.\n" }
+      "Never settles: {repeated} would repeat forever.\n"
+        + undoings_text(plan, fights.undoings(plan, cycle))
     }
   }
+}
+
+fn undoings_text(plan: Plan, undoings: [Undoing]) -> Text {
+  var text = ""
+  for same_victim in undoings.chunks_by(undoing => undoing.victim) {
+    text.add("  {step_text(plan.steps[same_victim[0].victim])} keeps being undone\n")
+    for undoing in same_victim {
+      culprit = plan.steps[undoing.culprit]
+      how = match undoing.means {
+        :own_repair => "which wants {syntax.fact_text(culprit.fact)}"
+        :side_effect(action, fact) => "whose {action.verb.name} leaves {syntax.fact_text(fact)}"
+        :failure(action, fact) => "whose failed {action.verb.name} leaves {syntax.fact_text(fact)}"
+        :notice => "which calls for another restart"
+      }
+
+      text.add("    by {step_text(culprit)}, {how}\n")
+    }
+  }
+
+  text
 }
 
 fn action_text(action: Action, step: Step) -> Text {

@@ -1,0 +1,39 @@
+import ./description
+import ./machine_text
+
+// Returns the lines of each victim and its culprit.
+fn blame(wanted: Str, found: Str) -> List<(Int, Int)> {
+  plan = Plan.of(description.parse(wanted))
+  var machine = machine_text.parse(found)
+  :looped(cycle) = passes.repeat(plan, edit machine, (_, _) => {}).ending else return []
+  undoings(plan, cycle).map(it => (plan.steps[it.victim].line, plan.steps[it.culprit].line))
+}
+
+test "declarations that disagree are named, and bystanders aren't" {
+  expect blame("setting a = 1\nsetting b = 1\nsetting a = 2", "") == [(1, 3), (3, 1)]
+}
+
+test "a service that dies whenever it's started undoes itself" {
+  expect blame("service s running", "after start s\n  leaves service s stopped") == [(1, 1)]
+}
+
+test "a failure can undo a repair" {
+  found = "fail start s always\n  leaves setting a absent"
+  expect blame("setting a = 1\nservice s running", found) == [(1, 2)]
+}
+
+test "a side effect that agrees with a declaration isn't blamed" {
+  found = "after set a\n  leaves setting b = 1\nafter set c\n  leaves setting c = 0"
+  expect blame("setting a = 1\nsetting a = 2\nsetting b = 1\nsetting c = 1", found)
+    == [(1, 2), (2, 1), (4, 4)]
+}
+
+test "a notice is blamed only if it causes a restart" {
+  wanted =
+    "service s running\nservice s stopped\nsetting a = 1\n  notifies service s\nsetting a = 2"
+  expect blame(wanted, "") == [(1, 2), (2, 1), (3, 5), (5, 3)]
+}
+
+test "a machine that's only stuck has nobody to blame" {
+  expect blame("setting a = 1", "fail set a always\n  leaves setting a = 0") == []
+}
