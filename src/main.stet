@@ -1,4 +1,4 @@
-// settle DESCRIPTION MACHINE
+// settle DESCRIPTION MACHINE [--out FILE]
 //
 // Repairs a text model of a machine until it matches its description. Only this module uses files.
 
@@ -15,12 +15,19 @@ import ./syntax { Mistake }
 data Options {
   description: cli.File,  // what should be on the machine
   machine: cli.File,      // what is on it now
+  out: cli.File?,         // save the resulting machine here, which may be MACHINE itself
 }
 
-Options is cli.Cli { description as "DESCRIPTION", machine as "MACHINE" }
+Options is cli.Cli {
+  description as "DESCRIPTION", machine as "MACHINE", out as "--out FILE"
+}
 
 // Why the command couldn't do its job.
 type Trouble { message: Text }
+
+fn file_trouble(file: cli.File, error: io.Error) -> Trouble {
+  Trouble { message: "{file}: {error.reason}" }
+}
 
 fn exit_code(ending: Ending) -> u8 {
   match ending {
@@ -30,20 +37,36 @@ fn exit_code(ending: Ending) -> u8 {
 }
 
 fn load<T: Owned>(file: cli.File, parse: fn(Str) -> T fails Mistake) -> T {
-  text = io.read_text(file.path()) catch e { fail Trouble { message: "{file}: {e.reason}" } }
+  text = io.read_text(file.path()) catch e { fail file_trouble(file, e) }
   parse(text) catch e { fail Trouble { message: "{file}:{e.line}: {e.message}" } }
 }
 
 fn settle(options: Options) -> u8 {
   plan = load(options.description, text => Plan.of(description.parse(text)))
   var machine = load(options.machine, text => machine_text.parse(text))
+  if options.out is some(out) { check_out(out, options.description) }
+
   outcome = passes.repeat(plan, edit machine, (number, turns) => {
     print(report.pass_text(number, plan, turns))
   })
 
+  model = machine_text.render(machine)
+  if options.out is some(out) { save(out, model) }
+
   print("\n{report.outcome_text(plan, outcome)}")
-  print("\n# The resulting machine\n{machine_text.render(machine)}")
+  print("\n# The resulting machine\n{model}")
   exit_code(outcome.ending)
+}
+
+fn check_out(out: cli.File, wanted: cli.File) {
+  is_same = io.is_same_file(out.path(), wanted.path()) catch e { fail file_trouble(out, e) }
+  if is_same {
+    fail Trouble { message: "{out}: --out would overwrite the description" }
+  }
+}
+
+fn save(out: cli.File, model: Str) {
+  io.save_or_print(out.path(), add => add(model)) catch e { fail file_trouble(out, e) }
 }
 
 fn print(text: Str) {

@@ -1,5 +1,7 @@
 // These tests run the real main on a simulated computer.
-import server/scenarios { CommandResult, run_command }
+import server/scenarios {
+  CommandResult, check_all_or_nothing, check_concurrent, read_file, run_command, write_file,
+}
 
 fn with_files(wanted: Str, found: Str, scene: fn()) {
   files: [(Str, [u8])] = [("wanted", wanted), ("found", found)]
@@ -165,5 +167,61 @@ test "declarations that keep undoing each other are exposed" with scenarios {
     """
   with_files(wanted, found, () => {
     expect run_command("wanted found") == CommandResult { exit_code: 3, stdout }
+  })
+}
+
+const notifying = "setting a = 1\n  notifies service s\nservice s running"
+
+test "the model changes only with --out, and a second run then does nothing" with scenarios {
+  stdout = """
+    pass 1
+      nothing to do
+
+    Settled in 1 pass.
+
+    # The resulting machine
+    setting a = 1
+    service s running
+
+    """
+  with_files(notifying, "service s running", () => {
+    first = run_command("wanted found")
+    expect read_file("found") == "service s running"
+    expect run_command("wanted found --out found") == first
+    expect run_command("wanted found") == CommandResult { stdout }
+  })
+}
+
+test "a restart that couldn't be made is still due in a later run" with scenarios {
+  with_files(notifying, "service s running\nfail restart s always", () => {
+    expect run_command("wanted found --out after").exit_code == 1
+    expect read_file("after") == "setting a = 1\nservice s stale\nfail restart s always\n"
+
+    write_file("mended", "setting a = 1\nservice s stale")
+    expect run_command("wanted mended").stdout.starts_with("pass 1\n  restart s (line 3)\npass 2")
+  })
+}
+
+test "--out never replaces the description, and says if it can't save" with scenarios {
+  with_files(notifying, "", () => {
+    expect run_command("wanted found --out ./wanted") == CommandResult {
+      exit_code: 2,
+      stderr: "settle: ./wanted: --out would overwrite the description\n",
+    }
+
+    result = run_command("wanted found --out no/such")
+    expect result.exit_code == 2 and result.stderr == "settle: no/such: no such file or folder\n"
+  })
+}
+
+test "whatever fails, the saved model is the old one or the new one" with scenarios {
+  with_files(notifying, "service s running", () => check_all_or_nothing("wanted found --out found"))
+}
+
+test "a run that reads a model while another saves it sees all of one or the other" with scenarios {
+  other = each("wanted found", "wanted wanted --out found")
+  with_files("setting a = 1", "setting b = 1", () => {
+    write_file("empty", "")
+    check_concurrent("wanted empty --out found", other)
   })
 }
