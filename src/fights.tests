@@ -5,7 +5,7 @@ import ./machine_text
 fn blame(wanted: Str, found: Str) -> List<(Int, Int)> {
   plan = Plan.of(description.parse(wanted))
   var machine = machine_text.parse(found)
-  :looped(cycle) = passes.repeat(plan, edit machine, (_, _) => {}).ending else return []
+  :looped(cycle) = passes.repeat(plan, edit machine, none, (_, _) => {}).ending else return []
   undoings(plan, cycle).map(it => (plan.steps[it.victim].line, plan.steps[it.culprit].line))
 }
 

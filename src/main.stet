@@ -1,4 +1,4 @@
-// settle DESCRIPTION MACHINE [--out FILE]
+// settle DESCRIPTION MACHINE [--out FILE] [--max-passes N]
 //
 // Repairs a text model of a machine until it matches its description. Only this module uses files.
 
@@ -13,13 +13,17 @@ import ./syntax { Mistake }
 
 // Repairs a model of a machine until it matches its description.
 data Options {
-  description: cli.File,  // what should be on the machine
-  machine: cli.File,      // what is on it now
-  out: cli.File?,         // save the resulting machine here, which may be MACHINE itself
+  description: cli.File,      // what should be on the machine
+  machine: cli.File,          // what is on it now
+  out: cli.File?,             // save the resulting machine here, which may be MACHINE itself
+  max_passes: passes.Limit?,  // stop after N passes, even if there's more to do
 }
 
 Options is cli.Cli {
-  description as "DESCRIPTION", machine as "MACHINE", out as "--out FILE"
+  description as "DESCRIPTION",
+  machine as "MACHINE",
+  out as "--out FILE",
+  max_passes as "--max-passes N"
 }
 
 // Why the command couldn't do its job.
@@ -33,6 +37,7 @@ fn exit_code(ending: Ending) -> u8 {
   match ending {
     :settled => 0
     :looped(cycle) => if cycle.is_fight() { 3 } else { 1 }
+    :cut_off => 4
   }
 }
 
@@ -46,7 +51,7 @@ fn settle(options: Options) -> u8 {
   var machine = load(options.machine, text => machine_text.parse(text))
   if options.out is some(out) { check_out(out, options.description) }
 
-  outcome = passes.repeat(plan, edit machine, (number, turns) => {
+  outcome = passes.repeat(plan, edit machine, options.max_passes, (number, turns) => {
     print(report.pass_text(number, plan, turns))
   })
 

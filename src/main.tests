@@ -225,3 +225,20 @@ test "a run that reads a model while another saves it sees all of one or the oth
     check_concurrent("wanted empty --out found", other)
   })
 }
+
+test "--max-passes shows the machine partway" with scenarios {
+  stdout = """
+    pass 1
+      FAILED to set a = 1 (line 1)
+
+    Stopped after 1 pass, by --max-passes.
+
+    # The resulting machine
+    fail set a 2 times
+
+    """
+  with_files("setting a = 1", "fail set a 3 times", () => {
+    expect run_command("wanted found --max-passes 1") == CommandResult { exit_code: 4, stdout }
+    expect run_command("wanted found --max-passes 0").exit_code == 2
+  })
+}

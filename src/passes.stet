@@ -12,12 +12,19 @@ pub data StepTurn { step: Size, turn: Turn }
 // found something wrong or was blocked.
 pub data Loop { since: Int, turns: List<StepTurn> }
 
-pub type Ending = settled | looped(Loop)
+pub type Ending = settled | looped(Loop) | cut_off
 
 pub data Outcome { passes: Int, ending: Ending }
 
+pub type Limit = Int where it >= 1
+
 // Calls `show` with each pass's number and turns, as it's made.
-pub fn repeat<E>(plan: Plan, edit machine: Machine, show: fn(Int, [Turn]) fails E) -> Outcome {
+pub fn repeat<E>(
+  plan: Plan,
+  edit machine: Machine,
+  limit: Limit?,
+  show: fn(Int, [Turn]) fails E,
+) -> Outcome {
   // A pass depends only on the machine, so one that comes back has entered a loop. Keeping just a
   // hash of each saves memory, and `loop_of` makes sure of a match.
   var seen = Map<u64, Int>(), passes = 0
@@ -26,6 +33,8 @@ pub fn repeat<E>(plan: Plan, edit machine: Machine, show: fn(Int, [Turn]) fails 
         and loop_of(plan, machine, passes - since) is some(turns) {
       return Outcome { passes, ending: :looped(Loop { since, turns }) }
     }
+
+    if limit == passes { return Outcome { passes, ending: :cut_off } }
 
     turns = pass.run(plan, edit machine)
     passes += 1

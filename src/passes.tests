@@ -1,10 +1,11 @@
 import ./description
 
-fn summary(wanted: Str, found: Str) -> Text {
+fn summary(wanted: Str, found: Str, limit: Limit? = none) -> Text {
   var machine = machine_text.parse(found)
-  outcome = repeat(Plan.of(description.parse(wanted)), edit machine, (_, _) => {})
+  outcome = repeat(Plan.of(description.parse(wanted)), edit machine, limit, (_, _) => {})
   match outcome.ending {
     :settled => "settled in {outcome.passes}"
+    :cut_off => "cut off at {outcome.passes}"
     :looped(cycle) => {
       "{if cycle.is_fight() { "fight" } else { "stuck" }} from {cycle.since} to {outcome.passes}"
     }
@@ -49,4 +50,10 @@ test "a fight can take several passes to come round" {
 
 test "a hash that matches by chance isn't taken for a loop" {
   expect loop_of(Plan.of(description.parse("setting a = 1")), Machine {}, 1) is none
+}
+
+test "a limit stops the passes, unless the last one decides" {
+  expect summary("setting a = 1", "fail set a 9223372036854775807 times", 3) == "cut off at 3"
+  expect summary("setting a = 1", "", 2) == "settled in 2"
+  expect summary("setting a = 1", "fail set a always", 1) == "stuck from 0 to 1"
 }

@@ -37,6 +37,7 @@ pub fn pass_text(number: Int, plan: Plan, turns: [Turn]) -> Text {
 pub fn outcome_text(plan: Plan, outcome: Outcome) -> Text {
   match outcome.ending {
     :settled => "Settled in {outcome.passes.with_noun("pass", "passes")}.\n"
+    :cut_off => "Stopped after {outcome.passes.with_noun("pass", "passes")}, by --max-passes.\n"
     :looped(cycle) => {
       repeated = if cycle.since + 1 == outcome.passes {
         "pass {outcome.passes}"
