@@ -1,0 +1,248 @@
+// Compares the command with a slow model of README.md's rules, on generated stations. The model
+// shares no code with the program: it writes the two files, and predicts what's printed.
+import random { Rng }
+import server/scenarios { run_command }
+import ./main
+
+// With so few things, declarations and scripts often meet on one.
+table Thing | kind: Str | id: Str {
+  f         | "file"    | "/f"
+  a         | "setting" | "a"
+  b         | "setting" | "b"
+  s         | "service" | "s"
+  t         | "service" | "t"
+}
+
+// For a service, these are stopped, running and stale. For the others, absent and two values.
+type Level = Int where 0 <= it <= 2
+type Wish { thing: Thing, level: Level, line: Int, requires: List<Thing>, notifies: List<Thing> }
+
+// `fails` counts down to 0, and is -1 for always.
+type Script { fails_left: Int, failing: List<(Thing, Level)>, working: List<(Thing, Level)> }
+type Station { levels: Map<Thing, Level>, scripts: Map<Text, Script> }
+
+fn is_service(thing: Thing) -> Bool { thing.kind == "service" }
+
+fn fact_line(thing: Thing, level: Level) -> Text {
+  states = if is_service(thing) {
+    ["stopped", "running", "stale"]
+  } else {
+    ["absent", "= 1", "= 2"]
+  }
+
+  "{thing.kind} {thing.id} {states[level]}"
+}
+
+fn action_for(thing: Thing, found: Level, wanted: Level) -> Text {
+  verb = match (thing.kind, wanted) {
+    ("file", 0) => "remove"
+    ("file", _) => "write"
+    ("setting", 0) => "unset"
+    ("setting", _) => "set"
+    (_, 0) => "stop"
+    else => if found == 2 { "restart" } else { "start" }
+  }
+
+  "{verb} {thing.id}"
+}
+
+fn any_level(edit rng: Rng) -> Level { rng.below(3) }
+fn any_thing(edit rng: Rng) -> Thing { Thing.all[rng.below(Thing.all.size)] }
+
+fn any_effects(edit rng: Rng) -> List<(Thing, Level)> {
+  List.filled_by(rng.below(3), _ => (any_thing(edit rng), any_level(edit rng)))
+}
+
+// Each declaration takes ten lines of its file. A fact is declared at most once.
+fn any_wishes(edit rng: Rng) -> List<Wish> {
+  var wishes = List<Wish>()
+  for _ in 0..rng.below(10) {
+    thing = any_thing(edit rng)
+    level: Level = if is_service(thing) { min(rng.below(4), 1) } else { any_level(edit rng) }
+    if wishes.any(wish => wish.thing == thing and (wish.level == level or rng.below(4) > 0)) {
+      continue
+    }
+
+    wishes.push(Wish { thing, level, line: wishes.size * 10 + 1, requires: [], notifies: [] })
+  }
+
+  declared = Set.of(wishes.map(wish => wish.thing)).keys()
+  for edit wish in wishes {
+    others = declared.filter(other => other != wish.thing)
+    wish.requires = others.filter(_ => rng.below(6) == 0)
+    wish.notifies = others.filter(other => is_service(other) and rng.below(3) == 0)
+  }
+
+  wishes
+}
+
+fn any_station(edit rng: Rng) -> Station {
+  var station = Station {
+    levels: Map.of(Thing.all, thing => (thing, any_level(edit rng))),
+    scripts: Map(),
+  }
+
+  for _ in 0..rng.below(9) {
+    station.scripts[
+      action_for(any_thing(edit rng), any_level(edit rng), any_level(edit rng))
+    ] = Script {
+      fails_left: rng.below(4) - 1,
+      failing: any_effects(edit rng),
+      working: any_effects(edit rng),
+    }
+  }
+
+  station
+}
+
+fn description_text(wishes: [Wish]) -> Text {
+  wishes
+    .map(wish => {
+      lines = [fact_line(wish.thing, wish.level)]
+        + wish.requires.map(other => "  requires {other.kind} {other.id}")
+        + wish.notifies.map(other => "  notifies service {other.id}")
+      lines.join("\n") + "\n".repeat(11 - lines.size)
+    })
+    .join("")
+}
+
+fn leaves_text(effects: [(Thing, Level)]) -> Text {
+  effects.map(((thing, level)) => "  leaves {fact_line(thing, level)}\n").join("")
+}
+
+fn Station.text(self) -> Text {
+  var text = @levels.map((thing, level) => "{fact_line(thing, level)}\n").join("")
+  for action, script in @scripts {
+    times = if script.fails_left < 0 { "always" } else { "{script.fails_left} times" }
+    if script.fails_left != 0 {
+      text.add("fail {action} {times}\n{leaves_text(script.failing)}")
+    }
+
+    text.add("after {action}\n{leaves_text(script.working)}")
+  }
+
+  text
+}
+
+// Returns false if the wish is part of a circle, or waits for one.
+fn place(wish: Wish, wishes: [Wish], depth: Int, edit order: List<Wish>) -> Bool {
+  if order.has(wish) { return true }
+  if depth > wishes.size { return false }
+  for other in wishes {
+    is_awaited = wish.requires.has(other.thing) or other.notifies.has(wish.thing)
+    if is_awaited and not place(other, wishes, depth + 1, edit order) { return false }
+  }
+
+  order.push(wish)
+  true
+}
+
+fn Station.apply(edit self, effects: [(Thing, Level)]) {
+  for (thing, level) in effects {
+    if not (is_service(thing) and level == 1 and @levels[thing] == 2) { @levels[thing] = level }
+  }
+}
+
+// Returns the beginning of each action's line.
+fn Station.pass(edit self, order: [Wish]) -> List<Text> {
+  var lines = List<Text>(), broken = Set<Thing>()
+  for wish in order {
+    found = @levels[wish.thing]
+    action = action_for(wish.thing, found, wish.level)
+    is_blocked = order.any(other => {
+      wish.requires.has(other.thing)
+        and (broken.has(other.thing) or @levels[other.thing] != other.level)
+    })
+
+    if is_blocked { broken.add(wish.thing) }
+    if found == wish.level { continue }
+    script = copy (@scripts.get(action) else Script { fails_left: 0, failing: [], working: [] })
+    if is_blocked {
+      lines.push("  blocked: {action} ")
+    } else if script.fails_left != 0 {
+      lines.push("  FAILED to {action} ")
+      broken.add(wish.thing)
+      if script.fails_left > 0 { @scripts[action].fails_left -= 1 }
+      @apply(script.failing)
+    } else {
+      lines.push("  {action} ")
+      @levels[wish.thing] = wish.level
+      @apply(script.working)
+      for service in wish.notifies {
+        if @levels[service] == 1 { @levels[service] = 2 }
+      }
+    }
+  }
+
+  lines
+}
+
+// Returns the exit code, and the lines of each pass.
+fn Station.settle(edit self, wishes: [Wish]) -> (Int, List<List<Text>>) {
+  var order = List<Wish>(), history = List<Station>(), passes = List<List<Text>>()
+  for wish in wishes {
+    if not place(wish, wishes, 0, edit order) { return (2, []) }
+  }
+
+  loop {
+    if history.find(self) is some(since) {
+      is_fight = passes[since..].any(lines => {
+        lines.any(line => not line.contains("FAILED") and not line.contains("blocked"))
+      })
+
+      return (if is_fight { 3 } else { 1 }, passes)
+    }
+
+    history.push(self)
+    lines = @pass(order)
+    if lines.is_empty() { return (0, passes + [["  nothing to do"]]) }
+    passes.push(lines)
+  }
+}
+
+// Returns the exit code.
+fn check_one_station(edit rng: Rng) -> Int {
+  wishes = any_wishes(edit rng)
+  var station = any_station(edit rng)
+  scenarios.write_file("wanted", description_text(wishes))
+  scenarios.write_file("found", station.text())
+  result = run_command("wanted found --out after")
+  (exit_code, passes) = station.settle(wishes)
+  expect result.exit_code == exit_code
+  if exit_code == 2 { return 2 }
+
+  [log, verdict, machine] =
+    result.stdout.split_text("\n\n").list()[..] else panic("{result.stdout}")
+  printed = log.lines().filter(line => not line.starts_with("    "))
+  var predicted = List<Text>()
+  for index, lines in passes { predicted += ["pass {index + 1}"] + lines }
+  expect printed.size == predicted.size
+  for at, line in printed { expect line.starts_with(predicted[at]) }
+
+  present = Thing.all.filter(thing => is_service(thing) or station.levels[thing] != 0)
+  item_lines = machine.lines().filter(line => Thing.all.any(thing => line.starts_with(thing.kind)))
+  expect item_lines.join("\n")
+    == present.map(thing => fact_line(thing, station.levels[thing])).join("\n")
+
+  // Every repair that succeeds in the last pass of a fight is named, and so is a cause.
+  for line in log.split_text("pass {passes.size}\n").list()[1].lines() {
+    if exit_code == 3 and line.ends_with(")") and not line.contains("FAILED") {
+      expect verdict.contains("({line.cut('(').1 else ""} keeps being undone\n    by ")
+    }
+  }
+
+  again = run_command("wanted after")
+  expect again.exit_code == exit_code
+  expect again.stdout.ends_with(machine)
+  expect again.stdout.starts_with("pass 1\n  nothing to do\n\n") == (exit_code == 0)
+  exit_code
+}
+
+test "the command agrees with the model, and its result holds in a second run" with scenarios {
+  var rng = random.new(each(0..10)), exit_codes = Set<Int>()
+  scenarios.run(main.main, autostart: false, () => {
+    for _ in 0..200 { exit_codes.add(check_one_station(edit rng)) }
+  })
+
+  expect exit_codes == Set.of([0, 1, 2, 3])
+}
