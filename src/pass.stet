@@ -1,6 +1,6 @@
 // One pass over a plan, in which each declaration has one turn.
 
-import ./items { Action, Fact }
+import ./items { Action, Fact, Item }
 import ./machine { Machine }
 import ./plan { Plan, Step }
 
@@ -15,14 +15,84 @@ pub type Turn =
   // it passes the block on.
   | blocked(by: Size, needed: Action?)
 
+pub spec fn is_settled(plan: Plan, machine: Machine) -> Bool {
+  every step in plan.steps { machine.has(step.fact) }
+}
+
+spec fn went_wrong(turn: Turn) -> Bool { turn is :failed(_, _) | :blocked(_, _) }
+
+spec fn tried(turn: Turn) -> Attempt? {
+  match turn {
+    :repaired(attempt) | :failed(attempt, _) => attempt
+    :matched | :blocked(_, _) => none
+  }
+}
+
+spec fn restarts(turn: Turn, name: Text) -> Bool {
+  tried(turn) is some(attempt) and attempt.action.verb is :restart and attempt.action.name == name
+}
+
+spec fn running(name: Text) -> Fact {
+  Fact { item: Item { kind: :service, name }, state: :running }
+}
+
 // Returns each step's turn, in the plan's order.
 pub fn run(plan: Plan, edit machine: Machine) -> List<Turn> {
+  claim result.size == plan.steps.size
+
+  // A pass has nothing to do exactly when the machine matches, and then it changes nothing.
+  claim (every turn in result { turn is :matched }) == is_settled(plan, old machine)
+  claim if is_settled(plan, old machine) { identical(machine, old machine) }
+
+  // No service is restarted twice, even counting restarts that fail.
+  claim every name: Text {
+    every at, turn in result {
+      if restarts(turn, name) {
+        every other in result[..at] { not restarts(other, name) }
+      }
+    }
+  }
+
+  // Whatever requires a step that failed or was blocked is blocked.
+  claim every at, step in plan.steps {
+    every required in step.requires {
+      if went_wrong(result[required]) { result[at] is :blocked(_, _) }
+    }
+  }
+
   var turns = List<Turn>()
-  for step in plan.steps { turns.push(take_turn(plan, step, turns, edit machine)) }
+  for step in plan.steps {
+    invariant every name: Text {
+      every at, turn in turns {
+        if restarts(turn, name) { plan.steps[at].fact == running(name) }
+      }
+    }
+
+    turns.push(take_turn(plan, step, turns, edit machine))
+  }
+
   turns
 }
 
 fn take_turn(plan: Plan, step: Step, earlier: [Turn], edit machine: Machine) -> Turn {
+  proved require every required in step.requires { required < earlier.size <= plan.steps.size }
+
+  // A step is blocked by what it requires, and by nothing else.
+  claim (result is :blocked(_, _)) == any required in step.requires {
+    went_wrong(earlier[required]) or not (old machine).has(plan.steps[required].fact)
+  }
+
+  // One that isn't blocked tries the repair that it needs, which fails only if the script says so.
+  claim if result is not :blocked(_, _) {
+    tried(result)?.action == step.fact.repair((old machine).state_of(step.fact.item))
+  }
+
+  claim if tried(result) is some(attempt) {
+    (result is :failed(_, _)) == (old machine).failures.has(attempt.action)
+  }
+
+  claim if tried(result) is none { identical(machine, old machine) }
+
   needed = step.fact.repair(machine.state_of(step.fact.item))
   if obstacle(plan, step, earlier, machine) is some(by) { return :blocked(by, needed) }
   action = needed else return :matched

@@ -25,10 +25,20 @@ pub fn repeat<E>(
   limit: Limit?,
   show: fn(Int, [Turn]) fails E,
 ) -> Outcome {
+  // Only a machine that matches is called settled, and one that matches already is left alone.
+  claim if succeeds and result.ending is :settled { pass.is_settled(plan, machine) }
+  claim if succeeds and pass.is_settled(plan, old machine) {
+    result.ending is :settled and result.passes == 1 and identical(machine, old machine)
+  }
+
   // A pass depends only on the machine, so one that comes back has entered a loop. Keeping just a
   // hash of each saves memory, and `loop_of` makes sure of a match.
   var seen = Map<u64, Int>(), passes = 0
   loop {
+    invariant if pass.is_settled(plan, old machine) {
+      passes == 0 and seen.is_empty() and identical(machine, old machine)
+    }
+
     if seen.put(xxh.xxh64(machine_text.render(machine)), passes) is some(since)
         and loop_of(plan, machine, passes - since) is some(turns) {
       return Outcome { passes, ending: :looped(Loop { since, turns }) }

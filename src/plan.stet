@@ -9,6 +9,35 @@ import ./syntax { Mistake }
 pub data Step { line: Int, fact: Fact, requires: List<Size>, notifies: List<Size> }
 
 pub type Plan { pub readonly steps: List<Step> }
+  // A step comes after those that it requires, and before those that it notifies.
+  claim every at, step in @steps { is_in_order(step, at, @steps.size) }
+  // No fact has two steps.
+  claim every at, step in @steps {
+    every other in @steps[..at] { other.fact != step.fact }
+  }
+
+spec fn is_in_order(step: Step, at: Int, step_count: Int) -> Bool {
+  (every required in step.requires { required < at })
+    and every service in step.notifies { at < service < step_count }
+}
+
+// The passes' proofs rest on this check, and not on how the steps were sorted.
+fn checked(take steps: List<Step>) -> Plan? {
+  var facts = Set<Fact>()
+  for at, step in steps {
+    invariant every done in 0..at { is_in_order(steps[done], done, steps.size) }
+    invariant every done in 0..at { facts.has(steps[done].fact) }
+    invariant every done in 0..at {
+      every other in steps[..done] { other.fact != steps[done].fact }
+    }
+
+    if step.requires.any(required => required >= at) { return none }
+    if not step.notifies.all(service => at < service < steps.size) { return none }
+    if not facts.add(step.fact) { return none }
+  }
+
+  Plan { steps }
+}
 
 // Keeps the written order, except that what a declaration waits for is moved ahead of it.
 pub fn Plan.of(declarations: [Declaration]) -> Plan {
@@ -27,7 +56,7 @@ pub fn Plan.of(declarations: [Declaration]) -> Plan {
     }
   })
 
-  Plan { steps }
+  checked(steps) else panic("the steps are sorted, and those that agree are merged")
 }
 
 // Names each service once, even one that has two declarations.

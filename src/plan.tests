@@ -77,3 +77,11 @@ test "nothing can both require a service and notify it" {
     """
   expect plan_of(text) fails Mistake(mistake) and mistake.message == message
 }
+
+test "the check refuses steps that are out of order or repeated" {
+  [first, second] = plan_of("service a running\nservice b running").steps[..] else panic("two")
+  expect checked([Step { ..first, notifies: [1] }, Step { ..second, requires: [0] }]) is not none
+  expect checked([Step { ..first, requires: [each(0, 1)] }, second]) is none
+  expect checked([first, Step { ..second, notifies: [each(0, 1, 2)] }]) is none
+  expect checked([first, first]) is none
+}
