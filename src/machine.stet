@@ -30,6 +30,10 @@ pub fn Machine.notify(edit self, service: Item) {
 
 // Starting a service that's already up isn't a restart, so one that's due stays due.
 pub fn Machine.leave(edit self, facts: [Fact]) {
+  claim every item: Item {
+    if every fact in facts { fact.item != item } { @state_of(item) == (old self).state_of(item) }
+  }
+
   for fact in facts {
     if fact.state is :running and @state_of(fact.item) is :stale { continue }
     @put(fact.item, fact.state)

@@ -1,6 +1,6 @@
 // One pass over a plan, in which each declaration has one turn.
 
-import ./items { Action, Fact, Item }
+import ./items { Action, Fact, Item, State }
 import ./machine { Machine }
 import ./plan { Plan, Step }
 
@@ -36,6 +36,11 @@ spec fn running(name: Text) -> Fact {
   Fact { item: Item { kind: :service, name }, state: :running }
 }
 
+// Whether the machine's script has this turn leave the item in some state.
+spec fn disturbs(turn: Turn, item: Item) -> Bool {
+  tried(turn) is some(attempt) and any fact in attempt.leaves { fact.item == item }
+}
+
 // Returns each step's turn, in the plan's order.
 pub fn run(plan: Plan, edit machine: Machine) -> List<Turn> {
   claim result.size == plan.steps.size
@@ -49,6 +54,18 @@ pub fn run(plan: Plan, edit machine: Machine) -> List<Turn> {
     every at, turn in result {
       if restarts(turn, name) {
         every other in result[..at] { not restarts(other, name) }
+      }
+    }
+  }
+
+  // A service that should run can't pass for up to date after a change has notified it, unless the
+  // script has meddled with it, say by stopping and starting it.
+  claim every at, step in plan.steps {
+    every service in step.notifies {
+      if result[at] is :repaired(_)
+          and plan.steps[service].fact.state is :running
+          and not any turn in result[..service] { disturbs(turn, plan.steps[service].fact.item) } {
+        result[service] is not :matched
       }
     }
   }
@@ -68,10 +85,32 @@ pub fn run(plan: Plan, edit machine: Machine) -> List<Turn> {
       }
     }
 
+    invariant every at, turn in turns {
+      every service in plan.steps[at].notifies {
+        if turn is :repaired(_)
+            and plan.steps[service].fact.state is :running
+            and not any other in turns[..min(service, turns.size)] {
+              disturbs(other, plan.steps[service].fact.item)
+            } {
+          if service < turns.size {
+            turns[service] is not :matched
+          } else {
+            machine.state_of(plan.steps[service].fact.item) is not :running
+          }
+        }
+      }
+    }
+
     turns.push(take_turn(plan, step, turns, edit machine))
   }
 
   turns
+}
+
+spec fn after_repair(plan: Plan, step: Step, item: Item, before: State) -> State {
+  state = if item == step.fact.item { step.fact.state } else { before }
+  is_notified = any service in step.notifies { plan.steps.get(service)?.fact.item == item }
+  if is_notified and state is :running { :stale } else { state }
 }
 
 fn take_turn(plan: Plan, step: Step, earlier: [Turn], edit machine: Machine) -> Turn {
@@ -92,6 +131,19 @@ fn take_turn(plan: Plan, step: Step, earlier: [Turn], edit machine: Machine) -> 
   }
 
   claim if tried(result) is none { identical(machine, old machine) }
+
+  // Apart from what the script does, a repair sets its own item and makes the running services that
+  // it notifies stale. Nothing else changes an item, so a restart stays due until a repair.
+  claim every item: Item {
+    if not disturbs(result, item) {
+      machine.state_of(item)
+        == if result is :repaired(_) {
+          after_repair(plan, step, item, (old machine).state_of(item))
+        } else {
+          (old machine).state_of(item)
+        }
+    }
+  }
 
   needed = step.fact.repair(machine.state_of(step.fact.item))
   if obstacle(plan, step, earlier, machine) is some(by) { return :blocked(by, needed) }
