@@ -21,7 +21,8 @@ pub fn entries(text: Str) -> List<Entry> {
     is_indented = raw.starts_with(" ") or raw.starts_with("\t")
     if is_indented and raw.trim_start().strip_prefix("|") is some(content) {
       edit entry = entry_above(edit found, number)
-      entry.block = (entry.block.take() else "") + content.trim_prefix(" ") + "\n"
+      line = "{content.trim_prefix(" ")}\n"
+      if edit entry.block is some(block) { block.add(line) } else { entry.block = line }
       continue
     }
 

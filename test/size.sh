@@ -1,0 +1,41 @@
+#!/bin/sh
+# Runs the built program on stations far larger than a real one.
+set -eu
+
+# A chain of 100,000 requirements, written backward, whose links all notify one service.
+awk 'BEGIN {
+  print "service s running"
+  for (n = 100000; n > 0; n--) {
+    print "setting k" n " = 1\n  notifies service s"
+    if (n > 1) print "  requires setting k" n - 1
+  }
+}' > chain
+echo 'service s running' > machine
+"$PROGRAM" chain machine > out
+[ "$(grep -c '^  set ' out)" = 100000 ]
+[ "$(grep -c '^  restart ' out)" = 1 ]
+
+# A failure near its start blocks all the rest.
+echo 'fail set k2 always' >> machine
+code=0
+"$PROGRAM" chain machine > out || code=$?
+[ "$code" = 1 ]
+[ "$(grep -c '^  set ' out)" = 1 ]
+
+# A ring of 1,000 settings that each undo the one before, so the fight takes 999 passes a round.
+awk 'BEGIN { for (n = 0; n < 1000; n++) print "setting k" n " = 1" }' > ring
+awk 'BEGIN {
+  for (n = 0; n < 1000; n++) {
+    if (n > 0) print "setting k" n " = 1"
+    print "after set k" n "\n  leaves setting k" (n + 999) % 1000 " = 0"
+  }
+}' > machine
+code=0
+"$PROGRAM" ring machine > out || code=$?
+[ "$code" = 3 ]
+[ "$(grep -c 'keeps being undone' out)" = 1000 ]
+
+# A file of 500,000 lines.
+awk 'BEGIN { print "file /big"; for (n = 0; n < 500000; n++) print "  | line " n }' > big
+"$PROGRAM" big /dev/null --out saved > out
+cmp big saved
