@@ -22,3 +22,25 @@ SPEC.md is a brief, so these were decided here. The owner may want them otherwis
 5. A failure holds up nothing that doesn't require it.
 6. Declarations that keep undoing each other are named, and the run ends.
 7. The machine that's printed is what the printed actions made, and it reads back the same.
+
+## Other rules that a user would notice
+
+- Declarations of the same fact are merged, with all their clauses, under the first one's line.
+- `requires` and `notifies` cover every declaration of the item that they name. So what requires an
+  item whose declarations disagree is always blocked.
+- A declaration that needs no repair still passes a block on, and isn't printed. A `blocked` line
+  names the declaration where the trouble began.
+- Only a successful repair notifies. What a `leaves` line changes notifies nobody, and sets off no
+  other `after`.
+- A notice never starts a service that's declared stopped.
+- `start` and `restart` are different actions, so a script for one doesn't apply to the other.
+- `leaves service NAME running` doesn't cancel a restart that's due.
+- An action has at most one `fail` and one `after`, and a machine lists an item at most once.
+- A path begins with `/`, and has no empty, `.` or `..` part, so that a file has one spelling. There
+  are no folders, owners or modes, and a setting isn't part of any file.
+- Items that no declaration names are left alone.
+- There's no limit on passes unless `--max-passes` gives one. `fail … N times` takes N of them.
+- Only the first mistake in the inputs is reported, with its file and line, and nothing is run.
+- The resulting machine is sorted, and loses its comments and absent items.
+- `--out` saves however the run ends, and refuses to replace the description. If several runs save
+  to one file, the last wins.

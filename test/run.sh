@@ -1,0 +1,42 @@
+#!/bin/sh
+# Runs the built program on README.md's examples, and on real pipes and links.
+set -eu
+project=$(dirname "$0")/..
+cp "$project"/examples/* .
+
+# Runs a command, keeps what it prints in the file out, and checks its exit code.
+expect_exit() {
+  expected=$1
+  shift
+  code=0
+  "$@" > out 2> err || code=$?
+  [ "$code" = "$expected" ] || { echo "$*: exit code $code, not $expected: $(cat err)"; exit 1; }
+}
+
+# Prints what README.md shows after a command.
+shown_after() {
+  awk -v command="\$ tmp/main $1" '/^```/ { on = 0 } on; $0 == command { on = 1 }' "$project/README.md"
+}
+
+expect_exit 0 "$PROGRAM" station.wanted station.machine
+shown_after 'examples/station.wanted examples/station.machine' | diff - out
+expect_exit 3 "$PROGRAM" fight.wanted fight.machine
+shown_after 'examples/fight.wanted examples/fight.machine' | diff - out
+
+# A model that's settled in place, even through a link, needs nothing more.
+ln -s station.machine link
+expect_exit 0 "$PROGRAM" station.wanted link --out link
+expect_exit 0 "$PROGRAM" station.wanted station.machine
+grep -qx 'Settled in 1 pass.' out
+
+# An empty machine can be settled, and one can come from a pipe.
+expect_exit 0 "$PROGRAM" station.wanted /dev/null
+cat station.machine | expect_exit 0 "$PROGRAM" station.wanted /dev/stdin
+
+# The description is safe from --out under any name.
+ln -s station.wanted alias
+expect_exit 2 "$PROGRAM" station.wanted station.machine --out alias
+cmp station.wanted "$project/examples/station.wanted"
+
+printf 'setting a = \377\n' > binary
+expect_exit 2 "$PROGRAM" binary station.machine
