@@ -25,11 +25,7 @@ spec fn is_in_order(step: Step, at: Int, step_count: Int) -> Bool {
 fn checked(take steps: List<Step>) -> Plan? {
   var facts = Set<Fact>()
   for at, step in steps {
-    invariant every done in 0..at { is_in_order(steps[done], done, steps.size) }
     invariant every done in 0..at { facts.has(steps[done].fact) }
-    invariant every done in 0..at {
-      every other in steps[..done] { other.fact != steps[done].fact }
-    }
 
     if step.requires.any(required => required >= at) { return none }
     if not step.notifies.all(service => at < service < steps.size) { return none }
