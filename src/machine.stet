@@ -16,7 +16,15 @@ pub data Machine {
 
 pub fn Machine.state_of(self, item: Item) -> State { @states.get(item) else :absent }
 
-pub fn Machine.has(self, fact: Fact) -> Bool { items.satisfies(@state_of(fact.item), fact.state) }
+pub fn Machine.has(self, fact: Fact) -> Bool {
+  // The passes' claims rest on this function, so its meaning is spelled out apart from the code.
+  claim result == match @states.get(fact.item) {
+    some(:absent) | none => fact.state is :absent | :stopped
+    some(state) => state == fact.state
+  }
+
+  items.satisfies(@state_of(fact.item), fact.state)
+}
 
 pub fn Machine.put(edit self, item: Item, state: State) {
   if state is :absent { _ = @states.swap_remove(item) } else { @states[item] = state }

@@ -130,6 +130,13 @@ fn take_turn(plan: Plan, step: Step, earlier: [Turn], edit machine: Machine) -> 
     (result is :failed(_, _)) == (old machine).failures.has(attempt.action)
   }
 
+  // What it leaves behind comes from the script.
+  claim match result {
+    :repaired(attempt) => attempt.leaves == ((old machine).side_effects.get(attempt.action) else [])
+    :failed(attempt, _) => (old machine).failures.get(attempt.action)?.leaves == attempt.leaves
+    :matched | :blocked(_, _) => true
+  }
+
   claim if tried(result) is none { identical(machine, old machine) }
 
   // Apart from what the script does, a repair sets its own item and makes the running services that
