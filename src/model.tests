@@ -137,44 +137,66 @@ fn place(wish: Wish, wishes: [Wish], depth: Int, edit order: List<Wish>) -> Bool
   true
 }
 
-fn Station.apply(edit self, effects: [(Thing, Level)]) {
+fn Wish.name(self) -> Text { "{@thing.kind} {@thing.id} (line {@line})" }
+
+fn Station.holds(self, wish: Wish) -> Bool { @levels[wish.thing] == wish.level }
+
+// Returns the lines that are printed, as the next two do.
+fn Station.apply(edit self, effects: [(Thing, Level)]) -> List<Text> {
   for (thing, level) in effects {
     if not (is_service(thing) and level == 1 and @levels[thing] == 2) { @levels[thing] = level }
   }
+
+  effects.map(((thing, level)) => "    leaves {fact_line(thing, level)}")
 }
 
-// Returns the beginning of each action's line.
-fn Station.pass(edit self, order: [Wish]) -> List<Text> {
-  var lines = List<Text>(), broken = Set<Thing>()
-  for wish in order {
-    found = @levels[wish.thing]
-    action = action_for(wish.thing, found, wish.level)
-    is_blocked = order.any(other => {
-      wish.requires.has(other.thing)
-        and (broken.has(other.thing) or @levels[other.thing] != other.level)
-    })
+fn Station.repair(edit self, wish: Wish, effects: [(Thing, Level)]) -> List<Text> {
+  @levels[wish.thing] = wish.level
+  var lines = @apply(effects)
+  for service in wish.notifies {
+    if @levels[service] == 1 { @levels[service] = 2 }
+    lines.push("    notifies service {service.id}")
+  }
 
-    if is_blocked { broken.add(wish.thing) }
-    if found == wish.level { continue }
+  lines
+}
+
+fn Station.pass(edit self, order: [Wish]) -> List<Text> {
+  // For the line of each wish that failed or was blocked, `troubles` says where that began.
+  var lines = List<Text>(), troubles = Map<Int, Text>()
+  for wish in order {
+    trouble = @trouble_for(wish, order, troubles)
+    if trouble is some(why) { troubles[wish.line] = why }
+    if @holds(wish) { continue }
+
+    action = action_for(wish.thing, @levels[wish.thing], wish.level)
+    value = if action.starts_with("set ") { " = {wish.level}" } else { "" }
+    title = "{action}{value} (line {wish.line})"
     script = copy (@scripts.get(action) else Script { fails_left: 0, failing: [], working: [] })
-    if is_blocked {
-      lines.push("  blocked: {action} ")
+    if trouble is some(why) {
+      lines.push("  blocked: {title} needs {why}")
     } else if script.fails_left != 0 {
-      lines.push("  FAILED to {action} ")
-      broken.add(wish.thing)
+      troubles[wish.line] = "{wish.name()}, which failed"
       if script.fails_left > 0 { @scripts[action].fails_left -= 1 }
-      @apply(script.failing)
+      lines += ["  FAILED to {title}"] + @apply(script.failing)
     } else {
-      lines.push("  {action} ")
-      @levels[wish.thing] = wish.level
-      @apply(script.working)
-      for service in wish.notifies {
-        if @levels[service] == 1 { @levels[service] = 2 }
-      }
+      lines += ["  {title}"] + @repair(wish, script.working)
     }
   }
 
   lines
+}
+
+// Says what's wrong with the first of the wish's requirements that isn't met.
+fn Station.trouble_for(self, wish: Wish, wishes: [Wish], troubles: Map<Int, Text>) -> Text? {
+  for thing in wish.requires {
+    for required in wishes.filter(other => other.thing == thing).sorted_by(other => other.line) {
+      if troubles.get(required.line) is some(why) { return why }
+      if not @holds(required) { return "{required.name()}, which was undone" }
+    }
+  }
+
+  none
 }
 
 // Returns the exit code, and the lines of each pass.
@@ -187,7 +209,7 @@ fn Station.settle(edit self, wishes: [Wish]) -> (Int, List<List<Text>>) {
   loop {
     if history.find(self) is some(since) {
       is_fight = passes[since..].any(lines => {
-        lines.any(line => not line.contains("FAILED") and not line.contains("blocked"))
+        lines.any(line => line.ends_with(")") and not line.contains("FAILED"))
       })
 
       return (if is_fight { 3 } else { 1 }, passes)
@@ -213,11 +235,9 @@ fn check_one_station(edit rng: Rng) -> Int {
 
   [log, verdict, machine] =
     result.stdout.split_text("\n\n").list()[..] else panic("{result.stdout}")
-  printed = log.lines().filter(line => not line.starts_with("    "))
   var predicted = List<Text>()
   for index, lines in passes { predicted += ["pass {index + 1}"] + lines }
-  expect printed.size == predicted.size
-  for at, line in printed { expect line.starts_with(predicted[at]) }
+  expect log == predicted.join("\n")
 
   present = Thing.all.filter(thing => is_service(thing) or station.levels[thing] != 0)
   item_lines = machine.lines().filter(line => Thing.all.any(thing => line.starts_with(thing.kind)))
