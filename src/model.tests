@@ -13,13 +13,19 @@ table Thing | kind: Str | id: Str {
   t         | "service" | "t"
 }
 
-// For a service, these are stopped, running and stale. For the others, absent and two values.
-type Level = Int where 0 <= it <= 2
+// For a service, these are stopped, running, stale and `unlisted`. For the others, they're absent
+// and two values.
+type Level = Int where 0 <= it <= 3
+const unlisted = 3
+
 type Wish { thing: Thing, level: Level, line: Int, requires: List<Thing>, notifies: List<Thing> }
 
 // `fails` counts down to 0, and is -1 for always.
 type Script { fails_left: Int, failing: List<(Thing, Level)>, working: List<(Thing, Level)> }
 type Station { levels: Map<Thing, Level>, scripts: Map<Text, Script> }
+
+// The passes from `since` on would repeat forever.
+type Prediction { exit_code: Int, passes: List<List<Text>> = [], since: Int = 0 }
 
 fn is_service(thing: Thing) -> Bool { thing.kind == "service" }
 
@@ -53,13 +59,13 @@ fn any_effects(edit rng: Rng) -> List<(Thing, Level)> {
   List.filled_by(rng.below(3), _ => (any_thing(edit rng), any_level(edit rng)))
 }
 
-// Each declaration takes ten lines of its file. A fact is declared at most once.
+// Each declaration takes ten lines of its file. It may repeat another's fact, or contradict it.
 fn any_wishes(edit rng: Rng) -> List<Wish> {
   var wishes = List<Wish>()
   for _ in 0..rng.below(10) {
     thing = any_thing(edit rng)
     level: Level = if is_service(thing) { min(rng.below(4), 1) } else { any_level(edit rng) }
-    if wishes.any(wish => wish.thing == thing and (wish.level == level or rng.below(4) > 0)) {
+    if wishes.any(wish => wish.thing == thing and wish.level != level) and rng.below(4) > 0 {
       continue
     }
 
@@ -82,11 +88,15 @@ fn any_station(edit rng: Rng) -> Station {
     scripts: Map(),
   }
 
+  for thing in Thing.all {
+    if is_service(thing) and rng.below(4) == 0 { station.levels[thing] = unlisted }
+  }
+
   for _ in 0..rng.below(9) {
     station.scripts[
       action_for(any_thing(edit rng), any_level(edit rng), any_level(edit rng))
     ] = Script {
-      fails_left: rng.below(4) - 1,
+      fails_left: rng.below(5) - 1,
       failing: any_effects(edit rng),
       working: any_effects(edit rng),
     }
@@ -110,18 +120,57 @@ fn leaves_text(effects: [(Thing, Level)]) -> Text {
   effects.map(((thing, level)) => "  leaves {fact_line(thing, level)}\n").join("")
 }
 
-fn Station.text(self) -> Text {
-  var text = @levels.map((thing, level) => "{fact_line(thing, level)}\n").join("")
-  for action, script in @scripts {
-    times = if script.fails_left < 0 { "always" } else { "{script.fails_left} times" }
-    if script.fails_left != 0 {
-      text.add("fail {action} {times}\n{leaves_text(script.failing)}")
-    }
-
-    text.add("after {action}\n{leaves_text(script.working)}")
+fn failure_text(action: Str, script: Script) -> Text {
+  times = match script.fails_left {
+    0 => return ""
+    -1 => "always"
+    1 => "once"
+    else => "{script.fails_left} times"
   }
 
-  text
+  "fail {action} {times}\n{leaves_text(script.failing)}"
+}
+
+fn after_text(action: Str, script: Script) -> Text {
+  "after {action}\n{leaves_text(script.working)}"
+}
+
+fn Station.items_text(self, things: [Thing]) -> Text {
+  listed = things.filter(thing => @levels[thing] != unlisted)
+  listed.map(thing => "{fact_line(thing, @levels[thing])}\n").join("")
+}
+
+// The machine as a person might write it, out of order and with its absent items.
+fn Station.input_text(self) -> Text {
+  scripts =
+    @scripts.map((action, script) => failure_text(action, script) + after_text(action, script))
+  scripts.join("") + @items_text(Thing.all.reversed())
+}
+
+const verbs: List<Text> = ["write", "remove", "set", "unset", "start", "stop", "restart"]
+
+// The machine as the command prints it.
+fn Station.output_text(self) -> Text {
+  actions = verbs
+    .flat_map(verb => Thing.all.map(thing => "{verb} {thing.id}"))
+    .filter(action => @scripts.has(action))
+
+  @items_text(Thing.all.filter(thing => is_service(thing) or @levels[thing] != 0))
+    + actions.map(action => failure_text(action, @scripts[action])).join("")
+    + actions.map(action => after_text(action, @scripts[action])).join("")
+}
+
+// Each fact keeps its first line, and gets the clauses of all its declarations.
+fn distinct(written: [Wish]) -> List<Wish> {
+  written.filter_map(wish => {
+    alike = written.filter(other => other.thing == wish.thing and other.level == wish.level)
+    if alike[0] != wish { return none }
+    Wish {
+      ..wish,
+      requires: Set.of(alike.flat_map(other => other.requires)).keys(),
+      notifies: Set.of(alike.flat_map(other => other.notifies)).keys(),
+    }
+  })
 }
 
 // Returns false if the wish is part of a circle, or waits for one.
@@ -139,7 +188,9 @@ fn place(wish: Wish, wishes: [Wish], depth: Int, edit order: List<Wish>) -> Bool
 
 fn Wish.name(self) -> Text { "{@thing.kind} {@thing.id} (line {@line})" }
 
-fn Station.holds(self, wish: Wish) -> Bool { @levels[wish.thing] == wish.level }
+fn Station.holds(self, wish: Wish) -> Bool {
+  @levels[wish.thing] == wish.level or (@levels[wish.thing] == unlisted and wish.level == 0)
+}
 
 // Returns the lines that are printed, as the next two do.
 fn Station.apply(edit self, effects: [(Thing, Level)]) -> List<Text> {
@@ -199,11 +250,10 @@ fn Station.trouble_for(self, wish: Wish, wishes: [Wish], troubles: Map<Int, Text
   none
 }
 
-// Returns the exit code, and the lines of each pass.
-fn Station.settle(edit self, wishes: [Wish]) -> (Int, List<List<Text>>) {
+fn Station.settle(edit self, wishes: [Wish], limit: Int?) -> Prediction {
   var order = List<Wish>(), history = List<Station>(), passes = List<List<Text>>()
   for wish in wishes {
-    if not place(wish, wishes, 0, edit order) { return (2, []) }
+    if not place(wish, wishes, 0, edit order) { return Prediction { exit_code: 2 } }
   }
 
   loop {
@@ -212,57 +262,94 @@ fn Station.settle(edit self, wishes: [Wish]) -> (Int, List<List<Text>>) {
         lines.any(line => line.ends_with(")") and not line.contains("FAILED"))
       })
 
-      return (if is_fight { 3 } else { 1 }, passes)
+      return Prediction { exit_code: if is_fight { 3 } else { 1 }, passes, since }
     }
+
+    if limit == passes.size { return Prediction { exit_code: 4, passes } }
 
     history.push(self)
     lines = @pass(order)
-    if lines.is_empty() { return (0, passes + [["  nothing to do"]]) }
-    passes.push(lines)
+    passes.push(if lines.is_empty() { ["  nothing to do"] } else { lines })
+    if lines.is_empty() { return Prediction { exit_code: 0, passes } }
   }
 }
 
-// Returns the exit code.
-fn check_one_station(edit rng: Rng) -> Int {
+fn Prediction.log(self) -> Text {
+  var lines = List<Text>()
+  for index, printed in @passes { lines += ["pass {index + 1}"] + printed }
+  lines.join("\n")
+}
+
+fn Prediction.verdict(self) -> Text {
+  last = @passes.size
+  count = if last == 1 { "1 pass" } else { "{last} passes" }
+  repeated = if @since + 1 == last { "pass {last}" } else { "passes {@since + 1} to {last}" }
+  match @exit_code {
+    0 => "Settled in {count}."
+    1 => "Stuck: {repeated} would repeat forever."
+    3 => "Never settles: {repeated} would repeat forever."
+    else => "Stopped after {count}, by --max-passes."
+  }
+}
+
+// Returns what was printed.
+fn check_one_station(edit rng: Rng) -> Text {
   wishes = any_wishes(edit rng)
   var station = any_station(edit rng)
+  limit: Int? = if rng.below(4) == 0 { 1 + rng.below(4) } else { none }
+  option = if limit is some(count) { " --max-passes {count}" } else { "" }
   scenarios.write_file("wanted", description_text(wishes))
-  scenarios.write_file("found", station.text())
-  result = run_command("wanted found --out after")
-  (exit_code, passes) = station.settle(wishes)
-  expect result.exit_code == exit_code
-  if exit_code == 2 { return 2 }
+  scenarios.write_file("found", station.input_text())
+  result = run_command("wanted found --out after{option}")
+  predicted = station.settle(distinct(wishes), limit)
+  expect result.exit_code == predicted.exit_code
+  if predicted.exit_code == 2 {
+    expect result.stdout == "" and result.stderr.contains("in a circle")
+    return result.stderr
+  }
 
   [log, verdict, machine] =
     result.stdout.split_text("\n\n").list()[..] else panic("{result.stdout}")
-  var predicted = List<Text>()
-  for index, lines in passes { predicted += ["pass {index + 1}"] + lines }
-  expect log == predicted.join("\n")
-
-  present = Thing.all.filter(thing => is_service(thing) or station.levels[thing] != 0)
-  item_lines = machine.lines().filter(line => Thing.all.any(thing => line.starts_with(thing.kind)))
-  expect item_lines.join("\n")
-    == present.map(thing => fact_line(thing, station.levels[thing])).join("\n")
+  expect log == predicted.log()
+  expect verdict.lines()[0] == predicted.verdict()
+  expect machine == "# The resulting machine\n{station.output_text()}"
+  expect scenarios.read_file("after") == station.output_text()
 
   // Every repair that succeeds in the last pass of a fight is named, and so is a cause.
-  for line in log.split_text("pass {passes.size}\n").list()[1].lines() {
-    if exit_code == 3 and line.ends_with(")") and not line.contains("FAILED") {
+  for line in log.split_text("pass {predicted.passes.size}\n").list()[1].lines() {
+    if predicted.exit_code == 3 and line.ends_with(")") and not line.contains("FAILED") {
       expect verdict.contains("({line.cut('(').1 else ""} keeps being undone\n    by ")
     }
   }
 
+  // A run that was stopped early goes on from the saved machine, and any other ends as it did.
+  exit_code = if predicted.exit_code == 4 {
+    station.settle(distinct(wishes), none).exit_code
+  } else {
+    predicted.exit_code
+  }
+
   again = run_command("wanted after")
   expect again.exit_code == exit_code
-  expect again.stdout.ends_with(machine)
-  expect again.stdout.starts_with("pass 1\n  nothing to do\n\n") == (exit_code == 0)
-  exit_code
+  expect again.stdout.ends_with("# The resulting machine\n{station.output_text()}")
+  if predicted.exit_code != 4 {
+    expect again.stdout.starts_with("pass 1\n  nothing to do\n\n") == (exit_code == 0)
+  }
+
+  result.stdout
 }
 
+// Each seed's stations have to print all of these, or the test would pass without trying them.
+const phrases: List<Text> = [
+  "Settled in", "Stuck:", "Never settles:", "Stopped after", "in a circle", "which failed",
+  "which was undone",
+]
+
 test "the command agrees with the model, and its result holds in a second run" with scenarios {
-  var rng = random.new(each(0..10)), exit_codes = Set<Int>()
+  var rng = random.new(each(0..10)), printed = ""
   scenarios.run(main.main, autostart: false, () => {
-    for _ in 0..200 { exit_codes.add(check_one_station(edit rng)) }
+    for _ in 0..400 { printed.add(check_one_station(edit rng)) }
   })
 
-  expect exit_codes == Set.of([0, 1, 2, 3])
+  expect phrases.filter(phrase => not printed.contains(phrase)) == []
 }
