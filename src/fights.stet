@@ -1,6 +1,8 @@
 // Works out who undoes whom in a loop of passes.
 
 import ./items { Action, Fact, Item }
+import ./machine { Machine }
+import ./pass { Turn }
 import ./passes { Loop }
 import ./plan { Plan }
 
@@ -9,43 +11,71 @@ pub type Means = own_repair | side_effect(Action, Fact) | failure(Action, Fact) 
 // The repair of step `victim` has to be made again and again, because of step `culprit`.
 pub data Undoing { victim: Size, culprit: Size, means: Means }
 
-// Returns them in the order of the victims' lines.
+// Follows a loop's turns one effect at a time, since an effect that's put right again before the
+// victim's turn didn't cause its repair.
+type Inquiry {
+  machine: Machine,
+  victims: Map<Item, List<Size>>,
+  // what has gone against each victim since it last held
+  suspects: Map<Size, Set<Undoing>> = Map(),
+  causes: Set<Undoing> = Set(),
+}
+
+// Returns them in the order of the victims' lines, and then of the culprits' turns.
 pub fn undoings(plan: Plan, cycle: Loop) -> List<Undoing> {
-  var repaired = Map<Item, Set<Size>>(), restarted = Set<Size>()
-  for found in cycle.turns {
-    :repaired(attempt) = found.turn else continue
-    repaired.get_or_insert(plan.steps[found.step].fact.item, Set()).add(found.step)
-    if attempt.action.verb is :restart { restarted.add(found.step) }
+  victims = cycle.repaired.keys().group_by(step => plan.steps[step].fact.item)
+  var machine = copy cycle.start, inquiry = Inquiry { machine: cycle.start, victims }
+
+  // It takes two rounds, since what's undone late in one is repaired in the next.
+  for _ in 0..2 * cycle.length {
+    for step, turn in pass.run(plan, edit machine) { inquiry.follow(plan, step, turn) }
   }
 
-  var all = Set<Undoing>()
-  for found in cycle.turns {
-    culprit = found.step
-    step = plan.steps[culprit]
-    var writes = List<(Fact, Means)>()
-    match found.turn {
-      :matched | :blocked(_, _) => {}
-      :failed(attempt, _) => {
-        for fact in attempt.leaves { writes.push((fact, :failure(attempt.action, fact))) }
-      }
-      :repaired(attempt) => {
-        writes.push((step.fact, :own_repair))
-        for fact in attempt.leaves { writes.push((fact, :side_effect(attempt.action, fact))) }
-        for victim in step.notifies {
-          if restarted.has(victim) { all.add(Undoing { victim, culprit, means: :notice }) }
-        }
-      }
-    }
+  inquiry.causes.keys().sorted_by(cause => (plan.steps[cause.victim].line, cause.culprit))
+}
 
-    for (fact, means) in writes {
-      victims = repaired.get(fact.item) else continue
-      for victim in victims {
-        if not items.satisfies(fact.state, plan.steps[victim].fact.state) {
-          all.add(Undoing { victim, culprit, means })
+fn Inquiry.follow(edit self, plan: Plan, at: Size, turn: Turn) {
+  step = plan.steps[at]
+  match turn {
+    :matched | :blocked(_, _) => {}
+    :failed(attempt, _) => for fact in attempt.leaves {
+      @note(plan, at, fact, :failure(attempt.action, fact))
+    }
+    :repaired(attempt) => {
+      @convict(at, attempt.action)
+
+      // Unlike a side effect, this can clear `stale`.
+      @machine.put(step.fact.item, step.fact.state)
+      @note(plan, at, step.fact, :own_repair)
+      for fact in attempt.leaves { @note(plan, at, fact, :side_effect(attempt.action, fact)) }
+      for item in plan.notified_by(step) {
+        if @machine.state_of(item) is :running | :stale {
+          @note(plan, at, Fact { item, state: :stale }, :notice)
         }
       }
     }
   }
+}
 
-  all.keys().sorted_by(undoing => plan.steps[undoing.victim].line)
+// Applies one effect of the step `culprit`.
+fn Inquiry.note(edit self, plan: Plan, culprit: Size, effect: Fact, means: Means) {
+  @machine.leave([effect])
+  victims = @victims.get(effect.item) else return
+  found = @machine.state_of(effect.item)
+  for victim in victims {
+    wanted = plan.steps[victim].fact.state
+    if items.satisfies(found, wanted) {
+      _ = @suspects.swap_remove(victim)
+    } else if not items.satisfies(effect.state, wanted) {
+      @suspects.get_or_insert(victim, Set()).add(Undoing { victim, culprit, means })
+    }
+  }
+}
+
+// The victim had to take this action, so its suspects are causes. A notice only causes a restart.
+fn Inquiry.convict(edit self, victim: Size, action: Action) {
+  suspects = @suspects.swap_remove(victim) else return
+  for suspect in suspects {
+    if action.verb is :restart or suspect.means is not :notice { @causes.add(suspect) }
+  }
 }

@@ -34,6 +34,38 @@ test "a notice is blamed only if it causes a restart" {
   expect blame(wanted, "") == [(1, 2), (2, 1), (3, 5), (5, 3)]
 }
 
+test "a notice to a service that's down isn't blamed for a later restart" {
+  wanted = "setting a = 1\n  notifies service s\nsetting b = 1\nservice s running"
+  found = """
+    after set b
+      leaves service s stale
+    after restart s
+      leaves service s stopped
+      leaves setting a = 0
+      leaves setting b = 0
+    """
+  expect blame(wanted, found) == [(1, 4), (3, 4), (4, 3), (4, 4)]
+}
+
+test "every change that calls for a restart is blamed, though the first was enough" {
+  wanted =
+    "setting a = 1\n  notifies service s\nsetting a = 2\n  notifies service s\nservice s running"
+  expect blame(wanted, "") == [(1, 3), (3, 1), (5, 1), (5, 3)]
+}
+
+test "an effect that's put right before the victim's turn isn't blamed" {
+  wanted = "setting a = 1\nsetting b = 1\nsetting c = 1\nsetting d = 1"
+  found = """
+    fail set b always
+      leaves setting a = 0
+    fail set c always
+      leaves setting a = 1
+    fail set d always
+      leaves setting a = 2
+    """
+  expect blame(wanted, found) == [(1, 4)]
+}
+
 test "a machine that's only stuck has nobody to blame" {
   expect blame("setting a = 1", "fail set a always\n  leaves setting a = 0") == []
 }

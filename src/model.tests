@@ -24,8 +24,16 @@ type Wish { thing: Thing, level: Level, line: Int, requires: List<Thing>, notifi
 type Script { fails_left: Int, failing: List<(Thing, Level)>, working: List<(Thing, Level)> }
 type Station { levels: Map<Thing, Level>, scripts: Map<Text, Script> }
 
-// The passes from `since` on would repeat forever.
-type Prediction { exit_code: Int, passes: List<List<Text>> = [], since: Int = 0 }
+// `author` gave the thing the level `written`, after which it had the level `now`.
+type Event { author: Wish, how: Text, thing: Thing, written: Level, now: Level }
+
+// The passes from `since` on would repeat forever, and `blame` says why.
+type Prediction {
+  exit_code: Int,
+  passes: List<List<Text>> = [],
+  since: Int = 0,
+  blame: List<Text> = [],
+}
 
 fn is_service(thing: Thing) -> Bool { thing.kind == "service" }
 
@@ -92,7 +100,8 @@ fn any_station(edit rng: Rng) -> Station {
     if is_service(thing) and rng.below(4) == 0 { station.levels[thing] = unlisted }
   }
 
-  for _ in 0..rng.below(9) {
+  // On half the stations nearly every action has a script, which makes for tangled fights.
+  for _ in 0..rng.below(9) + 30 * rng.below(2) {
     station.scripts[
       action_for(any_thing(edit rng), any_level(edit rng), any_level(edit rng))
     ] = Script {
@@ -188,31 +197,57 @@ fn place(wish: Wish, wishes: [Wish], depth: Int, edit order: List<Wish>) -> Bool
 
 fn Wish.name(self) -> Text { "{@thing.kind} {@thing.id} (line {@line})" }
 
-fn Station.holds(self, wish: Wish) -> Bool {
-  @levels[wish.thing] == wish.level or (@levels[wish.thing] == unlisted and wish.level == 0)
+fn Wish.accepts(self, level: Level) -> Bool {
+  level == @level or (level == unlisted and @level == 0)
 }
 
+fn Station.holds(self, wish: Wish) -> Bool { wish.accepts(@levels[wish.thing]) }
+
 // Returns the lines that are printed, as the next two do.
-fn Station.apply(edit self, effects: [(Thing, Level)]) -> List<Text> {
+fn Station.apply(
+  edit self,
+  author: Wish,
+  deed: Str,
+  effects: [(Thing, Level)],
+  edit events: List<Event>,
+) -> List<Text> {
   for (thing, level) in effects {
     if not (is_service(thing) and level == 1 and @levels[thing] == 2) { @levels[thing] = level }
+    how = "whose {deed} leaves {fact_line(thing, level)}"
+    events.push(Event { author, how, thing, written: level, now: @levels[thing] })
   }
 
   effects.map(((thing, level)) => "    leaves {fact_line(thing, level)}")
 }
 
-fn Station.repair(edit self, wish: Wish, effects: [(Thing, Level)]) -> List<Text> {
-  @levels[wish.thing] = wish.level
-  var lines = @apply(effects)
-  for service in wish.notifies {
-    if @levels[service] == 1 { @levels[service] = 2 }
+const by_repair = "which wants"
+const by_notice = "which calls for another restart"
+
+fn Station.repair(
+  edit self,
+  author: Wish,
+  verb: Str,
+  effects: [(Thing, Level)],
+  edit events: List<Event>,
+) -> List<Text> {
+  Wish { thing, level, .. } = author
+  @levels[thing] = level
+  how = "{by_repair} {fact_line(thing, level)}"
+  events.push(Event { author, how, thing, written: level, now: level })
+
+  var lines = @apply(author, verb, effects, edit events)
+  for service in author.notifies {
     lines.push("    notifies service {service.id}")
+    if @levels[service] is 1 | 2 {
+      @levels[service] = 2
+      events.push(Event { author, how: by_notice, thing: service, written: 2, now: 2 })
+    }
   }
 
   lines
 }
 
-fn Station.pass(edit self, order: [Wish]) -> List<Text> {
+fn Station.pass(edit self, order: [Wish], edit events: List<Event>) -> List<Text> {
   // For the line of each wish that failed or was blocked, `troubles` says where that began.
   var lines = List<Text>(), troubles = Map<Int, Text>()
   for wish in order {
@@ -221,7 +256,8 @@ fn Station.pass(edit self, order: [Wish]) -> List<Text> {
     if @holds(wish) { continue }
 
     action = action_for(wish.thing, @levels[wish.thing], wish.level)
-    value = if action.starts_with("set ") { " = {wish.level}" } else { "" }
+    verb = action.cut(' ').0
+    value = if verb == "set" { " = {wish.level}" } else { "" }
     title = "{action}{value} (line {wish.line})"
     script = copy (@scripts.get(action) else Script { fails_left: 0, failing: [], working: [] })
     if trouble is some(why) {
@@ -229,9 +265,9 @@ fn Station.pass(edit self, order: [Wish]) -> List<Text> {
     } else if script.fails_left != 0 {
       troubles[wish.line] = "{wish.name()}, which failed"
       if script.fails_left > 0 { @scripts[action].fails_left -= 1 }
-      lines += ["  FAILED to {title}"] + @apply(script.failing)
+      lines += ["  FAILED to {title}"] + @apply(wish, "failed {verb}", script.failing, edit events)
     } else {
-      lines += ["  {title}"] + @repair(wish, script.working)
+      lines += ["  {title}"] + @repair(wish, verb, script.working, edit events)
     }
   }
 
@@ -250,25 +286,65 @@ fn Station.trouble_for(self, wish: Wish, wishes: [Wish], troubles: Map<Int, Text
   none
 }
 
+// Looks back from each repair in a round of a loop to when its wish last held, and blames whatever
+// has gone against the wish since. Only a restart is blamed on a notice.
+fn blame_for(round: [Event]) -> List<Text> {
+  events = round + round
+  var blame = Set<Text>()
+  for at in round.size..events.size {
+    if not events[at].how.starts_with(by_repair) { continue }
+    victim = events[at].author
+    earlier = events[..at].filter(event => event.thing == victim.thing).reversed()
+    is_restart = action_for(victim.thing, earlier[0].now, victim.level).starts_with("restart")
+    for event in earlier {
+      if victim.accepts(event.now) { break }
+      if not victim.accepts(event.written) and (is_restart or event.how != by_notice) {
+        blame.add("{victim.name()} keeps being undone by {event.author.name()}, {event.how}")
+      }
+    }
+  }
+
+  blame.keys().sorted()
+}
+
+// Joins each cause in a verdict to the heading above it.
+fn printed_blame(verdict: Str) -> List<Text> {
+  var headings = List<Text>(), blame = List<Text>()
+  for line in verdict.lines()[1..] {
+    if line.starts_with("    ") {
+      blame.push("{headings[headings.size - 1]} {line.trim()}")
+    } else {
+      headings.push(line.trim())
+    }
+  }
+
+  expect Set.of(headings).size == headings.size
+  expect headings.all(heading => blame.any(cause => cause.starts_with(heading)))
+  blame.sorted()
+}
+
 fn Station.settle(edit self, wishes: [Wish], limit: Int?) -> Prediction {
   var order = List<Wish>(), history = List<Station>(), passes = List<List<Text>>()
   for wish in wishes {
     if not place(wish, wishes, 0, edit order) { return Prediction { exit_code: 2 } }
   }
 
+  var events = List<List<Event>>()
   loop {
     if history.find(self) is some(since) {
       is_fight = passes[since..].any(lines => {
         lines.any(line => line.ends_with(")") and not line.contains("FAILED"))
       })
 
-      return Prediction { exit_code: if is_fight { 3 } else { 1 }, passes, since }
+      blame = blame_for(events[since..].flat_map(of_pass => of_pass))
+      return Prediction { exit_code: if is_fight { 3 } else { 1 }, passes, since, blame }
     }
 
     if limit == passes.size { return Prediction { exit_code: 4, passes } }
 
     history.push(self)
-    lines = @pass(order)
+    events.push([])
+    lines = @pass(order, edit events[passes.size])
     passes.push(if lines.is_empty() { ["  nothing to do"] } else { lines })
     if lines.is_empty() { return Prediction { exit_code: 0, passes } }
   }
@@ -312,6 +388,7 @@ fn check_one_station(edit rng: Rng) -> Text {
     result.stdout.split_text("\n\n").list()[..] else panic("{result.stdout}")
   expect log == predicted.log()
   expect verdict.lines()[0] == predicted.verdict()
+  expect printed_blame(verdict) == predicted.blame
   expect machine == "# The resulting machine\n{station.output_text()}"
   expect scenarios.read_file("after") == station.output_text()
 
@@ -341,12 +418,20 @@ fn check_one_station(edit rng: Rng) -> Text {
 
 // Each seed's stations have to print all of these, or the test would pass without trying them.
 const phrases: List<Text> = [
-  "Settled in", "Stuck:", "Never settles:", "Stopped after", "in a circle", "which failed",
+  "Settled in",
+  "Stuck:",
+  "Never settles:",
+  "Stopped after",
+  "in a circle",
+  "which failed",
   "which was undone",
+  by_repair,
+  by_notice,
+  "whose failed",
 ]
 
 test "the command agrees with the model, and its result holds in a second run" with scenarios {
-  var rng = random.new(each(0..10)), printed = ""
+  var rng = random.new(each(0..25)), printed = ""
   scenarios.run(main.main, autostart: false, () => {
     for _ in 0..400 { printed.add(check_one_station(edit rng)) }
   })

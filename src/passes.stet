@@ -6,11 +6,9 @@ import ./machine_text
 import ./pass { Turn }
 import ./plan { Plan }
 
-pub data StepTurn { step: Size, turn: Turn }
-
-// The passes after `since` would repeat forever. `turns` has each different turn in them that
-// found something wrong or was blocked.
-pub data Loop { since: Int, turns: List<StepTurn> }
+// The passes after `since` would repeat forever. They take the machine from `start` back to itself
+// in `length` passes, and `repaired` has the steps whose repairs succeed on the way.
+pub data Loop { since: Int, length: Int, start: Machine, repaired: Set<Size> }
 
 pub type Ending = settled | looped(Loop) | cut_off
 
@@ -40,8 +38,9 @@ pub fn repeat<E>(
     }
 
     if seen.put(xxh.xxh64(machine_text.render(machine)), passes) is some(since)
-        and loop_of(plan, machine, passes - since) is some(turns) {
-      return Outcome { passes, ending: :looped(Loop { since, turns }) }
+        and loop_of(plan, machine, passes - since) is some(repaired) {
+      cycle = Loop { since, length: passes - since, start: machine, repaired }
+      return Outcome { passes, ending: :looped(cycle) }
     }
 
     if limit == passes { return Outcome { passes, ending: :cut_off } }
@@ -53,17 +52,17 @@ pub fn repeat<E>(
   }
 }
 
-// Returns the turns of the next `length` passes, if they would bring the machine back to this.
-fn loop_of(plan: Plan, start: Machine, length: Int) -> List<StepTurn>? {
-  var machine = copy start, turns = Set<StepTurn>()
+// Returns the steps that the next `length` passes repair, if they bring the machine back to this.
+fn loop_of(plan: Plan, start: Machine, length: Int) -> Set<Size>? {
+  var machine = copy start, repaired = Set<Size>()
   for _ in 0..length {
     for step, turn in pass.run(plan, edit machine) {
-      if turn is not :matched { turns.add(StepTurn { step, turn }) }
+      if turn is :repaired(_) { repaired.add(step) }
     }
   }
 
-  if machine == start { turns.keys().sorted_by(found => found.step) } else { none }
+  if machine == start { repaired } else { none }
 }
 
 // Whether repairs that succeed are being undone. If not, only failures are in the way.
-pub fn Loop.is_fight(self) -> Bool { @turns.any(found => found.turn is :repaired(_)) }
+pub fn Loop.is_fight(self) -> Bool { not @repaired.is_empty() }
