@@ -1,3 +1,5 @@
+import random { Rng }
+import ./items { Item, Kind, State }
 import ./syntax { Mistake }
 
 test "a machine is written in order, without its comments or what's absent" {
@@ -92,4 +94,111 @@ test "a side effect in the wrong form is refused" {
   )
 
   expect parse("after start a\n{lines}") fails Mistake { line: 2, .. }
+}
+
+// Pieces of text that mean something to the format, or that an editor or a terminal treats oddly.
+const odd_pieces: List<Text> = [
+  " ",
+  "\t",
+  "\n",
+  "\r",
+  "\r\n",
+  "=",
+  "#",
+  "|",
+  "\"",
+  "\\",
+  `\n`,
+  `\u{41}`,
+  "/",
+  ".",
+  "a",
+  "2",
+  "ö",
+  "\u{0}",
+  "\u{b}",
+  "\u{1b}",
+  "\u{85}",
+  "\u{a0}",
+  "\u{2028}",
+  "\u{202e}",
+  "\u{feff}",
+  "absent",
+  "running",
+  "always",
+  "once",
+  "times",
+  "leaves",
+  "fail",
+  "\nafter start a\n",
+]
+
+fn any_text(edit rng: Rng, pieces: [Text]) -> Text {
+  List.filled_by(rng.below(4), _ => pieces[rng.below(pieces.size)]).join("")
+}
+
+// Any name that the format allows.
+fn any_name(edit rng: Rng, pieces: [Text], kind: Kind) -> Text {
+  loop {
+    name = any_text(edit rng, pieces)
+    if kind is not :file and not name.is_empty() { return name }
+    if name.split('/').all(part => part is not "" | "." | "..") { return "/{name}" }
+  }
+}
+
+fn any_fact(edit rng: Rng, pieces: [Text]) -> Fact {
+  kind = Kind.all[rng.below(Kind.all.size)]
+  text = any_text(edit rng, pieces)
+  states: List<State> = if kind is :service {
+    [:stopped, :running, :stale]
+  } else {
+    [:absent, :text(text), :text("{text}\n")]
+  }
+
+  Fact { item: Item { kind, name: any_name(edit rng, pieces, kind) }, state: states[rng.below(3)] }
+}
+
+fn any_facts(edit rng: Rng, pieces: [Text]) -> List<Fact> {
+  List.filled_by(rng.below(5), _ => any_fact(edit rng, pieces))
+}
+
+fn any_action(edit rng: Rng, pieces: [Text]) -> Action {
+  verb = Verb.all[rng.below(Verb.all.size)]
+  Action { verb, name: any_name(edit rng, pieces, verb.kind) }
+}
+
+fn any_machine(edit rng: Rng, pieces: [Text]) -> Machine {
+  var machine = Machine {}
+  for fact in any_facts(edit rng, pieces) { machine.put(fact.item, fact.state) }
+
+  counts: List<Times?> = [none, 1, 2, 1000, Int.max_value()]
+  for _ in 0..rng.below(3) {
+    action = any_action(edit rng, pieces)
+    machine.failures[action] = Failure {
+      times: counts[rng.below(counts.size)],
+      reason: any_text(edit rng, pieces),
+      leaves: any_facts(edit rng, pieces),
+    }
+  }
+
+  for _ in 0..rng.below(3) {
+    action = any_action(edit rng, pieces)
+    machine.side_effects[action] = any_facts(edit rng, pieces)
+  }
+
+  machine
+}
+
+test "any machine reads back the same, and is safe to print" (seed: Int, other_piece: Text) {
+  var rng = random.new(seed)
+  pieces = odd_pieces + [other_piece]
+  for _ in 0..100 {
+    machine = any_machine(edit rng, pieces)
+    text = render(machine)
+    expect parse(text) == machine
+    expect text.chars.all(c => c is '\n' | '\t' or not c.is_unsafe_to_print())
+
+    // Its Maps are now in another order. A loop is only noticed if that leaves the text the same.
+    expect render(parse(text)) == text
+  }
 }
