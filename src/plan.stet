@@ -23,6 +23,8 @@ spec fn is_in_order(step: Step, at: Int, step_count: Int) -> Bool {
 
 // The passes' proofs rest on this check, and not on how the steps were sorted.
 fn checked(take steps: List<Step>) -> Plan? {
+  claim if result is some(plan) { plan.steps == steps }
+
   var facts = Set<Fact>()
   for at, step in steps {
     invariant every done in 0..at { facts.has(steps[done].fact) }
@@ -35,24 +37,148 @@ fn checked(take steps: List<Step>) -> Plan? {
   Plan { steps }
 }
 
+spec fn names(references: [Reference], item: Item) -> Bool {
+  any reference in references { reference.item == item }
+}
+
+spec fn says_requires(declarations: [Declaration], fact: Fact, item: Item) -> Bool {
+  any declaration in declarations {
+    declaration.fact == fact and names(declaration.requires, item)
+  }
+}
+
+spec fn says_notifies(declarations: [Declaration], fact: Fact, item: Item) -> Bool {
+  any declaration in declarations {
+    declaration.fact == fact and names(declaration.notifies, item)
+  }
+}
+
+spec fn declares(declarations: [Declaration], fact: Fact, line: Int) -> Bool {
+  any declaration in declarations { declaration.fact == fact and declaration.line == line }
+}
+
 // Keeps the written order, except that what a declaration waits for is moved ahead of it.
 pub fn Plan.of(declarations: [Declaration]) -> Plan {
+  // No declaration is lost, and no step is made up.
+  claim if succeeds {
+    every declaration in declarations {
+      any step in result.steps { step.fact == declaration.fact }
+    }
+  }
+
+  claim if succeeds {
+    every step in result.steps { declares(declarations, step.fact, step.line) }
+  }
+
+  // One step requires or notifies another exactly when a declaration says so.
+  claim if succeeds {
+    every step in result.steps {
+      every at, other in result.steps {
+        step.requires.has(at) == says_requires(declarations, step.fact, other.fact.item)
+          and step.notifies.has(at) == says_notifies(declarations, step.fact, other.fact.item)
+      }
+    }
+  }
+
+  // No clause is dropped for naming something that isn't declared.
+  claim if succeeds {
+    every declaration in declarations {
+      every reference in declaration.requires + declaration.notifies {
+        any step in result.steps { step.fact.item == reference.item }
+      }
+    }
+  }
+
   written = linked(merged(declarations))
   order = waits(written).reverse_toposort() catch cycle { fail circle(written, cycle.nodes) }
+  plan = checked(reordered(written, order))
+    else panic("the steps are sorted, and those that agree are merged")
 
-  var positions = List.filled(written.size, Size(0))
-  for position, index in order { positions[index] = position }
+  spec kept = merged(declarations)
+  prove every at, step in plan.steps { step.fact == kept[order[at]].fact }
+  prove every at, index in order {
+    every other in 0..at { order[other] != index }
+  }
 
-  steps = order.map(index => {
-    step = written[index]
+  prove is_ordering(order, written.size)
+  prove every one in kept {
+    any step in plan.steps { step.fact == one.fact }
+  }
+
+  prove every at, step in plan.steps {
+    every other in 0..plan.steps.size {
+      step.requires.has(other) == names(kept[order[at]].requires, plan.steps[other].fact.item)
+        and step.notifies.has(other) == names(kept[order[at]].notifies, plan.steps[other].fact.item)
+    }
+  }
+
+  prove every declaration in declarations {
+    every reference in declaration.requires {
+      any one in kept { names(one.requires, reference.item) }
+    }
+  }
+
+  prove every declaration in declarations {
+    every reference in declaration.notifies {
+      any one in kept { names(one.notifies, reference.item) }
+    }
+  }
+
+  plan
+}
+
+// Whether `order` has each number below `count`, and none twice.
+spec fn is_ordering(order: [u32], count: Int) -> Bool {
+  (every index in 0..count {
+    any at in 0..order.size { Int(order[at]) == index }
+  })
+    and every at, index in order {
+      every other in 0..at { order[other] != index }
+    }
+}
+
+fn reordered(steps: [Step], order: [u32]) -> List<Step> {
+  claim result.size == order.size
+  claim every at, index in order {
+    index < steps.size
+      and result[at].fact == steps[index].fact
+      and result[at].line == steps[index].line
+  }
+
+  claim if is_ordering(order, steps.size) {
+    every at, index in order {
+      every other in 0..order.size {
+        result[at].requires.has(other) == steps[index].requires.has(order[other])
+          and result[at].notifies.has(other) == steps[index].notifies.has(order[other])
+      }
+    }
+  }
+
+  var positions = List.filled(steps.size, Size(0))
+  for position, index in order {
+    invariant every done in 0..position {
+      order[done] < steps.size
+        and positions[order[done]] < position
+        and order[positions[order[done]]] == order[done]
+    }
+
+    positions[index] = position
+  }
+
+  prove if is_ordering(order, steps.size) {
+    every index in 0..steps.size {
+      every at in 0..order.size { (positions[index] == at) == (Int(order[at]) == index) }
+    }
+  }
+
+  order.map(index => {
+    step = steps[index]
     Step {
       ..step,
       requires: step.requires.map(other => positions[other]),
       notifies: step.notifies.map(other => positions[other]),
     }
   })
-
-  checked(steps) else panic("the steps are sorted, and those that agree are merged")
 }
 
 // Names each service once, even one that has two declarations.
@@ -60,10 +186,29 @@ pub fn Plan.notified_by(self, step: Step) -> Set<Item> {
   Set.of(step.notifies.map(service => @steps[service].fact.item))
 }
 
+// Whether `kept` has the clauses of all the declarations of its fact, and no others.
+spec fn is_merger(kept: Declaration, declarations: [Declaration]) -> Bool {
+  declares(declarations, kept.fact, kept.line) and every item: Item {
+    names(kept.requires, item) == says_requires(declarations, kept.fact, item)
+      and names(kept.notifies, item) == says_notifies(declarations, kept.fact, item)
+  }
+}
+
 // Declarations of the same fact become one, or a failing repair would be tried once for each.
 fn merged(declarations: [Declaration]) -> List<Declaration> {
+  claim every declaration in declarations {
+    any kept in result { kept.fact == declaration.fact }
+  }
+
+  claim every kept in result { is_merger(kept, declarations) }
+
   var by_fact = Map<Fact, Declaration>()
-  for declaration in declarations {
+  for at, declaration in declarations {
+    invariant every done in declarations[..at] { by_fact.has(done.fact) }
+    invariant every fact, kept in by_fact {
+      kept.fact == fact and is_merger(kept, declarations[..at])
+    }
+
     if edit by_fact.get(declaration.fact) is some(first) {
       first.requires.extend(declaration.requires)
       first.notifies.extend(declaration.notifies)
@@ -75,10 +220,46 @@ fn merged(declarations: [Declaration]) -> List<Declaration> {
   by_fact.values()
 }
 
+// Whether each reference names something that's declared, and `indexes` has just those
+// declarations.
+spec fn resolves(references: [Reference], indexes: [Size], declarations: [Declaration]) -> Bool {
+  (every index in indexes { index < declarations.size })
+    and (every index, other in declarations {
+      indexes.has(index) == names(references, other.fact.item)
+    })
+    and every reference in references {
+      any other in declarations { other.fact.item == reference.item }
+    }
+}
+
 fn linked(declarations: [Declaration]) -> List<Step> {
+  claim if succeeds {
+    result.size == declarations.size and every at, declaration in declarations {
+      result[at].fact == declaration.fact
+        and result[at].line == declaration.line
+        and resolves(declaration.requires, result[at].requires, declarations)
+        and resolves(declaration.notifies, result[at].notifies, declarations)
+    }
+  }
+
   var by_item = Map<Item, List<Size>>()
   for index, declaration in declarations {
+    invariant every item, indexes in by_item {
+      indexes.size > 0
+        and every done in indexes { done < index and declarations[done].fact.item == item }
+    }
+
+    invariant every done in 0..index {
+      by_item.get(declarations[done].fact.item) is some(indexes) and indexes.has(done)
+    }
+
     by_item.get_or_insert(declaration.fact.item, []).push(index)
+  }
+
+  prove every item, indexes in by_item {
+    (any other in declarations { other.fact.item == item }) and every index: Size {
+      indexes.has(index) == (index < declarations.size and declarations[index].fact.item == item)
+    }
   }
 
   declarations.map(declaration => Step {
@@ -91,6 +272,15 @@ fn linked(declarations: [Declaration]) -> List<Step> {
 
 // A reference to an item stands for every declaration of it.
 fn resolved(references: [Reference], by_item: Map<Item, List<Size>>) -> List<Size> {
+  claim succeeds == every reference in references { by_item.has(reference.item) }
+  claim if succeeds {
+    every index: Size {
+      result.has(index) == any reference in references {
+        by_item.get(reference.item) is some(declared) and declared.has(index)
+      }
+    }
+  }
+
   var indexes = Set<Size>()
   for reference in references {
     declared = by_item.get(reference.item) else fail Mistake {
