@@ -37,12 +37,28 @@ pub fn Machine.notify(edit self, service: Item) {
 }
 
 // Starting a service that's already up isn't a restart, so one that's due stays due.
+pub spec fn after_leaving(facts: [Fact], item: Item, before: State) -> State {
+  claim if every fact in facts { fact.item != item } { result == before }
+
+  last = facts.last() else return before
+  state = after_leaving(facts[..facts.size - 1], item, before)
+  if last.item != item or (last.state is :running and state is :stale) { state } else { last.state }
+}
+
 pub fn Machine.leave(edit self, facts: [Fact]) {
+  claim every item: Item {
+    @state_of(item) == after_leaving(facts, item, (old self).state_of(item))
+  }
+
   claim every item: Item {
     if every fact in facts { fact.item != item } { @state_of(item) == (old self).state_of(item) }
   }
 
-  for fact in facts {
+  for at, fact in facts {
+    invariant every item: Item {
+      @state_of(item) == after_leaving(facts[..at], item, (old self).state_of(item))
+    }
+
     if fact.state is :running and @state_of(fact.item) is :stale { continue }
     @put(fact.item, fact.state)
   }

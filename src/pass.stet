@@ -1,8 +1,9 @@
 // One pass over a plan, in which each declaration has one turn.
 
-import ./items { Action, Fact, Item, State }
+import ./items { Action, Fact, Item }
 import ./machine { Machine }
 import ./plan { Plan, Step }
+import ./replay
 
 // An action that was tried, and what the machine's script made it leave behind.
 pub data Attempt { action: Action, leaves: List<Fact> }
@@ -49,6 +50,11 @@ pub fn run(plan: Plan, edit machine: Machine) -> List<Turn> {
   claim (every turn in result { turn is :matched }) == is_settled(plan, old machine)
   claim if is_settled(plan, old machine) { identical(machine, old machine) }
 
+  // The items are what the turns made them.
+  claim every item: Item {
+    machine.state_of(item) == replay.after_turns(plan, result, item, (old machine).state_of(item))
+  }
+
   // No service is restarted twice, even counting restarts that fail.
   claim every name: Text {
     every at, turn in result {
@@ -79,6 +85,10 @@ pub fn run(plan: Plan, edit machine: Machine) -> List<Turn> {
 
   var turns = List<Turn>()
   for step in plan.steps {
+    invariant every item: Item {
+      machine.state_of(item) == replay.after_turns(plan, turns, item, (old machine).state_of(item))
+    }
+
     invariant every name: Text {
       every at, turn in turns {
         if restarts(turn, name) { plan.steps[at].fact == running(name) }
@@ -107,12 +117,6 @@ pub fn run(plan: Plan, edit machine: Machine) -> List<Turn> {
   turns
 }
 
-spec fn after_repair(plan: Plan, step: Step, item: Item, before: State) -> State {
-  state = if item == step.fact.item { step.fact.state } else { before }
-  is_notified = any service in step.notifies { plan.steps.get(service)?.fact.item == item }
-  if is_notified and state is :running { :stale } else { state }
-}
-
 fn take_turn(plan: Plan, step: Step, earlier: [Turn], edit machine: Machine) -> Turn {
   proved require every required in step.requires { required < earlier.size <= plan.steps.size }
 
@@ -139,17 +143,10 @@ fn take_turn(plan: Plan, step: Step, earlier: [Turn], edit machine: Machine) -> 
 
   claim if tried(result) is none { identical(machine, old machine) }
 
-  // Apart from what the script does, a repair sets its own item and makes the running services that
-  // it notifies stale. Nothing else changes an item, so a restart stays due until a repair.
+  // The turn accounts for every change to an item.
   claim every item: Item {
-    if not disturbs(result, item) {
-      machine.state_of(item)
-        == if result is :repaired(_) {
-          after_repair(plan, step, item, (old machine).state_of(item))
-        } else {
-          (old machine).state_of(item)
-        }
-    }
+    machine.state_of(item)
+      == replay.after_turn(plan, step, result, item, (old machine).state_of(item))
   }
 
   needed = step.fact.repair(machine.state_of(step.fact.item))

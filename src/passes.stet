@@ -1,10 +1,12 @@
 // Repeats passes until the machine settles, or until it's certain that it never will.
 
 import xxh
+import ./items { Item }
 import ./machine { Machine }
 import ./machine_text
 import ./pass { Turn }
 import ./plan { Plan }
+import ./replay
 
 // The passes after `since` would repeat forever. They take the machine from `start` back to itself
 // in `length` passes, and `repaired` has the steps whose repairs succeed on the way.
@@ -12,9 +14,13 @@ pub data Loop { since: Int, length: Int, start: Machine, repaired: Set<Size> }
 
 pub type Ending = settled | looped(Loop) | cut_off
 
-pub data Outcome { passes: Int, ending: Ending }
+// `history` has the turns of each pass.
+pub data Outcome { passes: Int, ending: Ending, history: ProofOnly<List<List<Turn>>> }
 
 pub type Limit = Int where it >= 1
+
+// Claims can't name the calls of `show` itself.
+fn show_pass<E>(number: Int, turns: [Turn], show: fn(Int, [Turn]) fails E) { show(number, turns) }
 
 // Calls `show` with each pass's number and turns, as it's made.
 pub fn repeat<E>(
@@ -29,26 +35,55 @@ pub fn repeat<E>(
     result.ending is :settled and result.passes == 1 and identical(machine, old machine)
   }
 
+  // The history is just what was shown, in order.
+  claim before show_pass(number, _, _) { number == show_pass.calls.size + 1 }
+  claim if succeeds {
+    result.history.size == result.passes
+      and show_pass.calls.size == result.passes
+      and every show_pass(number, turns, _) returned _ { result.history.get(number - 1) == turns }
+  }
+
+  // The items are what those passes made them.
+  claim if succeeds {
+    every item: Item {
+      machine.state_of(item)
+        == replay.after_passes(plan, result.history, item, (old machine).state_of(item))
+    }
+  }
+
   // A pass depends only on the machine, so one that comes back has entered a loop. Keeping just a
   // hash of each saves memory, and `loop_of` makes sure of a match.
   var seen = Map<u64, Int>(), passes = 0
+  spec var history = List<List<Turn>>()
   loop {
     invariant if pass.is_settled(plan, old machine) {
       passes == 0 and seen.is_empty() and identical(machine, old machine)
     }
 
+    invariant history.size == passes and show_pass.calls.size == passes
+    invariant every show_pass(number, turns, _) returned _ { history.get(number - 1) == turns }
+    invariant every item: Item {
+      machine.state_of(item)
+        == replay.after_passes(plan, history, item, (old machine).state_of(item))
+    }
+
     if seen.put(xxh.xxh64(machine_text.render(machine)), passes) is some(since)
         and loop_of(plan, machine, passes - since) is some(repaired) {
       cycle = Loop { since, length: passes - since, start: machine, repaired }
-      return Outcome { passes, ending: :looped(cycle) }
+      return Outcome { passes, ending: :looped(cycle), history: proof_only(history) }
     }
 
-    if limit == passes { return Outcome { passes, ending: :cut_off } }
+    if limit == passes {
+      return Outcome { passes, ending: :cut_off, history: proof_only(history) }
+    }
 
     turns = pass.run(plan, edit machine)
     passes += 1
-    show(passes, turns)
-    if turns.all(turn => turn is :matched) { return Outcome { passes, ending: :settled } }
+    spec history += [turns]
+    show_pass(passes, turns, show)
+    if turns.all(turn => turn is :matched) {
+      return Outcome { passes, ending: :settled, history: proof_only(history) }
+    }
   }
 }
 
