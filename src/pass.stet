@@ -1,6 +1,6 @@
 // One pass over a plan, in which each declaration has one turn.
 
-import ./items { Action, Fact, Item }
+import ./items { Action, Fact, Item, State }
 import ./machine { Machine }
 import ./plan { Plan, Step }
 import ./replay
@@ -42,6 +42,25 @@ spec fn disturbs(turn: Turn, item: Item) -> Bool {
   tried(turn) is some(attempt) and any fact in attempt.leaves { fact.item == item }
 }
 
+// Whether one of these turns repairs the item, or has the script leave it in some state.
+pub spec fn touches(plan: Plan, turns: [Turn], item: Item) -> Bool {
+  any at, turn in turns {
+    disturbs(turn, item) or (turn is :repaired(_) and plan.steps.get(at)?.fact.item == item)
+  }
+}
+
+// Whether a service that was in the state `before` needs a restart, already or because of these
+// turns.
+pub spec fn needs_restart(plan: Plan, turns: [Turn], service: Item, before: State) -> Bool {
+  is_notified = any at, turn in turns {
+    turn is :repaired(_)
+      and plan.steps.get(at) is some(step)
+      and replay.notifies(plan, step, service)
+  }
+
+  before is :stale or (before is :running and is_notified)
+}
+
 // Returns each step's turn, in the plan's order.
 pub fn run(plan: Plan, edit machine: Machine) -> List<Turn> {
   claim result.size == plan.steps.size
@@ -73,6 +92,14 @@ pub fn run(plan: Plan, edit machine: Machine) -> List<Turn> {
           and not any turn in result[..service] { disturbs(turn, plan.steps[service].fact.item) } {
         result[service] is not :matched
       }
+    }
+  }
+
+  // A restart stays due until the service is repaired, or the script says otherwise.
+  claim every service: Item {
+    if needs_restart(plan, result, service, (old machine).state_of(service))
+        and not touches(plan, result, service) {
+      machine.state_of(service) is :stale
     }
   }
 
@@ -108,6 +135,14 @@ pub fn run(plan: Plan, edit machine: Machine) -> List<Turn> {
             machine.state_of(plan.steps[service].fact.item) is not :running
           }
         }
+      }
+    }
+
+    invariant every service: Item {
+      if not touches(plan, turns, service) {
+        before = (old machine).state_of(service)
+        machine.state_of(service)
+          == if needs_restart(plan, turns, service, before) { :stale } else { before }
       }
     }
 

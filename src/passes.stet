@@ -1,7 +1,7 @@
 // Repeats passes until the machine settles, or until it's certain that it never will.
 
 import xxh
-import ./items { Item }
+import ./items { Item, State }
 import ./machine { Machine }
 import ./machine_text
 import ./pass { Turn }
@@ -18,6 +18,25 @@ pub type Ending = settled | looped(Loop) | cut_off
 pub data Outcome { passes: Int, ending: Ending, history: ProofOnly<List<List<Turn>>> }
 
 pub type Limit = Int where it >= 1
+
+// Whether the service needed a restart in the pass at `since`, and hasn't been touched from then
+// on.
+spec fn awaits_restart(
+  plan: Plan,
+  history: [List<Turn>],
+  since: Int,
+  service: Item,
+  first: State,
+) -> Bool {
+  history.get(since) is some(turns)
+    and pass.needs_restart(
+      plan,
+      turns,
+      service,
+      replay.after_passes(plan, history[..since], service, first),
+    )
+    and every later in since..history.size { not pass.touches(plan, history[later], service) }
+}
 
 // Claims can't name the calls of `show` itself.
 fn show_pass<E>(number: Int, turns: [Turn], show: fn(Int, [Turn]) fails E) { show(number, turns) }
@@ -51,6 +70,17 @@ pub fn repeat<E>(
     }
   }
 
+  // However the run ends, a restart that hasn't been made is still due.
+  claim if succeeds {
+    every service: Item {
+      every since in 0..result.passes {
+        if awaits_restart(plan, result.history, since, service, (old machine).state_of(service)) {
+          machine.state_of(service) is :stale
+        }
+      }
+    }
+  }
+
   // A pass depends only on the machine, so one that comes back has entered a loop. Keeping just a
   // hash of each saves memory, and `loop_of` makes sure of a match.
   var seen = Map<u64, Int>(), passes = 0
@@ -65,6 +95,14 @@ pub fn repeat<E>(
     invariant every item: Item {
       machine.state_of(item)
         == replay.after_passes(plan, history, item, (old machine).state_of(item))
+    }
+
+    invariant every service: Item {
+      every since in 0..passes {
+        if awaits_restart(plan, history, since, service, (old machine).state_of(service)) {
+          machine.state_of(service) is :stale
+        }
+      }
     }
 
     if seen.put(xxh.xxh64(machine_text.render(machine)), passes) is some(since)
