@@ -66,6 +66,24 @@ pub fn Machine.leave(edit self, facts: [Fact]) {
 
 // Returns the failure that's scripted for this action, and counts it off.
 pub fn Machine.use_failure(edit self, action: Action) -> Failure? {
+  claim result == (old @failures).get(action)
+  claim every other: Action {
+    other == action or @failures.get(other) == (old @failures).get(other)
+  }
+
+  claim match (result, @failures.get(action)) {
+    (none, left) => left is none
+    (some(used), none) => used.times == 1
+    (some(used), some(left)) => {
+      left == Failure { ..used, times: left.times }
+        and if used.times is some(times) {
+          left.times is some(fewer) and fewer == times - 1
+        } else {
+          left.times is none
+        }
+    }
+  }
+
   failure = try @failures.get(action)
   match failure.times {
     none => {}
@@ -74,4 +92,13 @@ pub fn Machine.use_failure(edit self, action: Action) -> Failure? {
   }
 
   failure
+}
+
+// Whether `later` has the script of `first`, but for failures that have been counted off.
+pub spec fn keeps_script(first: Machine, later: Machine) -> Bool {
+  identical(later.side_effects, first.side_effects) and every action: Action {
+    if later.failures.get(action) is some(failure) {
+      first.failures.get(action)?.leaves == failure.leaves
+    }
+  }
 }

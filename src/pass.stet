@@ -1,7 +1,7 @@
 // One pass over a plan, in which each declaration has one turn.
 
 import ./items { Action, Fact, Item, State }
-import ./machine { Machine }
+import ./machine { Machine, keeps_script }
 import ./plan { Plan, Step }
 import ./replay
 
@@ -61,6 +61,39 @@ pub spec fn needs_restart(plan: Plan, turns: [Turn], service: Item, before: Stat
   before is :stale or (before is :running and is_notified)
 }
 
+// Whether a failure, and whatever an action leaves behind, come from the machine's script.
+pub spec fn is_scripted(turn: Turn, machine: Machine) -> Bool {
+  match turn {
+    :repaired(attempt) => attempt.leaves == (machine.side_effects.get(attempt.action) else [])
+    :failed(attempt, _) => machine.failures.get(attempt.action)?.leaves == attempt.leaves
+    :matched | :blocked(_, _) => true
+  }
+}
+
+// The state of an item after the first turns of a pass over the machine `start`.
+spec fn state_after(plan: Plan, earlier: [Turn], start: Machine, item: Item) -> State {
+  replay.after_turns(plan, earlier, item, start.state_of(item))
+}
+
+// Whether the step `required` went through in the turns so far, and still holds after them.
+spec fn is_met(plan: Plan, earlier: [Turn], start: Machine, required: Int) -> Bool {
+  earlier.get(required) is some(turn)
+    and not went_wrong(turn)
+    and plan.steps.get(required) is some(step)
+    and items.satisfies(state_after(plan, earlier, start, step.fact.item), step.fact.state)
+}
+
+// A step is blocked by what it requires, and by nothing else. One that isn't blocked tries the
+// repair that it needs.
+spec fn is_fair(plan: Plan, earlier: [Turn], start: Machine, step: Step, turn: Turn) -> Bool {
+  if every required in step.requires { is_met(plan, earlier, start, required) } {
+    turn is not :blocked(_, _)
+      and tried(turn)?.action == step.fact.repair(state_after(plan, earlier, start, step.fact.item))
+  } else {
+    turn is :blocked(_, _)
+  }
+}
+
 // Returns each step's turn, in the plan's order.
 pub fn run(plan: Plan, edit machine: Machine) -> List<Turn> {
   claim result.size == plan.steps.size
@@ -110,6 +143,14 @@ pub fn run(plan: Plan, edit machine: Machine) -> List<Turn> {
     }
   }
 
+  // Nothing else is held up, and nothing goes wrong unless the script says so.
+  claim every at, turn in result {
+    is_fair(plan, result[..at], old machine, plan.steps[at], turn)
+  }
+
+  claim every turn in result { is_scripted(turn, old machine) }
+  claim keeps_script(old machine, machine)
+
   var turns = List<Turn>()
   for step in plan.steps {
     invariant every item: Item {
@@ -146,6 +187,13 @@ pub fn run(plan: Plan, edit machine: Machine) -> List<Turn> {
       }
     }
 
+    invariant every at, turn in turns {
+      is_fair(plan, turns[..at], old machine, plan.steps[at], turn)
+    }
+
+    invariant every turn in turns { is_scripted(turn, old machine) }
+    invariant keeps_script(old machine, machine)
+
     turns.push(take_turn(plan, step, turns, edit machine))
   }
 
@@ -169,13 +217,8 @@ fn take_turn(plan: Plan, step: Step, earlier: [Turn], edit machine: Machine) -> 
     (result is :failed(_, _)) == (old machine).failures.has(attempt.action)
   }
 
-  // What it leaves behind comes from the script.
-  claim match result {
-    :repaired(attempt) => attempt.leaves == ((old machine).side_effects.get(attempt.action) else [])
-    :failed(attempt, _) => (old machine).failures.get(attempt.action)?.leaves == attempt.leaves
-    :matched | :blocked(_, _) => true
-  }
-
+  claim is_scripted(result, old machine)
+  claim keeps_script(old machine, machine)
   claim if tried(result) is none { identical(machine, old machine) }
 
   // The turn accounts for every change to an item.
