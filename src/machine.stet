@@ -102,3 +102,14 @@ pub spec fn keeps_script(first: Machine, later: Machine) -> Bool {
     }
   }
 }
+
+// Whether the script fails no action on this item, and has no `leaves` line for it.
+pub spec fn spares(machine: Machine, item: Item) -> Bool {
+  every action: Action {
+    (every fact in machine.side_effects.get(action) else [] { fact.item != item })
+      and if machine.failures.get(action) is some(failure) {
+        item != Item { kind: action.verb.kind, name: action.name }
+          and every fact in failure.leaves { fact.item != item }
+      }
+  }
+}

@@ -1,7 +1,7 @@
 // One pass over a plan, in which each declaration has one turn.
 
 import ./items { Action, Fact, Item, State }
-import ./machine { Machine, keeps_script }
+import ./machine { Machine, keeps_script, spares }
 import ./plan { Plan, Step }
 import ./replay
 
@@ -94,6 +94,17 @@ spec fn is_fair(plan: Plan, earlier: [Turn], start: Machine, step: Step, turn: T
   }
 }
 
+// Whether the script spares the step at `at`, no other step disagrees with it, and the same goes
+// for all that it requires.
+pub spec fn is_unaffected(plan: Plan, machine: Machine, at: Int) -> Bool {
+  decreases at
+
+  step = plan.steps.get(at) else return false
+  spares(machine, step.fact.item)
+    and (every index, other in plan.steps { index == at or other.fact.item != step.fact.item })
+    and every required in step.requires { is_unaffected(plan, machine, required) }
+}
+
 // Returns each step's turn, in the plan's order.
 pub fn run(plan: Plan, edit machine: Machine) -> List<Turn> {
   claim result.size == plan.steps.size
@@ -151,6 +162,11 @@ pub fn run(plan: Plan, edit machine: Machine) -> List<Turn> {
   claim every turn in result { is_scripted(turn, old machine) }
   claim keeps_script(old machine, machine)
 
+  // Whatever fails elsewhere, one pass makes an unaffected declaration true.
+  claim every at, step in plan.steps {
+    if is_unaffected(plan, old machine, at) { machine.has(step.fact) }
+  }
+
   var turns = List<Turn>()
   for step in plan.steps {
     invariant every item: Item {
@@ -193,6 +209,12 @@ pub fn run(plan: Plan, edit machine: Machine) -> List<Turn> {
 
     invariant every turn in turns { is_scripted(turn, old machine) }
     invariant keeps_script(old machine, machine)
+
+    invariant every at, turn in turns {
+      if is_unaffected(plan, old machine, at) {
+        machine.has(plan.steps[at].fact) and not went_wrong(turn)
+      }
+    }
 
     turns.push(take_turn(plan, step, turns, edit machine))
   }

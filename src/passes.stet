@@ -2,7 +2,7 @@
 
 import xxh
 import ./items { Item, State }
-import ./machine { Machine }
+import ./machine { Machine, keeps_script, spares }
 import ./machine_text
 import ./pass { Turn }
 import ./plan { Plan }
@@ -36,6 +36,19 @@ spec fn awaits_restart(
       replay.after_passes(plan, history[..since], service, first),
     )
     and every later in since..history.size { not pass.touches(plan, history[later], service) }
+}
+
+proof fn stays_unaffected(plan: Plan, first: Machine, later: Machine, at: Int) {
+  require keeps_script(first, later)
+  claim if pass.is_unaffected(plan, first, at) { pass.is_unaffected(plan, later, at) }
+  decreases at
+
+  if plan.steps.get(at) is some(step) and pass.is_unaffected(plan, first, at) {
+    prove spares(later, step.fact.item)
+    prove every required in step.requires { pass.is_unaffected(plan, later, required) } by {
+      stays_unaffected(plan, first, later, required)
+    }
+  }
 }
 
 // Claims can't name the calls of `show` itself.
@@ -81,6 +94,13 @@ pub fn repeat<E>(
     }
   }
 
+  // However the run ends, and whatever fails elsewhere, an unaffected declaration is true.
+  claim if succeeds {
+    every at, step in plan.steps {
+      if pass.is_unaffected(plan, old machine, at) { machine.has(step.fact) }
+    }
+  }
+
   // A pass depends only on the machine, so one that comes back has entered a loop. Keeping just a
   // hash of each saves memory, and `loop_of` makes sure of a match.
   var seen = Map<u64, Int>(), passes = 0
@@ -105,6 +125,15 @@ pub fn repeat<E>(
       }
     }
 
+    invariant keeps_script(old machine, machine)
+    invariant if passes == 0 {
+      seen.is_empty()
+    } else {
+      every at, step in plan.steps {
+        if pass.is_unaffected(plan, old machine, at) { machine.has(step.fact) }
+      }
+    }
+
     if seen.put(xxh.xxh64(machine_text.render(machine)), passes) is some(since)
         and loop_of(plan, machine, passes - since) is some(repaired) {
       cycle = Loop { since, length: passes - since, start: machine, repaired }
@@ -113,6 +142,12 @@ pub fn repeat<E>(
 
     if limit == passes {
       return Outcome { passes, ending: :cut_off, history: proof_only(history) }
+    }
+
+    prove every at in 0..plan.steps.size {
+      if pass.is_unaffected(plan, old machine, at) { pass.is_unaffected(plan, machine, at) }
+    } by {
+      stays_unaffected(plan, old machine, machine, at)
     }
 
     turns = pass.run(plan, edit machine)
