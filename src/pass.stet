@@ -94,6 +94,17 @@ spec fn is_fair(plan: Plan, earlier: [Turn], start: Machine, step: Step, turn: T
   }
 }
 
+// Whether `by` is a requirement of the step that isn't met, or is what one of them was blocked by.
+spec fn is_origin(plan: Plan, earlier: [Turn], start: Machine, step: Step, by: Int) -> Bool {
+  any required in step.requires {
+    if earlier.get(required) is some(:blocked(first, _)) {
+      first == by
+    } else {
+      required == by and not is_met(plan, earlier, start, required)
+    }
+  }
+}
+
 // Whether the script spares the step at `at`, no other step disagrees with it, and the same goes
 // for all that it requires.
 pub spec fn is_unaffected(plan: Plan, machine: Machine, at: Int) -> Bool {
@@ -162,6 +173,13 @@ pub fn run(plan: Plan, edit machine: Machine) -> List<Turn> {
   claim every turn in result { is_scripted(turn, old machine) }
   claim keeps_script(old machine, machine)
 
+  // A block names the step where the trouble began.
+  claim every at, turn in result {
+    if turn is :blocked(by, _) {
+      is_origin(plan, result[..at], old machine, plan.steps[at], by)
+    }
+  }
+
   // Whatever fails elsewhere, one pass makes an unaffected declaration true.
   claim every at, step in plan.steps {
     if is_unaffected(plan, old machine, at) { machine.has(step.fact) }
@@ -216,6 +234,12 @@ pub fn run(plan: Plan, edit machine: Machine) -> List<Turn> {
       }
     }
 
+    invariant every at, turn in turns {
+      if turn is :blocked(by, _) {
+        is_origin(plan, turns[..at], old machine, plan.steps[at], by)
+      }
+    }
+
     turns.push(take_turn(plan, step, turns, edit machine))
   }
 
@@ -228,6 +252,17 @@ fn take_turn(plan: Plan, step: Step, earlier: [Turn], edit machine: Machine) -> 
   // A step is blocked by what it requires, and by nothing else.
   claim (result is :blocked(_, _)) == any required in step.requires {
     went_wrong(earlier[required]) or not (old machine).has(plan.steps[required].fact)
+  }
+
+  claim if result is :blocked(by, _) {
+    any required in step.requires {
+      if earlier[required] is :blocked(first, _) {
+        first == by
+      } else {
+        required == by
+          and (went_wrong(earlier[required]) or not (old machine).has(plan.steps[required].fact))
+      }
+    }
   }
 
   // One that isn't blocked tries the repair that it needs, which fails only if the script says so.
