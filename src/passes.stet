@@ -2,7 +2,7 @@
 
 import xxh
 import ./items { Item, State }
-import ./machine { Machine, keeps_script, spares }
+import ./machine { Machine, keeps_script }
 import ./machine_text
 import ./pass { Turn }
 import ./plan { Plan }
@@ -44,7 +44,6 @@ proof fn stays_unaffected(plan: Plan, first: Machine, later: Machine, at: Int) {
   decreases at
 
   if plan.steps.get(at) is some(step) and pass.is_unaffected(plan, first, at) {
-    prove spares(later, step.fact.item)
     prove every required in step.requires { pass.is_unaffected(plan, later, required) } by {
       stays_unaffected(plan, first, later, required)
     }

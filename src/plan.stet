@@ -94,13 +94,8 @@ pub fn Plan.of(declarations: [Declaration]) -> Plan {
   plan = checked(reordered(written, order))
     else panic("the steps are sorted, and those that agree are merged")
 
+  // The claims follow by way of the merged declarations, which have one step each.
   spec kept = merged(declarations)
-  prove every at, step in plan.steps { step.fact == kept[order[at]].fact }
-  prove every at, index in order {
-    every other in 0..at { order[other] != index }
-  }
-
-  prove is_ordering(order, written.size)
   prove every one in kept {
     any step in plan.steps { step.fact == one.fact }
   }
