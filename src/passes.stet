@@ -66,6 +66,9 @@ pub fn repeat<E>(
     result.ending is :settled and result.passes == 1 and identical(machine, old machine)
   }
 
+  // What's shown comes from `pass.run`, so its claims hold of every pass that's printed.
+  claim before show_pass(_, turns, _) { last pass.run returned made and made == turns }
+
   // The history is just what was shown, in order.
   claim before show_pass(number, _, _) { number == show_pass.calls.size + 1 }
   claim if succeeds {
