@@ -94,7 +94,7 @@ pub fn Machine.use_failure(edit self, action: Action) -> Failure? {
   failure
 }
 
-// Whether `later` has the script of `first`, but for failures that have been counted off.
+// Whether `later` has the side effects of `first`, and no failure that `first` didn't have.
 pub spec fn keeps_script(first: Machine, later: Machine) -> Bool {
   identical(later.side_effects, first.side_effects) and every action: Action {
     if later.failures.get(action) is some(failure) {

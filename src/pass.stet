@@ -1,5 +1,7 @@
 // One pass over a plan, in which each declaration has one turn.
 
+part pass_terms
+
 import ./items { Action, Fact, Item, State }
 import ./machine { Machine, keeps_script, spares }
 import ./plan { Plan, Step }
@@ -15,106 +17,6 @@ pub type Turn =
   // `by` is the step where the trouble began. A step that needs no repair is blocked too, so that
   // it passes the block on.
   | blocked(by: Size, needed: Action?)
-
-pub spec fn is_settled(plan: Plan, machine: Machine) -> Bool {
-  every step in plan.steps { machine.has(step.fact) }
-}
-
-spec fn went_wrong(turn: Turn) -> Bool { turn is :failed(_, _) | :blocked(_, _) }
-
-spec fn tried(turn: Turn) -> Attempt? {
-  match turn {
-    :repaired(attempt) | :failed(attempt, _) => attempt
-    :matched | :blocked(_, _) => none
-  }
-}
-
-spec fn restarts(turn: Turn, name: Text) -> Bool {
-  tried(turn) is some(attempt) and attempt.action.verb is :restart and attempt.action.name == name
-}
-
-spec fn running(name: Text) -> Fact {
-  Fact { item: Item { kind: :service, name }, state: :running }
-}
-
-// Whether the machine's script has this turn leave the item in some state.
-spec fn disturbs(turn: Turn, item: Item) -> Bool {
-  tried(turn) is some(attempt) and any fact in attempt.leaves { fact.item == item }
-}
-
-// Whether one of these turns repairs the item, or has the script leave it in some state.
-pub spec fn touches(plan: Plan, turns: [Turn], item: Item) -> Bool {
-  any at, turn in turns {
-    disturbs(turn, item) or (turn is :repaired(_) and plan.steps.get(at)?.fact.item == item)
-  }
-}
-
-// Whether a service that was in the state `before` needs a restart, already or because of these
-// turns.
-pub spec fn needs_restart(plan: Plan, turns: [Turn], service: Item, before: State) -> Bool {
-  is_notified = any at, turn in turns {
-    turn is :repaired(_)
-      and plan.steps.get(at) is some(step)
-      and replay.notifies(plan, step, service)
-  }
-
-  before is :stale or (before is :running and is_notified)
-}
-
-// Whether a failure, and whatever an action leaves behind, come from the machine's script.
-pub spec fn is_scripted(turn: Turn, machine: Machine) -> Bool {
-  match turn {
-    :repaired(attempt) => attempt.leaves == (machine.side_effects.get(attempt.action) else [])
-    :failed(attempt, _) => machine.failures.get(attempt.action)?.leaves == attempt.leaves
-    :matched | :blocked(_, _) => true
-  }
-}
-
-// The state of an item after the first turns of a pass over the machine `start`.
-spec fn state_after(plan: Plan, earlier: [Turn], start: Machine, item: Item) -> State {
-  replay.after_turns(plan, earlier, item, start.state_of(item))
-}
-
-// Whether the step `required` went through in the turns so far, and still holds after them.
-spec fn is_met(plan: Plan, earlier: [Turn], start: Machine, required: Int) -> Bool {
-  earlier.get(required) is some(turn)
-    and not went_wrong(turn)
-    and plan.steps.get(required) is some(step)
-    and items.satisfies(state_after(plan, earlier, start, step.fact.item), step.fact.state)
-}
-
-// A step is blocked by what it requires, and by nothing else. One that isn't blocked tries the
-// repair that it needs.
-spec fn is_fair(plan: Plan, earlier: [Turn], start: Machine, step: Step, turn: Turn) -> Bool {
-  if every required in step.requires { is_met(plan, earlier, start, required) } {
-    turn is not :blocked(_, _)
-      and tried(turn)?.action == step.fact.repair(state_after(plan, earlier, start, step.fact.item))
-  } else {
-    turn is :blocked(_, _)
-  }
-}
-
-// Whether `by` is a requirement of the step that isn't met, or is what one of them was blocked by.
-spec fn is_origin(plan: Plan, earlier: [Turn], start: Machine, step: Step, by: Int) -> Bool {
-  any required in step.requires {
-    if earlier.get(required) is some(:blocked(first, _)) {
-      first == by
-    } else {
-      required == by and not is_met(plan, earlier, start, required)
-    }
-  }
-}
-
-// Whether the script spares the step at `at`, no other step disagrees with it, and the same goes
-// for all that it requires.
-pub spec fn is_unaffected(plan: Plan, machine: Machine, at: Int) -> Bool {
-  decreases at
-
-  step = plan.steps.get(at) else return false
-  spares(machine, step.fact.item)
-    and (every index, other in plan.steps { index == at or other.fact.item != step.fact.item })
-    and every required in step.requires { is_unaffected(plan, machine, required) }
-}
 
 // Returns each step's turn, in the plan's order.
 pub fn run(plan: Plan, edit machine: Machine) -> List<Turn> {
