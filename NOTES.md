@@ -29,7 +29,10 @@ SPEC.md is a brief, so these were decided here. The owner may want them otherwis
 - `requires` and `notifies` cover every declaration of the item that they name. So what requires an
   item whose declarations disagree is always blocked.
 - A declaration that needs no repair still passes a block on, and isn't printed. A `blocked` line
-  names the declaration where the trouble began.
+  names the declaration where the trouble began, by way of the first `requires` that isn't met.
+- A fight's report names each declaration that keeps being repaired, and all that has gone against
+  it since it last held. So an effect that's put right before its turn isn't blamed. A notice is
+  blamed only for a restart, and only if it found the service up.
 - Only a successful repair notifies. What a `leaves` line changes notifies nobody, and sets off no
   other `after`.
 - A notice never starts a service that's declared stopped.

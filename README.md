@@ -154,25 +154,45 @@ script.
 
 ## What's proved and what's tested
 
-Proved, of the passes over declarations that have been read and ordered:
+The proofs begin with the declarations and the machine as they were read, and end with the passes and
+the machine that are handed over to be printed. They cover the runs that finish.
 
-- A run ends as settled only if the machine matches every declaration. A machine that matches
-  already takes one pass, with no actions and no change.
-- No service is restarted twice in a pass, even counting restarts that fail.
-- After a repair notifies a service that should run, that service's turn in the same pass is never
-  passed over as having nothing to do, unless a `leaves` line has touched the service.
+Proved, of any description that's accepted:
+
+- No declaration is lost or made up. One requires or notifies another exactly when the description
+  says so, even if its fact is declared several times, and every clause names something declared.
+
+Proved, of each pass:
+
+- No service is restarted twice, even counting restarts that fail.
+- After a repair notifies a service that should run, that service's turn is never passed over as
+  having nothing to do, unless a `leaves` line has touched the service.
 - A declaration is blocked exactly when one that it requires has failed, is blocked or doesn't hold
-  at that moment. A blocked one changes nothing. Any other tries the repair that it needs, which
-  fails only if the script says so.
-- Apart from items that its `leaves` lines name, a successful repair changes just its own item and
-  the running services that it notifies, and a failed one changes no item. So a restart that fails
-  or is blocked stays due.
+  at that moment. The block names one that it requires, directly or through others, and that failed
+  or didn't hold.
+- Any other tries a repair if it needs one, which fails only if the script says so. What an action
+  leaves behind comes from the script too.
+
+Proved, of a whole run, however it ends:
+
+- It ends as settled only if the machine matches every declaration. A machine that matches already
+  takes one pass, with no actions and no change.
+- The resulting files, settings and services are just what its passes' repairs, `leaves` lines and
+  notices made them.
+- A service that was stale, or was notified while it ran, is still stale at the end, unless it was
+  repaired or a `leaves` line touched it, in that pass or a later one.
+- Whatever fails elsewhere, a declaration ends up true if no `fail` or `leaves` line names its item,
+  no other declaration disagrees with it, and the same goes for all that it requires.
 
 Checked on every run: that each declaration comes after those that it requires and before the
-services that it notifies, and, before a run is called stuck or never settling, that the machine
-really does come back to the same state.
+services that it notifies, that no fact has two turns in a pass, and, before a run is called stuck
+or never settling, that the machine really does come back to the same state.
 
-Only tested: reading and printing both formats, matching the names after `requires` and `notifies`
-to declarations, what `leaves` lines do, counting failures off, that a loop is always noticed, who
-is blamed for it, the exit codes, and that `--out` saves all or nothing. The tests compare the
-command with a separate slow model on 2,000 generated stations, and run it on 100,000 declarations.
+Only tested: reading and printing both formats and the report, that a valid description is accepted
+and keeps its written order, which action a repair takes when it isn't a restart, what remains of
+the script after a run, that a loop is always noticed, who is blamed for it, `--max-passes`, the
+exit codes, and that `--out` saves all or nothing.
+
+The tests compare the command with a separate slow model on 10,000 generated stations. The model
+predicts every line of the report, though not the order of a fight's causes. They also read back
+generated machines with odd names, values and scripts, and run the command on 100,000 declarations.
