@@ -72,6 +72,13 @@ test "so does a mistake in the machine" with scenarios {
   })
 }
 
+test "a description whose lines end in CR isn't taken for one comment" with scenarios {
+  stderr = "settle: wanted:1: a line ends in LF or CR LF, and any other CR is `\\r` in quotes\n"
+  with_files("# The server\rservice mail running\r", "", () => {
+    expect run_command("wanted found") == CommandResult { exit_code: 2, stderr }
+  })
+}
+
 test "a failure that lasts leaves the machine stuck, with its effects" with scenarios {
   wanted = """
     service uplink running
