@@ -14,6 +14,38 @@ test "indented lines belong to the entry above them" {
   ]
 }
 
+// One line of each kind. A comment or a file's contents would take in any line that ran on from it.
+table SampleLine | text: Str {
+  fact           | "setting a = 1"
+  quoted         | `setting a = "1"`
+  remark         | "setting a = 1  # why"
+  comment        | "# why"
+  clause         | "  requires file /a"
+  contents       | "  | text"
+  blank          | "  "
+}
+
+table LineEnding | text: Str | is_allowed: Bool {
+  lf             | "\n"      | true
+  cr_lf          | "\r\n"    | true
+  cr             | "\r"      | false
+  cr_cr_lf       | "\r\r\n"  | false
+}
+
+test "line endings never change what's read" (lines: List<(SampleLine, LineEnding)>) {
+  var text = "file /a\n", plain = "file /a\n"
+  for (line, ending) in lines {
+    text.add("{line.text}{ending.text}")
+    plain.add("{line.text}\n")
+  }
+
+  if lines.find_where(((_, ending)) => not ending.is_allowed) is some(index) {
+    expect entries(text) fails Mistake(mistake) and mistake.line == index + 2
+  } else {
+    expect entries(text) == entries(plain)
+  }
+}
+
 test "a mistake gives its line" {
   expect entries(each("\n  a", "\n  | a", "a\n\"b")) fails Mistake { line: 2, .. }
 }
