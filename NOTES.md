@@ -41,6 +41,8 @@ SPEC.md is a brief, so these were decided here. The owner may want them otherwis
 - An action has at most one `fail` and one `after`, and a machine lists an item at most once.
 - A path begins with `/`, and has no empty, `.` or `..` part, so that a file has one spelling. There
   are no folders, owners or modes, and a setting isn't part of any file.
+- A CR that isn't part of a CR LF is refused, even in a comment or after `|`. A value can hold one
+  as `\r`, in quotes.
 - Items that no declaration names are left alone.
 - There's no limit on passes unless `--max-passes` gives one. `fail … N times` takes N of them.
 - Only the first mistake in the inputs is reported, with its file and line, and nothing is run.

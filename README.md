@@ -112,7 +112,8 @@ after restart dhcp
 
 ## The language
 
-Both files are UTF-8, and are made of facts, each beginning at the margin.
+Both files are UTF-8, with lines that end in LF or CR LF. They're made of facts, each beginning at
+the margin.
 
 | Fact | Meaning |
 |-|-|

@@ -14,10 +14,16 @@ pub data Entry { head: Line, clauses: List<Line> = [], block: Text? = none }
 
 pub fn Line.mistake(self, message: Str) -> Mistake { Mistake { line: @number, message } }
 
+const stray_cr = "a line ends in LF or CR LF, and any other CR is `\\r` in quotes"
+
 pub fn entries(text: Str) -> List<Entry> {
   var found = List<Entry>()
   for index, raw in text.lines() {
     number = index + 1
+
+    // An editor shows a CR as the end of a line, so what follows would be misread unnoticed.
+    if raw.has('\r') { fail Mistake { line: number, message: stray_cr } }
+
     is_indented = raw.starts_with(" ") or raw.starts_with("\t")
     if is_indented and raw.trim_start().strip_prefix("|") is some(content) {
       edit entry = entry_above(edit found, number)
