@@ -72,6 +72,15 @@ test "so does a mistake in the machine" with scenarios {
   })
 }
 
+test "so does a character that isn't UTF-8" with scenarios {
+  stderr = "settle: wanted:2: this line isn't UTF-8\n"
+  with_files("", "", () => {
+    latin1_degree: [u8] = [0xb0]
+    write_file("wanted", concat(["setting heat = on\n# below -40 ", latin1_degree, "C\n"]))
+    expect run_command("wanted found") == CommandResult { exit_code: 2, stderr }
+  })
+}
+
 test "a description whose lines end in CR isn't taken for one comment" with scenarios {
   stderr = "settle: wanted:1: a line ends in LF or CR LF, and any other CR is `\\r` in quotes\n"
   with_files("# The server\rservice mail running\r", "", () => {
