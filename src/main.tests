@@ -81,6 +81,29 @@ test "so does a character that isn't UTF-8" with scenarios {
   })
 }
 
+// Lines that are wrong in either file, for each stage of reading: bytes, lines, words and facts.
+fn wrong_lines() -> List<List<u8>> {
+  not_utf8: List<List<u8>> = [[0xb0], [0xe2, 0x9d], [0xed, 0xa0, 0x80], [0xc0, 0x8a]]
+  texts: List<Text> = ["# a\rb", `setting a = "b`, `setting a = "\q"`, "user a", "file a absent"]
+  not_utf8.map(bytes => concat(["# ", bytes])) + texts.map(text => copy text.bytes)
+}
+
+test "any mistake is reported with its file and line, and nothing is saved" with scenarios {
+  right_lines: List<Text> = ["\u{feff}# ❄\r\n", "\n", "file /größe\n  | x\n", "setting b = 1\n"]
+  name = each("wanted", "found")
+  at = each(0..=right_lines.size)
+  above = right_lines[..at].join("")
+  below = right_lines[max(at, 1)..].join("")
+  with_files("", "", () => {
+    for wrong in wrong_lines() {
+      write_file(name, concat([above, wrong, if below.is_empty() { "" } else { "\n{below}" }]))
+      result = run_command("wanted found --out after")
+      expect result.stderr.starts_with("settle: {name}:{above.lines().size + 1}: ")
+      expect result.exit_code == 2 and result.stdout == "" and read_file("after") is none
+    }
+  })
+}
+
 test "a description whose lines end in CR isn't taken for one comment" with scenarios {
   stderr = "settle: wanted:1: a line ends in LF or CR LF, and any other CR is `\\r` in quotes\n"
   with_files("# The server\rservice mail running\r", "", () => {
