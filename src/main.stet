@@ -42,8 +42,8 @@ fn exit_code(ending: Ending) -> u8 {
 }
 
 fn load<T: Owned>(file: cli.File, parse: fn(Str) -> T fails Mistake) -> T {
-  text = io.read_text(file.path()) catch e { fail file_trouble(file, e) }
-  parse(text) catch e { fail Trouble { message: "{file}:{e.line}: {e.message}" } }
+  bytes = io.read(file.path()) catch e { fail file_trouble(file, e) }
+  parse(syntax.decode(bytes)) catch e { fail Trouble { message: "{file}:{e.line}: {e.message}" } }
 }
 
 fn settle(options: Options) -> u8 {

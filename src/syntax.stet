@@ -14,6 +14,15 @@ pub data Entry { head: Line, clauses: List<Line> = [], block: Text? = none }
 
 pub fn Line.mistake(self, message: Str) -> Mistake { Mistake { line: @number, message } }
 
+pub fn decode(bytes: [u8]) -> Str {
+  if bytes.utf8() is some(text) { return text }
+  at = bytes.find_invalid_utf8() else panic("what isn't UTF-8 goes wrong somewhere")
+  fail Mistake {
+    line: bytes[..at].count(byte => byte == '\n') + 1,
+    message: "this line isn't UTF-8",
+  }
+}
+
 const stray_cr = "a line ends in LF or CR LF, and any other CR is `\\r` in quotes"
 
 pub fn entries(text: Str) -> List<Entry> {
