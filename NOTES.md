@@ -45,7 +45,9 @@ SPEC.md is a brief, so these were decided here. The owner may want them otherwis
   as `\r`, in quotes.
 - Items that no declaration names are left alone.
 - There's no limit on passes unless `--max-passes` gives one. `fail … N times` takes N of them.
-- Only the first mistake in the inputs is reported, with its file and line, and nothing is run.
+- Only one mistake in the inputs is reported, with its file and line, and nothing is run. It's the
+  first that's found, which needn't be the first in its file.
 - The resulting machine is sorted, and loses its comments and absent items.
-- `--out` saves however the run ends, and refuses to replace the description. If several runs save
-  to one file, the last wins.
+- `--out` saves after the last pass, whether or not the machine settled, and refuses to replace the
+  description. If the passes can't be printed, as with a closed pipe or a full disk, the run stops
+  there and saves nothing. If several runs save to one file, the last wins.

@@ -19,6 +19,7 @@ Build it with `stet build`, which writes tmp/main.
 | 2 | A mistake in an input or an option, or a file that couldn't be read or written. |
 | 3 | Never settles: repairs keep being undone. The report says by what. |
 | 4 | Stopped by `--max-passes`. |
+| 141 | The output's reader left early, as `head` does. `--out` may not have saved. |
 
 ## An example
 

@@ -40,3 +40,11 @@ cmp station.wanted "$project/examples/station.wanted"
 
 printf 'setting a = \377\n' > binary
 expect_exit 2 "$PROGRAM" binary station.machine
+
+# A reader that leaves early ends the run, and the model stays as it was. The run prints far more
+# than a pipe holds, so it can't have finished first.
+echo 'fail start uplink 100000 times' > slow
+cp slow slow.before
+{ "$PROGRAM" station.wanted slow --out slow || echo $? > piped; } | head -n 1 > out
+[ "$(cat piped)" = 141 ]
+cmp slow slow.before
