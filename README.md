@@ -172,8 +172,8 @@ Proved, of each pass:
 - A declaration is blocked exactly when one that it requires has failed, is blocked or doesn't hold
   at that moment. The block names one that it requires, directly or through others, and that failed
   or didn't hold.
-- Any other tries a repair if it needs one, which fails only if the script says so. What an action
-  leaves behind comes from the script too.
+- Any other tries a repair if it needs one, which fails only if the script has a `fail` line for
+  that action. What an action leaves behind comes from the script too.
 
 Proved, of a whole run, however it ends:
 
@@ -191,9 +191,10 @@ services that it notifies, that no fact has two turns in a pass, and, before a r
 or never settling, that the machine really does come back to the same state.
 
 Only tested: reading and printing both formats and the report, that a valid description is accepted
-and keeps its written order, which action a repair takes when it isn't a restart, what remains of
-the script after a run, that a loop is always noticed, who is blamed for it, `--max-passes`, the
-exit codes, and that `--out` saves all or nothing.
+and keeps its written order, which action a repair takes when it isn't a restart, that an action
+fails just as many times as its `fail` line says, what remains of the script after a run, that a
+loop is always noticed, whether it's called stuck or never settling, who is blamed for it,
+`--max-passes`, the exit codes, and that `--out` saves all or nothing.
 
 The tests compare the command with a separate slow model on 10,000 generated stations. The model
 predicts every line of the report, though not the order of a fight's causes. They also read back
