@@ -4,14 +4,27 @@
 
 SPEC.md is a brief, so these were decided here. The owner may want them otherwise.
 
+- **Does a change that a `leaves` line makes call for a restart?** No. So if a write fails but
+  leaves the wanted text, or another action leaves it, the run settles and the service is never
+  restarted. It could notify whenever a declaration becomes true, by whatever means.
 - **May a declaration both require a service and notify it?** No: it's refused as a circle. A
   restart comes after the changes that call for it, and before whatever requires the service, so
   that a failed restart can block those.
 - **Does a service restart if only some of the changes that notify it succeeded?** Yes. To hold the
-  restart back, have the service require them too.
+  restart back, have the service require them too. Otherwise it may restart on a half-written file.
 - **Are two declarations that disagree about one item an error?** No. They run, and are exposed as
   undoing each other, like those that only disagree through a side effect.
-- **Is the model's file changed?** Only if `--out` names it, since the point is to try a change.
+- **Is the model's file changed?** Only if `--out` names it, since the point is to try a change. It
+  then loses its comments, even if nothing needed repair.
+- **Is a `fail` or an `after` for an undeclared item a mistake?** No, since one machine may serve
+  several descriptions. So a misspelled name never fires, and the run may settle. It could warn.
+- **Does a comment or a blank line end a declaration?** No. So if only a declaration's first line is
+  commented out, its clauses and `|` lines join the one above. And a blank line among `|` lines
+  isn't part of the file. Both could be refused.
+- **Should a huge fight be cut short?** It isn't. Each of an item's disagreeing declarations is
+  blamed for every other, so 3,000 of them take 3 GB of memory. And separate fights run until all
+  come round together, which can take 500,000 passes for 65 settings. The report could name only the
+  latest culprit, and `--max-passes` could have a default.
 
 ## Rules that must always hold
 
@@ -33,8 +46,7 @@ SPEC.md is a brief, so these were decided here. The owner may want them otherwis
 - A fight's report names each declaration that keeps being repaired, and all that has gone against
   it since it last held. So an effect that's put right before its turn isn't blamed. A notice is
   blamed only for a restart, and only if it found the service up.
-- Only a successful repair notifies. What a `leaves` line changes notifies nobody, and sets off no
-  other `after`.
+- Only a successful repair notifies. What a `leaves` line changes sets off no other `after`.
 - A notice never starts a service that's declared stopped.
 - `start` and `restart` are different actions, so a script for one doesn't apply to the other.
 - `leaves service NAME running` doesn't cancel a restart that's due.
