@@ -281,3 +281,140 @@ test "--max-passes shows the machine partway" with scenarios {
     expect run_command("wanted found --max-passes 0").exit_code == 2
   })
 }
+
+test "a failed write that leaves the wanted text calls for its restart" with scenarios {
+  wanted = """
+    file /etc/ntp.conf = new
+      notifies service ntpd
+    service ntpd running
+    """
+  found = """
+    file /etc/ntp.conf = old
+    service ntpd running
+    fail write /etc/ntp.conf once "timed out"
+      leaves file /etc/ntp.conf = new
+    """
+  stdout = """
+    pass 1
+      FAILED to write /etc/ntp.conf (line 1): "timed out"
+        leaves file /etc/ntp.conf = new
+        notifies service ntpd, for file /etc/ntp.conf (line 1)
+      restart ntpd (line 3)
+    pass 2
+      nothing to do
+
+    Settled in 2 passes.
+
+    # The resulting machine
+    file /etc/ntp.conf = new
+    service ntpd running
+
+    """
+  with_files(wanted, found, () => {
+    expect run_command("wanted found") == CommandResult { stdout }
+  })
+}
+
+test "so does a side effect, after the repair's own notices" with scenarios {
+  wanted = """
+    service dhcp running
+      notifies service syslog
+    file /etc/ntp.conf = new
+      notifies service ntpd
+    setting timezone = UTC
+      notifies service ntpd
+    setting host = base
+      notifies service ntpd
+    service ntpd running
+    service syslog running
+    """
+  found = """
+    file /etc/ntp.conf = old
+    setting host = base
+    service ntpd running
+    service syslog running
+    after start dhcp
+      leaves setting timezone = UTC
+      leaves setting host = base
+      leaves file /etc/ntp.conf = new
+    """
+  stdout = """
+    pass 1
+      start dhcp (line 1)
+        leaves setting timezone = UTC
+        leaves setting host = base
+        leaves file /etc/ntp.conf = new
+        notifies service syslog
+        notifies service ntpd, for file /etc/ntp.conf (line 3)
+        notifies service ntpd, for setting timezone (line 5)
+      restart ntpd (line 9)
+      restart syslog (line 10)
+    pass 2
+      nothing to do
+
+    Settled in 2 passes.
+
+    # The resulting machine
+    file /etc/ntp.conf = new
+    setting host = base
+    setting timezone = UTC
+    service dhcp running
+    service ntpd running
+    service syslog running
+    after start dhcp
+      leaves setting timezone = UTC
+      leaves setting host = base
+      leaves file /etc/ntp.conf = new
+
+    """
+  with_files(wanted, found, () => {
+    expect run_command("wanted found") == CommandResult { stdout }
+  })
+}
+
+test "a service that's notified after its turn restarts in the next pass" with scenarios {
+  wanted = """
+    file /etc/ntp.conf = new
+      notifies service ntpd
+    setting timezone = UTC
+      notifies service ntpd
+    service ntpd running
+    service dhcp running
+    """
+  found = """
+    file /etc/ntp.conf = old
+    service ntpd running
+    fail write /etc/ntp.conf always
+    after start dhcp
+      leaves file /etc/ntp.conf = new
+    """
+  stdout = """
+    pass 1
+      FAILED to write /etc/ntp.conf (line 1)
+      set timezone = UTC (line 3)
+        notifies service ntpd
+      restart ntpd (line 5)
+      start dhcp (line 6)
+        leaves file /etc/ntp.conf = new
+        notifies service ntpd, for file /etc/ntp.conf (line 1)
+    pass 2
+      restart ntpd (line 5)
+    pass 3
+      nothing to do
+
+    Settled in 3 passes.
+
+    # The resulting machine
+    file /etc/ntp.conf = new
+    setting timezone = UTC
+    service dhcp running
+    service ntpd running
+    fail write /etc/ntp.conf always
+    after start dhcp
+      leaves file /etc/ntp.conf = new
+
+    """
+  with_files(wanted, found, () => {
+    expect run_command("wanted found") == CommandResult { stdout }
+  })
+}
