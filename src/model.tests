@@ -203,7 +203,7 @@ fn Wish.accepts(self, level: Level) -> Bool {
 
 fn Station.holds(self, wish: Wish) -> Bool { wish.accepts(@levels[wish.thing]) }
 
-// Returns the lines that are printed, as the next two do.
+// Returns the lines that are printed, as the next three do.
 fn Station.apply(
   edit self,
   author: Wish,
@@ -234,17 +234,18 @@ fn Station.repair(
   @levels[thing] = level
   how = "{by_repair} {fact_line(thing, level)}"
   events.push(Event { author, how, thing, written: level, now: level })
+  @apply(author, verb, effects, edit events)
+}
 
-  var lines = @apply(author, verb, effects, edit events)
+fn Station.notify(edit self, author: Wish, ending: Str, edit events: List<Event>) -> List<Text> {
   for service in author.notifies {
-    lines.push("    notifies service {service.id}")
     if @levels[service] is 1 | 2 {
       @levels[service] = 2
       events.push(Event { author, how: by_notice, thing: service, written: 2, now: 2 })
     }
   }
 
-  lines
+  author.notifies.map(service => "    notifies service {service.id}{ending}")
 }
 
 fn Station.pass(edit self, order: [Wish], edit events: List<Event>) -> List<Text> {
@@ -262,12 +263,25 @@ fn Station.pass(edit self, order: [Wish], edit events: List<Event>) -> List<Text
     script = copy (@scripts.get(action) else Script { fails_left: 0, failing: [], working: [] })
     if trouble is some(why) {
       lines.push("  blocked: {title} needs {why}")
-    } else if script.fails_left != 0 {
+      continue
+    }
+
+    before = copy self
+    is_failure = script.fails_left != 0
+    if is_failure {
       troubles[wish.line] = "{wish.name()}, which failed"
       if script.fails_left > 0 { @scripts[action].fails_left -= 1 }
       lines += ["  FAILED to {title}"] + @apply(wish, "failed {verb}", script.failing, edit events)
     } else {
       lines += ["  {title}"] + @repair(wish, verb, script.working, edit events)
+    }
+
+    made_true = order.filter(other => @holds(other) and not before.holds(other))
+    if not is_failure { lines += @notify(wish, "", edit events) }
+    for other in made_true.sorted_by(it => it.line) {
+      if is_failure or other != wish {
+        lines += @notify(other, ", for {other.name()}", edit events)
+      }
     }
   }
 
@@ -428,6 +442,9 @@ const phrases: List<Text> = [
   by_repair,
   by_notice,
   "whose failed",
+  ", for file",
+  ", for setting",
+  ", for service",
 ]
 
 test "the command agrees with the model, and its result holds in a second run" with scenarios {

@@ -52,6 +52,11 @@ pub fn run(plan: Plan, edit machine: Machine) -> List<Turn> {
     }
   }
 
+  // However a declaration comes true, no service that it notifies is left running as it was.
+  claim every at, turn in result {
+    loses_no_restart(plan, result[..at], old machine, plan.steps[at], turn)
+  }
+
   // A restart stays due until the service is repaired, or the script says otherwise.
   claim every service: Item {
     if needs_restart(plan, result, service, (old machine).state_of(service))
@@ -125,6 +130,10 @@ pub fn run(plan: Plan, edit machine: Machine) -> List<Turn> {
 
     invariant every at, turn in turns {
       is_fair(plan, turns[..at], old machine, plan.steps[at], turn)
+    }
+
+    invariant every at, turn in turns {
+      loses_no_restart(plan, turns[..at], old machine, plan.steps[at], turn)
     }
 
     invariant every turn in turns { is_scripted(turn, old machine) }

@@ -61,6 +61,33 @@ spec fn state_after(plan: Plan, earlier: [Turn], start: Machine, item: Item) -> 
   replay.after_turns(plan, earlier, item, start.state_of(item))
 }
 
+// Whether an item's change makes a declaration of the state `wanted` true. An absent service would
+// do for a stopped one, but neither a repair nor a `leaves` line can make a service absent.
+spec fn comes_true(wanted: State, before: State, after: State) -> Bool {
+  not items.satisfies(before, wanted) and after == wanted
+}
+
+// Whether each service that's notified by a declaration that came true in this turn is stale after
+// it, or else is down.
+spec fn loses_no_restart(
+  plan: Plan,
+  earlier: [Turn],
+  start: Machine,
+  step: Step,
+  turn: Turn,
+) -> Bool {
+  every other in plan.steps {
+    before = state_after(plan, earlier, start, other.fact.item)
+    after = replay.after_turn(plan, step, turn, other.fact.item, before)
+    every service: Item {
+      if comes_true(other.fact.state, before, after) and replay.notifies(plan, other, service) {
+        was = state_after(plan, earlier, start, service)
+        replay.after_turn(plan, step, turn, service, was) is not :running
+      }
+    }
+  }
+}
+
 // Whether the step `required` went through in the turns so far, and still holds after them.
 spec fn is_met(plan: Plan, earlier: [Turn], start: Machine, required: Int) -> Bool {
   earlier.get(required) is some(turn)
