@@ -4,9 +4,6 @@
 
 SPEC.md is a brief, so these were decided here. The owner may want them otherwise.
 
-- **Does a change that a `leaves` line makes call for a restart?** No. So if a write fails but
-  leaves the wanted text, or another action leaves it, the run settles and the service is never
-  restarted. It could notify whenever a declaration becomes true, by whatever means.
 - **May a declaration both require a service and notify it?** No: it's refused as a circle. A
   restart comes after the changes that call for it, and before whatever requires the service, so
   that a failed restart can block those.
@@ -29,8 +26,9 @@ SPEC.md is a brief, so these were decided here. The owner may want them otherwis
 ## Rules that must always hold
 
 1. A machine that matches its description is left alone, and only such a machine is called settled.
-2. A service restarts at most once in a pass, after all the changes that notify it.
-3. A restart that a change called for isn't forgotten, even if it fails or has to wait.
+2. A service restarts at most once in a pass, after the turns of all the declarations that notify it.
+3. A restart that a change calls for is never forgotten, whether a repair or a `leaves` line made
+   the declaration true, and even if the restart fails or has to wait.
 4. Nothing is repaired when something that it requires has failed, directly or through others.
 5. A failure holds up nothing that doesn't require it.
 6. Declarations that keep undoing each other are named, and the run ends.
@@ -45,8 +43,9 @@ SPEC.md is a brief, so these were decided here. The owner may want them otherwis
   names the declaration where the trouble began, by way of the first `requires` that isn't met.
 - A fight's report names each declaration that keeps being repaired, and all that has gone against
   it since it last held. So an effect that's put right before its turn isn't blamed. A notice is
-  blamed only for a restart, and only if it found the service up.
-- Only a successful repair notifies. What a `leaves` line changes sets off no other `after`.
+  blamed on the declaration that has the `notifies`, only for a restart, and only if it found the
+  service up.
+- What a `leaves` line changes sets off no other `after`.
 - A notice never starts a service that's declared stopped.
 - `start` and `restart` are different actions, so a script for one doesn't apply to the other.
 - `leaves service NAME running` doesn't cancel a restart that's due.

@@ -132,8 +132,9 @@ space, `=`, `"` or a leading `#`, goes in double quotes, where the escapes are `
 
 - `requires KIND NAME`: that item is repaired first. If it fails, is blocked or has been undone
   again, this one is blocked for the pass.
-- `notifies service NAME`: when this repair succeeds, the service needs a restart. Its turn comes
-  after all that notify it. If it isn't running then, starting it is enough.
+- `notifies service NAME`: when this repair succeeds, or `leaves` lines make this fact true, the
+  service needs a restart. Its turn comes after those of all that notify it. If it isn't running
+  then, starting it is enough.
 
 Both have to name something that's declared, and they can't form a circle. Each pass takes the
 declarations in their written order, except that what one waits for is moved ahead of it.
@@ -154,6 +155,18 @@ after restart dhcp                         # what else an action does when it su
 A failed repair is tried again in the next pass. The resulting machine has what remains of the
 script.
 
+`leaves` lines make a declaration true if it didn't hold just before the action, and holds after all
+of them, before any notice is sent. It then sends its notices, even if it's blocked or the action
+failed. They're printed last under the action, in the order of the declarations' lines:
+
+```
+  FAILED to write /etc/ntp.conf (line 1): "timed out"
+    leaves file /etc/ntp.conf = new
+    notifies service ntpd, for file /etc/ntp.conf (line 1)
+```
+
+A running service that has had its turn goes stale, and restarts in the next pass.
+
 ## What's proved and what's tested
 
 The proofs begin with the declarations and the machine as they were read, and end with the passes and
@@ -167,6 +180,10 @@ Proved, of any description that's accepted:
 Proved, of each pass:
 
 - No service is restarted twice, even counting restarts that fail.
+- When an action makes a declaration true, by its repair or by `leaves` lines, each service that the
+  declaration notifies is then stale, or isn't running.
+- Besides a successful repair's own notices, an action sends those of just the declarations that its
+  `leaves` lines made true.
 - After a repair notifies a service that should run, that service's turn is never passed over as
   having nothing to do, unless a `leaves` line has touched the service.
 - A declaration is blocked exactly when one that it requires has failed, is blocked or doesn't hold
@@ -184,7 +201,8 @@ Proved, of a whole run, however it ends:
 - A service that was stale, or was notified while it ran, is still stale at the end, unless it was
   repaired or a `leaves` line touched it, in that pass or a later one.
 - Whatever fails elsewhere, a declaration ends up true if no `fail` or `leaves` line names its item,
-  no other declaration disagrees with it, and the same goes for all that it requires.
+  no other declaration disagrees with it, and the same goes for all that it requires. If one of
+  those is a service that should run, no `leaves` line may have a fact that notifies it, either.
 
 Checked on every run: that each declaration comes after those that it requires and before the
 services that it notifies, that no fact has two turns in a pass, and, before a run is called stuck
@@ -192,8 +210,9 @@ or never settling, that the machine really does come back to the same state.
 
 Only tested: reading and printing both formats and the report, that a valid description is accepted
 and keeps its written order, which action a repair takes when it isn't a restart, that an action
-fails just as many times as its `fail` line says, what remains of the script after a run, that a
-loop is always noticed, whether it's called stuck or never settling, who is blamed for it,
+fails just as many times as its `fail` line says, what remains of the script after a run, the order
+of notices and that none is printed twice, that a loop is always noticed, whether it's called stuck
+or never settling, who is blamed for it,
 `--max-passes`, the exit codes, and that `--out` saves all or nothing.
 
 The tests compare the command with a separate slow model on 10,000 generated stations. The model

@@ -38,8 +38,9 @@ fn Inquiry.follow(edit self, plan: Plan, at: Size, turn: Turn) {
   step = plan.steps[at]
   match turn {
     :matched | :blocked(_, _) => {}
-    :failed(attempt, _) => for fact in attempt.leaves {
-      @note(plan, at, fact, :failure(attempt.action, fact))
+    :failed(attempt, _) => {
+      for fact in attempt.leaves { @note(plan, at, fact, :failure(attempt.action, fact)) }
+      for sender in attempt.made_true { @note_notices(plan, sender) }
     }
     :repaired(attempt) => {
       @convict(at, attempt.action)
@@ -48,11 +49,17 @@ fn Inquiry.follow(edit self, plan: Plan, at: Size, turn: Turn) {
       @machine.put(step.fact.item, step.fact.state)
       @note(plan, at, step.fact, :own_repair)
       for fact in attempt.leaves { @note(plan, at, fact, :side_effect(attempt.action, fact)) }
-      for item in plan.notified_by(step) {
-        if @machine.state_of(item) is :running | :stale {
-          @note(plan, at, Fact { item, state: :stale }, :notice)
-        }
-      }
+      @note_notices(plan, at)
+      for sender in attempt.made_true { @note_notices(plan, sender) }
+    }
+  }
+}
+
+// A notice is the doing of the step that has the `notifies`, whoever made that step true.
+fn Inquiry.note_notices(edit self, plan: Plan, sender: Size) {
+  for item in plan.notified_by(plan.steps[sender]) {
+    if @machine.state_of(item) is :running | :stale {
+      @note(plan, sender, Fact { item, state: :stale }, :notice)
     }
   }
 }

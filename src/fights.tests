@@ -69,3 +69,9 @@ test "an effect that's put right before the victim's turn isn't blamed" {
 test "a machine that's only stuck has nobody to blame" {
   expect blame("setting a = 1", "fail set a always\n  leaves setting a = 0") == []
 }
+
+test "a notice that a leaves line set off is blamed on the step that has the notifies" {
+  wanted = "setting b = 1\nsetting a = 1\n  notifies service s\nservice s running"
+  found = "fail set b always\n  leaves setting a = 1\nafter restart s\n  leaves setting a = 0"
+  expect blame(wanted, "service s running\n{found}") == [(4, 2)]
+}

@@ -39,6 +39,7 @@ pub fn Machine.notify(edit self, service: Item) {
 // Starting a service that's already up isn't a restart, so one that's due stays due.
 pub spec fn after_leaving(facts: [Fact], item: Item, before: State) -> State {
   claim if every fact in facts { fact.item != item } { result == before }
+  claim result == before or facts.has(Fact { item, state: result })
 
   last = facts.last() else return before
   state = after_leaving(facts[..facts.size - 1], item, before)
@@ -111,5 +112,13 @@ pub spec fn spares(machine: Machine, item: Item) -> Bool {
         item != Item { kind: action.verb.kind, name: action.name }
           and every fact in failure.leaves { fact.item != item }
       }
+  }
+}
+
+// Whether the script has a `leaves` line for this fact.
+pub spec fn may_leave(machine: Machine, fact: Fact) -> Bool {
+  any action: Action {
+    (machine.side_effects.get(action) else []).has(fact)
+      or (machine.failures.get(action) is some(failure) and failure.leaves.has(fact))
   }
 }

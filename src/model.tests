@@ -63,8 +63,16 @@ fn action_for(thing: Thing, found: Level, wanted: Level) -> Text {
 fn any_level(edit rng: Rng) -> Level { rng.below(3) }
 fn any_thing(edit rng: Rng) -> Thing { Thing.all[rng.below(Thing.all.size)] }
 
-fn any_effects(edit rng: Rng) -> List<(Thing, Level)> {
-  List.filled_by(rng.below(3), _ => (any_thing(edit rng), any_level(edit rng)))
+// Few effects would make a wish true by chance, so some are copied from the wishes.
+fn any_effects(edit rng: Rng, wishes: [Wish]) -> List<(Thing, Level)> {
+  var effects = List.filled_by(rng.below(3), _ => (any_thing(edit rng), any_level(edit rng)))
+  for wish in wishes {
+    if rng.below(6) == 0 {
+      effects.insert(rng.below(effects.size + 1), (wish.thing, wish.level))
+    }
+  }
+
+  effects
 }
 
 // Each declaration takes ten lines of its file. It may repeat another's fact, or contradict it.
@@ -90,7 +98,7 @@ fn any_wishes(edit rng: Rng) -> List<Wish> {
   wishes
 }
 
-fn any_station(edit rng: Rng) -> Station {
+fn any_station(edit rng: Rng, wishes: [Wish]) -> Station {
   var station = Station {
     levels: Map.of(Thing.all, thing => (thing, any_level(edit rng))),
     scripts: Map(),
@@ -106,8 +114,8 @@ fn any_station(edit rng: Rng) -> Station {
       action_for(any_thing(edit rng), any_level(edit rng), any_level(edit rng))
     ] = Script {
       fails_left: rng.below(5) - 1,
-      failing: any_effects(edit rng),
-      working: any_effects(edit rng),
+      failing: any_effects(edit rng, wishes),
+      working: any_effects(edit rng, wishes),
     }
   }
 
@@ -337,6 +345,11 @@ fn printed_blame(verdict: Str) -> List<Text> {
   blame.sorted()
 }
 
+// Whether this line of a pass is a repair that succeeded.
+fn is_repair(line: Str) -> Bool {
+  line.ends_with(")") and not line.contains("FAILED") and not line.starts_with("    notifies ")
+}
+
 fn Station.settle(edit self, wishes: [Wish], limit: Int?) -> Prediction {
   var order = List<Wish>(), history = List<Station>(), passes = List<List<Text>>()
   for wish in wishes {
@@ -346,10 +359,7 @@ fn Station.settle(edit self, wishes: [Wish], limit: Int?) -> Prediction {
   var events = List<List<Event>>()
   loop {
     if history.find(self) is some(since) {
-      is_fight = passes[since..].any(lines => {
-        lines.any(line => line.ends_with(")") and not line.contains("FAILED"))
-      })
-
+      is_fight = passes[since..].any(lines => lines.any(line => is_repair(line)))
       blame = blame_for(events[since..].flat_map(of_pass => of_pass))
       return Prediction { exit_code: if is_fight { 3 } else { 1 }, passes, since, blame }
     }
@@ -385,7 +395,7 @@ fn Prediction.verdict(self) -> Text {
 // Returns what was printed.
 fn check_one_station(edit rng: Rng) -> Text {
   wishes = any_wishes(edit rng)
-  var station = any_station(edit rng)
+  var station = any_station(edit rng, wishes)
   limit: Int? = if rng.below(4) == 0 { 1 + rng.below(4) } else { none }
   option = if limit is some(count) { " --max-passes {count}" } else { "" }
   scenarios.write_file("wanted", description_text(wishes))
@@ -408,7 +418,7 @@ fn check_one_station(edit rng: Rng) -> Text {
 
   // Every repair that succeeds in the last pass of a fight is named, and so is a cause.
   for line in log.split_text("pass {predicted.passes.size}\n").list()[1].lines() {
-    if predicted.exit_code == 3 and line.ends_with(")") and not line.contains("FAILED") {
+    if predicted.exit_code == 3 and is_repair(line) {
       expect verdict.contains("({line.cut('(').1 else ""} keeps being undone\n    by ")
     }
   }

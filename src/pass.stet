@@ -3,12 +3,13 @@
 part pass_terms
 
 import ./items { Action, Fact, Item, State }
-import ./machine { Machine, keeps_script, spares }
+import ./machine { Machine, after_leaving, keeps_script, may_leave, spares }
 import ./plan { Plan, Step }
 import ./replay
 
-// An action that was tried, and what the machine's script made it leave behind.
-pub data Attempt { action: Action, leaves: List<Fact> }
+// An action that was tried, and what the machine's script made it leave behind. `made_true` has the
+// steps that came true by those `leaves` lines, in the order of the steps' lines.
+pub data Attempt { action: Action, leaves: List<Fact>, made_true: List<Size> }
 
 pub type Turn =
   | matched
@@ -55,6 +56,13 @@ pub fn run(plan: Plan, edit machine: Machine) -> List<Turn> {
   // However a declaration comes true, no service that it notifies is left running as it was.
   claim every at, turn in result {
     loses_no_restart(plan, result[..at], old machine, plan.steps[at], turn)
+  } by {
+    listing_loses_no_restart(plan, result[..at], old machine, plan.steps[at], turn)
+  }
+
+  // A turn sends notices for just the declarations that its `leaves` lines made true.
+  claim every at, turn in result {
+    lists_what_came_true(plan, result[..at], old machine, plan.steps[at], turn)
   }
 
   // A restart stays due until the service is repaired, or the script says otherwise.
@@ -133,7 +141,7 @@ pub fn run(plan: Plan, edit machine: Machine) -> List<Turn> {
     }
 
     invariant every at, turn in turns {
-      loses_no_restart(plan, turns[..at], old machine, plan.steps[at], turn)
+      lists_what_came_true(plan, turns[..at], old machine, plan.steps[at], turn)
     }
 
     invariant every turn in turns { is_scripted(turn, old machine) }
@@ -151,7 +159,9 @@ pub fn run(plan: Plan, edit machine: Machine) -> List<Turn> {
       }
     }
 
-    turns.push(take_turn(plan, step, turns, edit machine))
+    turn = take_turn(plan, step, turns, edit machine)
+    proof unaffected_is_left_alone(plan, turns, old machine, step, turn)
+    turns.push(turn)
   }
 
   turns
@@ -189,6 +199,11 @@ fn take_turn(plan: Plan, step: Step, earlier: [Turn], edit machine: Machine) -> 
   claim keeps_script(old machine, machine)
   claim if tried(result) is none { identical(machine, old machine) }
 
+  claim every at, other in plan.steps {
+    lists_made_true(result, at)
+      == makes_true(step, result, other.fact, (old machine).state_of(other.fact.item))
+  }
+
   // The turn accounts for every change to an item.
   claim every item: Item {
     machine.state_of(item)
@@ -199,15 +214,81 @@ fn take_turn(plan: Plan, step: Step, earlier: [Turn], edit machine: Machine) -> 
   if obstacle(plan, step, earlier, machine) is some(by) { return :blocked(by, needed) }
   action = needed else return :matched
   if machine.use_failure(action) is some(failure) {
-    machine.leave(failure.leaves)
-    return :failed(Attempt { action, leaves: failure.leaves }, failure.reason)
+    unmet = unmet_steps(plan, failure.leaves, machine)
+    made_true = leave_and_notify(plan, failure.leaves, unmet, edit machine)
+    return :failed(Attempt { action, leaves: failure.leaves, made_true }, failure.reason)
   }
 
+  // The repair sends this step's notices, so a `leaves` line for its own fact doesn't.
   leaves = copy (machine.side_effects.get(action) else [])
+  unmet = unmet_steps(plan, leaves, machine).filter(other => plan.steps[other].fact != step.fact)
   machine.put(step.fact.item, step.fact.state)
+  made_true = leave_and_notify(plan, leaves, unmet, edit machine)
+  send_notices(plan, step, edit machine)
+  :repaired(Attempt { action, leaves, made_true })
+}
+
+// Returns the steps that declare one of these facts and don't hold, in the order of their lines.
+fn unmet_steps(plan: Plan, facts: [Fact], machine: Machine) -> List<Size> {
+  claim every at: Size {
+    result.has(at)
+      == (plan.steps.get(at) is some(step) and facts.has(step.fact) and not machine.has(step.fact))
+  }
+
+  var unmet = Set<Size>()
+  for fact in facts {
+    if plan.positions.get(fact) is some(at) and not machine.has(fact) { unmet.add(at) }
+  }
+
+  unmet.keys().sorted_by(at => plan.steps[at].line)
+}
+
+// Applies an action's `leaves` lines, and returns those of the steps `unmet` that then hold. All
+// are judged before any sends its notices, since a notice can undo a service's step.
+fn leave_and_notify(
+  plan: Plan,
+  leaves: [Fact],
+  unmet: [Size],
+  edit machine: Machine,
+) -> List<Size> {
+  claim every at: Size {
+    result.has(at)
+      == (unmet.has(at)
+        and plan.steps.get(at) is some(step)
+        and items.satisfies(
+          after_leaving(leaves, step.fact.item, (old machine).state_of(step.fact.item)),
+          step.fact.state,
+        ))
+  }
+
+  claim every item: Item {
+    state = after_leaving(leaves, item, (old machine).state_of(item))
+    machine.state_of(item)
+      == if state is :running and replay.any_notifies(plan, result, item) { :stale } else { state }
+  }
+
   machine.leave(leaves)
-  for service in step.notifies { machine.notify(plan.steps[service].fact.item) }
-  :repaired(Attempt { action, leaves })
+  made_true = unmet.filter(at => machine.has(plan.steps[at].fact))
+  for at in made_true { send_notices(plan, plan.steps[at], edit machine) }
+  made_true
+}
+
+fn send_notices(plan: Plan, step: Step, edit machine: Machine) {
+  claim every item: Item {
+    state = (old machine).state_of(item)
+    machine.state_of(item)
+      == if state is :running and replay.notifies(plan, step, item) { :stale } else { state }
+  }
+
+  for at, service in step.notifies {
+    invariant every item: Item {
+      state = (old machine).state_of(item)
+      is_notified = any done in step.notifies[..at] { plan.steps.get(done)?.fact.item == item }
+      machine.state_of(item) == if state is :running and is_notified { :stale } else { state }
+    }
+
+    machine.notify(plan.steps[service].fact.item)
+  }
 }
 
 // Returns the step that keeps this one from going ahead: one that it requires and that has failed,

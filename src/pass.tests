@@ -104,3 +104,37 @@ test "a side effect can't make a service skip its restart" {
   wanted = "setting a = 1\n  notifies service s\nsetting c = 1\nservice s running"
   expect one_pass(wanted, found).0 == "set a, set c, restart s"
 }
+
+// Returns the lines of the steps that `leaves` lines made true in one pass.
+fn lines_made_true(wanted: Str, found: Str) -> List<Int> {
+  plan = Plan.of(description.parse(wanted))
+  var machine = machine_text.parse(found)
+  run(plan, edit machine).flat_map(turn => match turn {
+    :repaired(attempt) | :failed(attempt, _) => attempt.made_true.map(at => plan.steps[at].line)
+    :matched | :blocked(_, _) => List<Int>()
+  })
+}
+
+test "a step is judged before the action, and after its last leaves line" {
+  wanted = "setting a = 2\nsetting a = 1"
+  script = "after set a\n  leaves setting a = 1\n  leaves setting a = 1"
+  expect lines_made_true(wanted, script) == [2]
+  expect lines_made_true(wanted, "{script}\nsetting a = 1") == []
+  expect lines_made_true(wanted, "{script}\n  leaves setting a = 0") == []
+}
+
+test "a repair's own notices aren't doubled" {
+  expect lines_made_true(two_changes, "after set a\n  leaves setting a = 1") == []
+}
+
+test "a service that's left running notifies, though the same action makes it stale" {
+  wanted = "{two_changes}\nservice s running\n  notifies service t\nservice t running"
+  found = "service t running\nfail restart s always\nafter set a\n  leaves service s running"
+  expect one_pass(wanted, found).0 == "set a, set b, can't restart s, restart t"
+}
+
+test "a blocked step notifies if it's made true" {
+  wanted = "{two_changes}\nsetting b = 1\n  requires setting a"
+  found = "service s running\nfail set a always\n  leaves setting b = 1"
+  expect one_pass(wanted, found).0 == "can't set a, restart s"
+}

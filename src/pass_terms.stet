@@ -39,9 +39,7 @@ pub spec fn touches(plan: Plan, turns: [Turn], item: Item) -> Bool {
 // turns.
 pub spec fn needs_restart(plan: Plan, turns: [Turn], service: Item, before: State) -> Bool {
   is_notified = any at, turn in turns {
-    turn is :repaired(_)
-      and plan.steps.get(at) is some(step)
-      and replay.notifies(plan, step, service)
+    plan.steps.get(at) is some(step) and replay.sends_notice(plan, step, turn, service)
   }
 
   before is :stale or (before is :running and is_notified)
@@ -67,6 +65,32 @@ spec fn comes_true(wanted: State, before: State, after: State) -> Bool {
   not items.satisfies(before, wanted) and after == wanted
 }
 
+// Whether this turn's `leaves` lines make the fact true, and it isn't the one that was repaired.
+spec fn makes_true(step: Step, turn: Turn, fact: Fact, before: State) -> Bool {
+  tried(turn) is some(attempt)
+    and attempt.leaves.has(fact)
+    and not items.satisfies(before, fact.state)
+    and items.satisfies(replay.before_notices(step, turn, fact.item, before), fact.state)
+    and not (turn is :repaired(_) and fact == step.fact)
+}
+
+spec fn lists_made_true(turn: Turn, at: Size) -> Bool {
+  tried(turn) is some(attempt) and attempt.made_true.has(at)
+}
+
+spec fn lists_what_came_true(
+  plan: Plan,
+  earlier: [Turn],
+  start: Machine,
+  step: Step,
+  turn: Turn,
+) -> Bool {
+  every at, other in plan.steps {
+    lists_made_true(turn, at)
+      == makes_true(step, turn, other.fact, state_after(plan, earlier, start, other.fact.item))
+  }
+}
+
 // Whether each service that's notified by a declaration that came true in this turn is stale after
 // it, or else is down.
 spec fn loses_no_restart(
@@ -78,7 +102,7 @@ spec fn loses_no_restart(
 ) -> Bool {
   every other in plan.steps {
     before = state_after(plan, earlier, start, other.fact.item)
-    after = replay.after_turn(plan, step, turn, other.fact.item, before)
+    after = replay.before_notices(step, turn, other.fact.item, before)
     every service: Item {
       if comes_true(other.fact.state, before, after) and replay.notifies(plan, other, service) {
         was = state_after(plan, earlier, start, service)
@@ -86,6 +110,17 @@ spec fn loses_no_restart(
       }
     }
   }
+}
+
+proof fn listing_loses_no_restart(
+  plan: Plan,
+  earlier: [Turn],
+  start: Machine,
+  step: Step,
+  turn: Turn,
+) {
+  require plan.steps.has(step), lists_what_came_true(plan, earlier, start, step, turn)
+  claim loses_no_restart(plan, earlier, start, step, turn)
 }
 
 // Whether the step `required` went through in the turns so far, and still holds after them.
@@ -118,13 +153,39 @@ spec fn is_origin(plan: Plan, earlier: [Turn], start: Machine, step: Step, by: I
   }
 }
 
-// Whether the script spares the step at `at`, no other step disagrees with it, and the same goes
-// for all that it requires.
+// Whether the step wants a service running, and a `leaves` line has a fact that notifies it. That
+// notice may come after the step's turn.
+spec fn may_go_stale(plan: Plan, machine: Machine, step: Step) -> Bool {
+  step.fact.state is :running and any sender in plan.steps {
+    replay.notifies(plan, sender, step.fact.item) and may_leave(machine, sender.fact)
+  }
+}
+
+// Whether the script spares the step at `at` and can't have it notified, no other step disagrees
+// with it, and the same goes for all that it requires.
 pub spec fn is_unaffected(plan: Plan, machine: Machine, at: Int) -> Bool {
   decreases at
 
   step = plan.steps.get(at) else return false
   spares(machine, step.fact.item)
+    and not may_go_stale(plan, machine, step)
     and (every index, other in plan.steps { index == at or other.fact.item != step.fact.item })
     and every required in step.requires { is_unaffected(plan, machine, required) }
+}
+
+proof fn unaffected_is_left_alone(
+  plan: Plan,
+  earlier: [Turn],
+  start: Machine,
+  step: Step,
+  turn: Turn,
+) {
+  require is_scripted(turn, start), lists_what_came_true(plan, earlier, start, step, turn)
+  claim every at, other in plan.steps {
+    if is_unaffected(plan, start, at) and tried(turn) is some(attempt) {
+      not disturbs(turn, other.fact.item)
+        and not (other.fact.state is :running
+          and replay.any_notifies(plan, attempt.made_true, other.fact.item))
+    }
+  }
 }

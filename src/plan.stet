@@ -8,13 +8,16 @@ import ./syntax { Mistake }
 // A declaration, which names the others by their positions in its list.
 pub data Step { line: Int, fact: Fact, requires: List<Size>, notifies: List<Size> }
 
-pub type Plan { pub readonly steps: List<Step> }
+pub type Plan { pub readonly steps: List<Step>, pub readonly positions: Map<Fact, Size> }
   // A step comes after those that it requires, and before those that it notifies.
   claim every at, step in @steps { is_in_order(step, at, @steps.size) }
   // No fact has two steps.
   claim every at, step in @steps {
     every other in @steps[..at] { other.fact != step.fact }
   }
+  // `positions` has the step of each fact that's declared, and nothing else.
+  claim every at, step in @steps { @positions.get(step.fact) == at }
+  claim every fact, at in @positions { @steps.get(at)?.fact == fact }
 
 spec fn is_in_order(step: Step, at: Int, step_count: Int) -> Bool {
   (every required in step.requires { required < at })
@@ -25,16 +28,17 @@ spec fn is_in_order(step: Step, at: Int, step_count: Int) -> Bool {
 fn checked(take steps: List<Step>) -> Plan? {
   claim if result is some(plan) { plan.steps == steps }
 
-  var facts = Set<Fact>()
+  var positions = Map<Fact, Size>()
   for at, step in steps {
-    invariant every done in 0..at { facts.has(steps[done].fact) }
+    invariant every done in 0..at { positions.get(steps[done].fact) == done }
+    invariant every fact, done in positions { steps.get(done)?.fact == fact }
 
     if step.requires.any(required => required >= at) { return none }
     if not step.notifies.all(service => at < service < steps.size) { return none }
-    if not facts.add(step.fact) { return none }
+    if positions.put(step.fact, at) is not none { return none }
   }
 
-  Plan { steps }
+  Plan { steps, positions }
 }
 
 spec fn names(references: [Reference], item: Item) -> Bool {

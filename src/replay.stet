@@ -9,18 +9,38 @@ pub spec fn notifies(plan: Plan, step: Step, item: Item) -> Bool {
   any service in step.notifies { plan.steps.get(service)?.fact.item == item }
 }
 
-// A repair sets its own item, then leaves what the script says, and then makes the running services
-// that it notifies stale. A failure only leaves what the script says.
-pub spec fn after_turn(plan: Plan, step: Step, turn: Turn, item: Item, before: State) -> State {
+// Whether one of the steps `senders` notifies the item.
+pub spec fn any_notifies(plan: Plan, senders: [Size], item: Item) -> Bool {
+  any at in senders {
+    plan.steps.get(at) is some(sender) and notifies(plan, sender, item)
+  }
+}
+
+// Whether this turn sends the item a notice, for its own repair or for a step that it made true.
+pub spec fn sends_notice(plan: Plan, step: Step, turn: Turn, item: Item) -> Bool {
+  match turn {
+    :matched | :blocked(_, _) => false
+    :failed(attempt, _) => any_notifies(plan, attempt.made_true, item)
+    :repaired(attempt) => notifies(plan, step, item) or any_notifies(plan, attempt.made_true, item)
+  }
+}
+
+// A repair sets its own item, and then leaves what the script says. A failure only does the second.
+pub spec fn before_notices(step: Step, turn: Turn, item: Item, before: State) -> State {
   match turn {
     :matched | :blocked(_, _) => before
     :failed(attempt, _) => after_leaving(attempt.leaves, item, before)
     :repaired(attempt) => {
       repaired = if item == step.fact.item { step.fact.state } else { before }
-      state = after_leaving(attempt.leaves, item, repaired)
-      if state is :running and notifies(plan, step, item) { :stale } else { state }
+      after_leaving(attempt.leaves, item, repaired)
     }
   }
+}
+
+// A turn's notices come last, and make running services stale.
+pub spec fn after_turn(plan: Plan, step: Step, turn: Turn, item: Item, before: State) -> State {
+  state = before_notices(step, turn, item, before)
+  if state is :running and sends_notice(plan, step, turn, item) { :stale } else { state }
 }
 
 // `turns` are those of a pass, or of its first steps.

@@ -18,11 +18,14 @@ pub fn pass_text(number: Int, plan: Plan, turns: [Turn]) -> Text {
         for service in plan.notified_by(plan.steps[at]) {
           lines.add("    notifies {syntax.item_text(service)}\n")
         }
+
+        lines.add(made_true_lines(plan, attempt))
       }
       :failed(attempt, reason) => {
         because = if reason.is_empty() { "" } else { ": {words.quoted(reason)}" }
         lines.add("  FAILED to {action_text(attempt.action, plan.steps[at])}{because}\n")
         lines.add(leaves_lines(attempt))
+        lines.add(made_true_lines(plan, attempt))
       }
       :blocked(by, some(action)) => {
         lines.add("  blocked: {action_text(action, plan.steps[at])} ")
@@ -80,6 +83,18 @@ fn action_text(action: Action, step: Step) -> Text {
 
 fn leaves_lines(attempt: Attempt) -> Text {
   attempt.leaves.map(fact => "    leaves {syntax.fact_text(fact)}\n").join("")
+}
+
+// The notices of the steps that the attempt's `leaves` lines made true.
+fn made_true_lines(plan: Plan, attempt: Attempt) -> Text {
+  var lines = ""
+  for at in attempt.made_true {
+    for service in plan.notified_by(plan.steps[at]) {
+      lines.add("    notifies {syntax.item_text(service)}, for {step_text(plan.steps[at])}\n")
+    }
+  }
+
+  lines
 }
 
 fn obstacle_text(step: Step, turn: Turn) -> Text {

@@ -22,6 +22,12 @@ code=0
 [ "$code" = 1 ]
 [ "$(grep -c '^  set ' out)" = 1 ]
 
+# That failure leaves the whole chain true, and each link that didn't hold notifies the service.
+awk 'BEGIN { for (n = 1; n <= 100000; n++) print "  leaves setting k" n " = 1" }' >> machine
+"$PROGRAM" chain machine > out
+[ "$(grep -c '^    notifies service s, for ' out)" = 99999 ]
+[ "$(grep -c '^  restart ' out)" = 1 ]
+
 # A ring of 1,000 settings that each undo the one before, so the fight takes 999 passes a round.
 awk 'BEGIN { for (n = 0; n < 1000; n++) print "setting k" n " = 1" }' > ring
 awk 'BEGIN {
