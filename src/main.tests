@@ -418,3 +418,55 @@ test "a service that's notified after its turn restarts in the next pass" with s
     expect run_command("wanted found") == CommandResult { stdout }
   })
 }
+
+test "the lines of a file that's commented out don't go into the one above" with scenarios {
+  stderr = "settle: wanted:4: a comment at the margin ends the entry above it, "
+    + "so indent the comment, or comment this line out too\n"
+  with_files("file /etc/hosts\n  | 10.0.0.1 gps\n#file /etc/motd\n  | Welcome\n", "", () => {
+    expect run_command("wanted found") == CommandResult { exit_code: 2, stderr }
+  })
+}
+
+test "a blank line in a file's contents isn't dropped" with scenarios {
+  stderr = "settle: found:4: a blank line can't come between two `|` lines, "
+    + "and an empty line is written as `|` alone\n"
+  with_files("service ntpd running\n", "file /etc/hosts\n  | a\n\n  | b\n", () => {
+    expect run_command("wanted found") == CommandResult { exit_code: 2, stderr }
+  })
+}
+
+test "indented comments, other blank lines and an = in quotes are allowed" with scenarios {
+  wanted = """
+    file /etc/hosts
+
+      | a
+      # | old
+      |
+      | b
+
+      requires setting sign
+    # The sign
+      # is quoted.
+    setting sign = "="
+    """
+  stdout = """
+    pass 1
+      set sign = "=" (line 11)
+      write /etc/hosts (line 1)
+    pass 2
+      nothing to do
+
+    Settled in 2 passes.
+
+    # The resulting machine
+    file /etc/hosts
+      | a
+      |
+      | b
+    setting sign = "="
+
+    """
+  with_files(wanted, "", () => {
+    expect run_command("wanted found") == CommandResult { stdout }
+  })
+}
