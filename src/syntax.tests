@@ -20,6 +20,7 @@ table SampleLine | text: Str {
   quoted         | `setting a = "1"`
   remark         | "setting a = 1  # why"
   comment        | "# why"
+  inner_comment  | "\t# | why"
   clause         | "  requires file /a"
   contents       | "  | text"
   blank          | "  "
@@ -44,6 +45,50 @@ test "line endings never change what's read" (lines: List<(SampleLine, LineEndin
   } else {
     expect entries(text) == entries(plain)
   }
+}
+
+// Whether a person could doubt which entry the last of these lines is in, or what comes before it
+// in a file's contents.
+fn ends_in_doubt(lines: [SampleLine]) -> Bool {
+  above = lines[..lines.size - 1]
+  is_cut_off = above.last_where(line => line is :fact | :quoted | :remark | :comment) == :comment
+  entry = above[(above.find_last_where(line => line is :fact | :quoted | :remark) else 0)..]
+  has_gap = entry.find(:contents) is some(first) and entry[first..].has(:blank)
+  match lines[lines.size - 1] {
+    :clause => is_cut_off
+    :contents => is_cut_off or has_gap
+    else => false
+  }
+}
+
+fn check_layout(lines: [SampleLine], blank: Str) {
+  text = lines.map(line => "{if line is :blank { blank } else { line.text }}\n").join("")
+  for count in 1..=lines.size {
+    if ends_in_doubt(lines[..count]) {
+      expect entries(text) fails Mistake(mistake) and mistake.line == count
+      return
+    }
+  }
+
+  // Each entry has just the lines from it to the next that's at the margin.
+  found = entries(text)
+  expect found.size == lines.count(line => line is :fact | :quoted | :remark)
+  for entry in found {
+    below = lines[entry.head.number..]
+    end = below.find_where(line => line is :fact | :quoted | :remark | :comment) else below.size
+    expect entry.clauses.size == below[..end].count(line => line is :clause)
+    expect (entry.block else "") == "text\n".repeat(below[..end].count(line => line is :contents))
+  }
+}
+
+test "any layout is read as it looks, or refused at the first line that's in doubt" {
+  var layouts: List<List<SampleLine>> = [[:fact]]
+  for _ in 0..5 {
+    layouts = layouts.flat_map(lines => SampleLine.all.map(line => lines + [line]))
+  }
+
+  blank = each("", " \t")
+  for lines in layouts { check_layout(lines, blank) }
 }
 
 test "a mistake gives its line" {
