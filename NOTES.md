@@ -15,9 +15,6 @@ SPEC.md is a brief, so these were decided here. The owner may want them otherwis
   then loses its comments, even if nothing needed repair.
 - **Is a `fail` or an `after` for an undeclared item a mistake?** No, since one machine may serve
   several descriptions. So a misspelled name never fires, and the run may settle. It could warn.
-- **Does a comment or a blank line end a declaration?** No. So if only a declaration's first line is
-  commented out, its clauses and `|` lines join the one above. And a blank line among `|` lines
-  isn't part of the file. Both could be refused.
 - **Should a huge fight be cut short?** It isn't. Each of an item's disagreeing declarations is
   blamed for every other, so 3,000 of them take 3 GB of memory. And separate fights run until all
   come round together, which can take 500,000 passes for 65 settings. The report could name only the

@@ -128,6 +128,10 @@ A `#` where a word would begin starts a comment, except after `|`. A word that's
 space, `=`, `"` or a leading `#`, goes in double quotes, where the escapes are `\n`, `\t`, `\r`,
 `\"`, `\\` and `\u{HEX}`.
 
+A comment at the margin ends the entry above it, so a clause or a `|` line right after one is
+refused. Indent a comment that's inside an entry. A blank line anywhere between two `|` lines of one
+entry is refused too, since an empty line is written as `|` alone.
+
 **A description** says what should be true. Under a fact, indent any number of these:
 
 - `requires KIND NAME`: that item is repaired first. If it fails, is blocked or has been undone

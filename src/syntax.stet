@@ -25,8 +25,16 @@ pub fn decode(bytes: [u8]) -> Str {
 
 const stray_cr = "a line ends in LF or CR LF, and any other CR is `\\r` in quotes"
 
+const cut_off = "a comment at the margin ends the entry above it, "
+  + "so indent the comment, or comment this line out too"
+
+const gap_in_block =
+  "a blank line can't come between two `|` lines, and an empty line is written as `|` alone"
+
 pub fn entries(text: Str) -> List<Entry> {
-  var found = List<Entry>()
+  // A comment at the margin ends the last entry, and a blank line ends its block, if that has
+  // begun.
+  var found = List<Entry>(), has_entry_ended = false, has_block_ended = false
   for index, raw in text.lines() {
     number = index + 1
 
@@ -35,30 +43,39 @@ pub fn entries(text: Str) -> List<Entry> {
 
     is_indented = raw.starts_with(" ") or raw.starts_with("\t")
     if is_indented and raw.trim_start().strip_prefix("|") is some(content) {
-      edit entry = entry_above(edit found, number)
+      edit entry = entry_above(edit found, number, has_entry_ended)
+      if has_block_ended { fail Mistake { line: number, message: gap_in_block } }
       line = "{content.trim_prefix(" ")}\n"
       if edit entry.block is some(block) { block.add(line) } else { entry.block = line }
       continue
     }
 
     split = words.split(raw) catch e { fail Mistake { line: number, message: e.message } }
-    if split.is_empty() { continue }
+    if split.is_empty() {
+      if raw.starts_with("#") { has_entry_ended = true }
+      if raw.is_blank() and found.last()?.block is not none { has_block_ended = true }
+      continue
+    }
+
     line = Line { number, words: split }
     if is_indented {
-      entry_above(edit found, number).clauses.push(line)
+      entry_above(edit found, number, has_entry_ended).clauses.push(line)
     } else {
       found.push(Entry { head: line })
+      has_entry_ended = false
+      has_block_ended = false
     }
   }
 
   found
 }
 
-fn entry_above(edit found: [Entry], line: Int) -> edit Entry fails Mistake {
+fn entry_above(edit found: [Entry], line: Int, has_ended: Bool) -> edit Entry fails Mistake {
   if found.is_empty() {
     fail Mistake { line, message: "this line is indented, but has nothing above it" }
   }
 
+  if has_ended { fail Mistake { line, message: cut_off } }
   found[found.size - 1]
 }
 

@@ -33,6 +33,11 @@ table LineEnding | text: Str | is_allowed: Bool {
   cr_cr_lf       | "\r\r\n"  | false
 }
 
+fn mistake_in(text: Str) -> Mistake? {
+  _ = entries(text) catch mistake { return mistake }
+  none
+}
+
 test "line endings never change what's read" (lines: List<(SampleLine, LineEnding)>) {
   var text = "file /a\n", plain = "file /a\n"
   for (line, ending) in lines {
@@ -40,8 +45,12 @@ test "line endings never change what's read" (lines: List<(SampleLine, LineEndin
     plain.add("{line.text}\n")
   }
 
-  if lines.find_where(((_, ending)) => not ending.is_allowed) is some(index) {
-    expect entries(text) fails Mistake(mistake) and mistake.line == index + 2
+  of_layout = mistake_in(plain)
+  if lines.find_where(((_, ending)) => not ending.is_allowed) is some(index)
+      and not (of_layout is some(earlier) and earlier.line < index + 2) {
+    expect mistake_in(text) == Mistake { line: index + 2, message: stray_cr }
+  } else if of_layout is not none {
+    expect mistake_in(text) == of_layout
   } else {
     expect entries(text) == entries(plain)
   }
