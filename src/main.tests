@@ -470,3 +470,23 @@ test "indented comments, other blank lines and an = in quotes are allowed" with 
     expect run_command("wanted found") == CommandResult { stdout }
   })
 }
+
+test "a misspelled failure gets a warning, and the run goes on" with scenarios {
+  stderr = "settle: found:1: warning: service uplnk isn't declared, so this never fires\n"
+  stdout = """
+    pass 1
+      start uplink (line 1)
+    pass 2
+      nothing to do
+
+    Settled in 2 passes.
+
+    # The resulting machine
+    service uplink running
+    fail start uplnk always
+
+    """
+  with_files("service uplink running\n", "fail start uplnk always\n", () => {
+    expect run_command("wanted found") == CommandResult { stdout, stderr }
+  })
+}
