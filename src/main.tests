@@ -490,3 +490,19 @@ test "a misspelled failure gets a warning, and the run goes on" with scenarios {
     expect run_command("wanted found") == CommandResult { stdout, stderr }
   })
 }
+
+test "a warning goes by kind as well as name, and quotes a name as a mistake does" with scenarios {
+  found = "after start a\n  leaves setting b = 1\nfail unset a once\nfail set \"a\\n\" once"
+  stderr = """
+    settle: found:1: warning: service a isn't declared, so this never fires
+    settle: found:4: warning: setting "a\\n" isn't declared, so this never fires
+
+    """
+  with_files("setting a = 1", found, () => {
+    expect run_command("wanted found").stderr == stderr
+
+    write_file("found", "{found}\nuser a")
+    expect run_command("wanted found").stderr
+      == "settle: found:5: expected file, setting, service, fail or after\n"
+  })
+}

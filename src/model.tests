@@ -392,6 +392,20 @@ fn Prediction.verdict(self) -> Text {
   }
 }
 
+// A `fail` or an `after` gets a warning unless it names an action on something that's wished for.
+fn warnings(file: Str, machine: Str, wishes: [Wish]) -> Text {
+  var text = ""
+  for index, line in machine.lines() {
+    ["fail" | "after", verb, id, ..] = line.words().list()[..] else continue
+    thing = Thing.all.first_where(it => it.id == id) else panic("only things are scripted")
+    if wishes.any(wish => wish.thing == thing) { continue }
+    text.add("settle: {file}:{index + 1}: warning: ")
+    text.add("{thing.kind} {id} isn't declared, so this never fires\n")
+  }
+
+  text
+}
+
 // Returns what was printed.
 fn check_one_station(edit rng: Rng) -> Text {
   wishes = any_wishes(edit rng)
@@ -399,15 +413,18 @@ fn check_one_station(edit rng: Rng) -> Text {
   limit: Int? = if rng.below(4) == 0 { 1 + rng.below(4) } else { none }
   option = if limit is some(count) { " --max-passes {count}" } else { "" }
   scenarios.write_file("wanted", description_text(wishes))
-  scenarios.write_file("found", station.input_text())
+  found = station.input_text()
+  scenarios.write_file("found", found)
   result = run_command("wanted found --out after{option}")
   predicted = station.settle(distinct(wishes), limit)
   expect result.exit_code == predicted.exit_code
   if predicted.exit_code == 2 {
     expect result.stdout == "" and result.stderr.contains("in a circle")
+    expect not result.stderr.contains("warning")
     return result.stderr
   }
 
+  expect result.stderr == warnings("found", found, wishes)
   [log, verdict, machine] =
     result.stdout.split_text("\n\n").list()[..] else panic("{result.stdout}")
   expect log == predicted.log()
@@ -437,7 +454,7 @@ fn check_one_station(edit rng: Rng) -> Text {
     expect again.stdout.starts_with("pass 1\n  nothing to do\n\n") == (exit_code == 0)
   }
 
-  result.stdout
+  result.stderr + result.stdout
 }
 
 // Each seed's stations have to print all of these, or the test would pass without trying them.
@@ -455,6 +472,7 @@ const phrases: List<Text> = [
   ", for file",
   ", for setting",
   ", for service",
+  "never fires",
 ]
 
 test "the command agrees with the model, and its result holds in a second run" with scenarios {
