@@ -13,8 +13,6 @@ SPEC.md is a brief, so these were decided here. The owner may want them otherwis
   undoing each other, like those that only disagree through a side effect.
 - **Is the model's file changed?** Only if `--out` names it, since the point is to try a change. It
   then loses its comments, even if nothing needed repair.
-- **Is a `fail` or an `after` for an undeclared item a mistake?** No, since one machine may serve
-  several descriptions. So a misspelled name never fires, and the run may settle. It could warn.
 - **Should a huge fight be cut short?** It isn't. Each of an item's disagreeing declarations is
   blamed for every other, so 3,000 of them take 3 GB of memory. And separate fights run until all
   come round together, which can take 500,000 passes for 65 settings. The report could name only the

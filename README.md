@@ -159,6 +159,11 @@ after restart dhcp                         # what else an action does when it su
 A failed repair is tried again in the next pass. The resulting machine has what remains of the
 script.
 
+A `fail` or an `after` whose action's item isn't declared gets a warning on standard error, before
+the first pass. Nothing else changes, since one machine may serve several descriptions.
+
+    settle: station.machine:1: warning: service uplnk isn't declared, so this never fires
+
 `leaves` lines make a declaration true if it didn't hold just before the action, and holds after all
 of them, before any notice is sent. It then sends its notices, even if it's blocked or the action
 failed. They're printed last under the action, in the order of the declarations' lines:
@@ -217,7 +222,7 @@ and keeps its written order, which action a repair takes when it isn't a restart
 fails just as many times as its `fail` line says, what remains of the script after a run, the order
 of notices and that none is printed twice, that a loop is always noticed, whether it's called stuck
 or never settling, who is blamed for it,
-`--max-passes`, the exit codes, and that `--out` saves all or nothing.
+the warnings, `--max-passes`, the exit codes, and that `--out` saves all or nothing.
 
 The tests compare the command with a separate slow model on 10,000 generated stations. The model
 predicts every line of the report, though not the order of a fight's causes. They also read back

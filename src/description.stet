@@ -1,9 +1,7 @@
 // Reads the declarations in a description, as they're written.
 
-import ./items { Fact, Item, Kind }
-import ./syntax { Entry, Line }
-
-pub data Reference { line: Int, item: Item }
+import ./items { Fact, Kind }
+import ./syntax { Entry, Line, Reference }
 
 pub data Declaration {
   line: Int,

@@ -1,3 +1,4 @@
+import ./items { Item }
 import ./syntax { Mistake }
 
 test "a declaration has a fact and its requirements" {

@@ -4,7 +4,7 @@ import ./machine_text
 // Returns the lines of each victim and its culprit.
 fn blame(wanted: Str, found: Str) -> List<(Int, Int)> {
   plan = Plan.of(description.parse(wanted))
-  var machine = machine_text.parse(found)
+  var machine = machine_text.parse(found).machine
   :looped(cycle) = passes.repeat(plan, edit machine, none, (_, _) => {}).ending else return []
   undoings(plan, cycle).map(it => (plan.steps[it.victim].line, plan.steps[it.culprit].line))
 }

@@ -1,22 +1,30 @@
 // Reads and writes the text model of a machine.
 
-import ./items { Action, Fact, Verb }
+import ./items { Action, Fact, Item, Verb }
 import ./machine { Failure, Machine, Times }
-import ./syntax { Entry, Line }
+import ./syntax { Entry, Line, Reference }
 import ./words
 
-pub fn parse(text: Str) -> Machine {
-  var machine = Machine {}
+// `scripted` has the item of each `fail` and `after`, in the order of their lines. It isn't part of
+// the machine, which is the same however its text is laid out.
+pub data Parsed { machine: Machine, scripted: List<Reference> }
+
+pub fn parse(text: Str) -> Parsed {
+  var machine = Machine {}, scripted = List<Reference>()
   for entry in syntax.entries(text) {
     match entry.head.words[0] {
-      "fail" => read_failure(entry, edit machine)
-      "after" => read_side_effects(entry, edit machine)
+      "fail" => scripted.push(reference_to(read_failure(entry, edit machine), entry.head))
+      "after" => scripted.push(reference_to(read_side_effects(entry, edit machine), entry.head))
       else => read_item(entry, edit machine)
     }
   }
 
   machine.states.retain((_, state) => state is not :absent)
-  machine
+  Parsed { machine, scripted }
+}
+
+fn reference_to(action: Action, line: Line) -> Reference {
+  Reference { line: line.number, item: Item { kind: action.verb.kind, name: action.name } }
 }
 
 fn read_item(entry: Entry, edit machine: Machine) {
@@ -38,7 +46,7 @@ fn read_item(entry: Entry, edit machine: Machine) {
 const failure_form =
   "expected `fail ACTION NAME`, then `always`, `once` or `N times`, and then any reason in quotes"
 
-fn read_failure(entry: Entry, edit machine: Machine) {
+fn read_failure(entry: Entry, edit machine: Machine) -> Action {
   head = entry.head
   [_, verb, name, ..] = head.words[..] else fail head.mistake(failure_form)
   action = read_action(head, verb, name)
@@ -59,9 +67,11 @@ fn read_failure(entry: Entry, edit machine: Machine) {
     reason: rest.first() else "",
     leaves: read_leaves(entry),
   }
+
+  action
 }
 
-fn read_side_effects(entry: Entry, edit machine: Machine) {
+fn read_side_effects(entry: Entry, edit machine: Machine) -> Action {
   head = entry.head
   [_, verb, name] = head.words[..] else fail head.mistake("expected `after ACTION NAME`")
   action = read_action(head, verb, name)
@@ -70,6 +80,7 @@ fn read_side_effects(entry: Entry, edit machine: Machine) {
   }
 
   machine.side_effects[action] = read_leaves(entry)
+  action
 }
 
 fn read_leaves(entry: Entry) -> List<Fact> {

@@ -10,7 +10,7 @@ test "a machine is written in order, without its comments or what's absent" {
     file /gone absent
     file /a = unended
     """
-  expect render(parse(text)) == """
+  expect render(parse(text).machine) == """
     file /a = unended
     file /b
       | one
@@ -19,10 +19,10 @@ test "a machine is written in order, without its comments or what's absent" {
     service ntpd stale
 
     """
-  expect parse(render(parse(text))) == parse(text)
+  expect parse(render(parse(text).machine)).machine == parse(text).machine
 }
 
-test "an empty text is an empty machine" { expect parse("") == Machine {} }
+test "an empty text is an empty machine" { expect parse("").machine == Machine {} }
 
 test "an item can't be listed twice" {
   expect parse("setting a absent\nsetting a = 1") fails Mistake {
@@ -43,7 +43,7 @@ test "scripted failures are written after the items" {
     fail write /a always full
     service ntpd running
     """
-  expect render(parse(text)) == """
+  expect render(parse(text).machine) == """
     service ntpd running
     fail write /a always "full"
     fail start uplink 3 times "dish is iced over"
@@ -78,7 +78,7 @@ test "what an action leaves behind is written under it, in its order" {
       leaves file /b absent
 
     """
-  expect render(parse(text)) == text
+  expect render(parse(text).machine) == text
 }
 
 test "a side effect in the wrong form is refused" {
@@ -195,10 +195,10 @@ test "any machine reads back the same, and is safe to print" (seed: Int, other_p
   for _ in 0..100 {
     machine = any_machine(edit rng, pieces)
     text = render(machine)
-    expect parse(text) == machine
+    expect parse(text).machine == machine
     expect text.chars.all(c => c is '\n' | '\t' or not c.is_unsafe_to_print())
 
     // Its Maps are now in another order. A loop is only noticed if that leaves the text the same.
-    expect render(parse(text)) == text
+    expect render(parse(text).machine) == text
   }
 }

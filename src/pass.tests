@@ -4,7 +4,7 @@ import ./machine_text
 // Returns the turns of one pass, less those with nothing to do, and then the machine's lines.
 fn one_pass(wanted: Str, found: Str) -> (Text, Text) {
   plan = Plan.of(description.parse(wanted))
-  var machine = machine_text.parse(found)
+  var machine = machine_text.parse(found).machine
   turns = run(plan, edit machine).filter_map(turn => match turn {
     :matched | :blocked(_, none) => none
     :failed(Attempt { action, .. }, _) => "can't {action.verb.name} {action.name}"
@@ -108,7 +108,7 @@ test "a side effect can't make a service skip its restart" {
 // Returns the lines of the steps that `leaves` lines made true in one pass.
 fn lines_made_true(wanted: Str, found: Str) -> List<Int> {
   plan = Plan.of(description.parse(wanted))
-  var machine = machine_text.parse(found)
+  var machine = machine_text.parse(found).machine
   run(plan, edit machine).flat_map(turn => match turn {
     :repaired(attempt) | :failed(attempt, _) => attempt.made_true.map(at => plan.steps[at].line)
     :matched | :blocked(_, _) => List<Int>()

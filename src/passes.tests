@@ -1,7 +1,7 @@
 import ./description
 
 fn summary(wanted: Str, found: Str, limit: Limit? = none) -> Text {
-  var machine = machine_text.parse(found)
+  var machine = machine_text.parse(found).machine
   outcome = repeat(Plan.of(description.parse(wanted)), edit machine, limit, (_, _) => {})
   match outcome.ending {
     :settled => "settled in {outcome.passes}"

@@ -1,9 +1,9 @@
 // Puts a description's declarations in the order in which each pass takes them.
 
 import graph
-import ./description { Declaration, Reference }
+import ./description { Declaration }
 import ./items { Fact, Item }
-import ./syntax { Mistake }
+import ./syntax { Mistake, Reference }
 
 // A declaration, which names the others by their positions in its list.
 pub data Step { line: Int, fact: Fact, requires: List<Size>, notifies: List<Size> }
@@ -183,6 +183,12 @@ fn reordered(steps: [Step], order: [u32]) -> List<Step> {
 // Names each service once, even one that has two declarations.
 pub fn Plan.notified_by(self, step: Step) -> Set<Item> {
   Set.of(step.notifies.map(service => @steps[service].fact.item))
+}
+
+// Returns those of the references whose item no declaration names.
+pub fn Plan.undeclared(self, references: [Reference]) -> List<Reference> {
+  declared = Set.of(@steps.map(step => step.fact.item))
+  references.filter(reference => not declared.has(reference.item))
 }
 
 // Whether `kept` has the clauses of all the declarations of its fact, and no others.

@@ -12,6 +12,9 @@ pub data Line { number: Int, words: List<Text> }
 // and the others are its clauses.
 pub data Entry { head: Line, clauses: List<Line> = [], block: Text? = none }
 
+// An item that a line names.
+pub data Reference { line: Int, item: Item }
+
 pub fn Line.mistake(self, message: Str) -> Mistake { Mistake { line: @number, message } }
 
 pub fn decode(bytes: [u8]) -> Str {
