@@ -506,3 +506,12 @@ test "a warning goes by kind as well as name, and quotes a name as a mistake doe
       == "settle: found:5: expected file, setting, service, fail or after\n"
   })
 }
+
+const bare_sign = "an `=` can't be a name, a value or a reason, unless it's in quotes"
+
+test "a service isn't named by a stray =" with scenarios {
+  stderr = "settle: wanted:1: {bare_sign}\n"
+  with_files("service = running\n", "", () => {
+    expect run_command("wanted found") == CommandResult { exit_code: 2, stderr }
+  })
+}
