@@ -515,3 +515,43 @@ test "a service isn't named by a stray =" with scenarios {
     expect run_command("wanted found") == CommandResult { exit_code: 2, stderr }
   })
 }
+
+// These have every form that takes a name, a value or a reason, with "=" for each.
+const signs_wanted = """
+  file /a = "="
+    requires setting "="
+    notifies service "="
+  setting "=" = "="
+  setting "=" absent
+  service "=" running
+  service "=" stopped
+  setting b="="
+    requires service "="
+  """
+const signs_found = """
+  file /a = "="
+  setting "=" = "="
+  service "=" stale
+  fail set "=" once "="
+    leaves setting "=" = "="
+    leaves service "=" running
+  fail unset "=" always "="
+  fail stop "=" 2 times "="
+  after restart "="
+    leaves file /a="="
+    leaves setting "=" absent
+  """
+
+test "any name, value or reason can be = in quotes, and none can without" with scenarios {
+  (name, text) = each(("wanted", signs_wanted), ("found", signs_found))
+  pieces = text.split_text(`"="`).list()
+  with_files(signs_wanted, signs_found, () => {
+    expect run_command("wanted found").stderr == ""
+    for at in 1..pieces.size {
+      start = pieces[..at].join(`"="`) + "="
+      write_file(name, start + pieces[at..].join(`"="`))
+      stderr = "settle: {name}:{start.lines().size}: {bare_sign}\n"
+      expect run_command("wanted found") == CommandResult { exit_code: 2, stderr }
+    }
+  })
+}
