@@ -126,7 +126,7 @@ the margin.
 
 A `#` where a word would begin starts a comment, except after `|`. A word that's empty, or has a
 space, `=`, `"` or a leading `#`, goes in double quotes, where the escapes are `\n`, `\t`, `\r`,
-`\"`, `\\` and `\u{HEX}`.
+`\"`, `\\` and `\u{HEX}`. An `=` without quotes is refused as a name, a value or a reason.
 
 A comment at the margin ends the entry above it, so a clause or a `|` line right after one is
 refused. Indent a comment that's inside an entry. A blank line anywhere between two `|` lines of one

@@ -26,10 +26,8 @@ fn read_declaration(entry: Entry) -> Declaration {
   var declaration = Declaration { line: head.number, fact }
   for clause in entry.clauses {
     match clause.words[..] {
-      ["requires", kind, name] => declaration.requires.push(read_reference(clause, kind, name))
-      ["notifies", "service", name] => {
-        declaration.notifies.push(read_reference(clause, "service", name))
-      }
+      ["requires", kind, _] => declaration.requires.push(read_reference(clause, kind))
+      ["notifies", "service", _] => declaration.notifies.push(read_reference(clause, "service"))
       else => fail clause.mistake("expected `requires KIND NAME` or `notifies service NAME`")
     }
   }
@@ -37,7 +35,7 @@ fn read_declaration(entry: Entry) -> Declaration {
   declaration
 }
 
-fn read_reference(clause: Line, kind_name: Str, name: Str) -> Reference {
+fn read_reference(clause: Line, kind_name: Str) -> Reference {
   kind = Kind.from_name(kind_name) else fail clause.mistake("expected file, setting or service")
-  Reference { line: clause.number, item: clause.item(kind, name) }
+  Reference { line: clause.number, item: clause.item(kind, name_at: 2) }
 }

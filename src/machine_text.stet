@@ -48,8 +48,8 @@ const failure_form =
 
 fn read_failure(entry: Entry, edit machine: Machine) -> Action {
   head = entry.head
-  [_, verb, name, ..] = head.words[..] else fail head.mistake(failure_form)
-  action = read_action(head, verb, name)
+  [_, verb, _, ..] = head.words[..] else fail head.mistake(failure_form)
+  action = read_action(head, verb)
   (times, rest): (Times?, [Text]) = match head.words[3..] {
     ["always", ..] => (none, head.words[4..])
     ["once", ..] => (1, head.words[4..])
@@ -64,7 +64,7 @@ fn read_failure(entry: Entry, edit machine: Machine) -> Action {
 
   machine.failures[action] = Failure {
     times,
-    reason: rest.first() else "",
+    reason: if rest.is_empty() { "" } else { head.text_at(head.words.size - 1) },
     leaves: read_leaves(entry),
   }
 
@@ -73,8 +73,8 @@ fn read_failure(entry: Entry, edit machine: Machine) -> Action {
 
 fn read_side_effects(entry: Entry, edit machine: Machine) -> Action {
   head = entry.head
-  [_, verb, name] = head.words[..] else fail head.mistake("expected `after ACTION NAME`")
-  action = read_action(head, verb, name)
+  [_, verb, _] = head.words[..] else fail head.mistake("expected `after ACTION NAME`")
+  action = read_action(head, verb)
   if machine.side_effects.has(action) {
     fail head.mistake("`after {syntax.action_text(action)}` is listed twice")
   }
@@ -94,11 +94,11 @@ fn read_leaves(entry: Entry) -> List<Fact> {
   })
 }
 
-fn read_action(line: Line, verb_name: Str, name: Str) -> Action {
+fn read_action(line: Line, verb_name: Str) -> Action {
   verb = Verb.from_name(verb_name)
     else fail line.mistake("an action is one of {Verb.all.map(known => known.name).join(", ")}")
 
-  Action { verb, name: line.item(verb.kind, name).name }
+  Action { verb, name: line.item(verb.kind, name_at: 2).name }
 }
 
 fn read_times(line: Line, digits: Str) -> Times {

@@ -6,7 +6,8 @@ import ./words
 // Something wrong in an input file.
 pub data Mistake { line: Int, message: Text }
 
-pub data Line { number: Int, words: List<Text> }
+// `signs` has the position in `words` of each `=` that wasn't in quotes.
+pub data Line { number: Int, words: List<Text>, signs: List<Size> = [] }
 
 // A line at the margin, and what's indented under it. The lines that begin with `|` are its block,
 // and the others are its clauses.
@@ -54,13 +55,13 @@ pub fn entries(text: Str) -> List<Entry> {
     }
 
     split = words.split(raw) catch e { fail Mistake { line: number, message: e.message } }
-    if split.is_empty() {
+    if split.words.is_empty() {
       if raw.starts_with("#") { has_entry_ended = true }
       if raw.is_blank() and found.last()?.block is not none { has_block_ended = true }
       continue
     }
 
-    line = Line { number, words: split }
+    line = Line { number, words: split.words, signs: split.signs }
     if is_indented {
       entry_above(edit found, number, has_entry_ended).clauses.push(line)
     } else {
@@ -87,7 +88,17 @@ fn is_plain_path(name: Str) -> Bool {
   name.strip_prefix("/") is some(rest) and rest.split('/').all(part => part is not "" | "." | "..")
 }
 
-pub fn Line.item(self, kind: Kind, name: Str) -> Item {
+// Reads the word at `at` as a name, a value or a reason.
+pub fn Line.text_at(self, at: Size) -> Text {
+  if @signs.has(at) {
+    fail @mistake("an `=` can't be a name, a value or a reason, unless it's in quotes")
+  }
+
+  @words[at]
+}
+
+pub fn Line.item(self, kind: Kind, name_at: Size) -> Item {
+  name = @text_at(name_at)
   if name.is_empty() { fail @mistake("a name can't be empty") }
   if kind is :file and not is_plain_path(name) {
     fail @mistake("a path must begin with /, and no part of it may be empty, . or ..")
@@ -105,11 +116,11 @@ table forms(kind: Kind) -> Str {
 // Reads the fact that begins at this line's word `first`. Returns none if that word isn't a kind.
 pub fn Line.fact(self, first: Size, block: Text? = none) -> Fact? {
   kind = try Kind.from_name(try @words.get(first))
-  name = @words.get(first + 1) else fail @mistake("expected {forms(kind)}")
-  item = @item(kind, name)
+  if @words.size == first + 1 { fail @mistake("expected {forms(kind)}") }
+  item = @item(kind, first + 1)
   state: State = match (kind, @words[first + 2..], block) {
     (:file, [], some(text)) => :text(text)
-    (:file | :setting, ["=", text], none) => :text(text)
+    (:file | :setting, ["=", _], none) => :text(@text_at(first + 3))
     (:file | :setting, ["absent"], none) => :absent
     (:service, ["running"], none) => :running
     (:service, ["stopped"], none) => :stopped

@@ -12,13 +12,17 @@ const blanks = ascii_set(" \t")
 const word_ends = ascii_set(" \t=\"")
 const quote_or_backslash = ascii_set("\"\\")
 
+// `signs` has the position in `words` of each `=` that wasn't in quotes.
+pub data Split { words: List<Text>, signs: List<Size> }
+
 // An `=` is a word by itself, and a `#` where a word would begin starts a comment.
-pub fn split(line: Str) -> List<Text> {
-  var scanner = scan.new(line), words = List<Text>()
+pub fn split(line: Str) -> Split {
+  var scanner = scan.new(line), words = List<Text>(), signs = List<Size>()
   loop {
     scanner.skip_while(blanks)
-    if scanner.is_at_end() or scanner.eat("#") { return words }
+    if scanner.is_at_end() or scanner.eat("#") { return Split { words, signs } }
     if scanner.eat("=") {
+      signs.push(words.size)
       words.push("=")
       continue
     }

@@ -1,10 +1,10 @@
 test "words are split at blanks and around =, up to a comment" {
-  expect split(" setting\ta=b#c  # why") == ["setting", "a", "=", "b#c"]
-  expect split("# only a comment") == []
+  expect split(" setting\ta=b#c  # why").words == ["setting", "a", "=", "b#c"]
+  expect split("# only a comment").words == []
 }
 
 test "quotes hold blanks, signs and escapes" {
-  expect split(`"a = #b"="" "\n\t\r\"\\\u{2744}"`) == ["a = #b", "=", "", "\n\t\r\"\\❄"]
+  expect split(`"a = #b"="" "\n\t\r\"\\\u{2744}"`).words == ["a = #b", "=", "", "\n\t\r\"\\❄"]
 }
 
 test "a broken word is refused" {
@@ -23,6 +23,6 @@ test "a word is quoted only if it has to be" {
 
 test "any text reads back, and is safe to print" (text: Text) {
   line = "{word(text)} {quoted(text)}"
-  expect split(line) == [text, text]
+  expect split(line) == Split { words: [text, text], signs: [] }
   expect not line.chars.any(c => c.is_unsafe_to_print())
 }
