@@ -2,21 +2,7 @@
 
 ## Open questions
 
-SPEC.md is a brief, so these were decided here. The owner may want them otherwise.
-
-- **May a declaration both require a service and notify it?** No: it's refused as a circle. A
-  restart comes after the changes that call for it, and before whatever requires the service, so
-  that a failed restart can block those.
-- **Does a service restart if only some of the changes that notify it succeeded?** Yes. To hold the
-  restart back, have the service require them too. Otherwise it may restart on a half-written file.
-- **Are two declarations that disagree about one item an error?** No. They run, and are exposed as
-  undoing each other, like those that only disagree through a side effect.
-- **Is the model's file changed?** Only if `--out` names it, since the point is to try a change. It
-  then loses its comments, even if nothing needed repair.
-- **Should a huge fight be cut short?** It isn't. Each of an item's disagreeing declarations is
-  blamed for every other, so 3,000 of them take 3 GB of memory. And separate fights run until all
-  come round together, which can take 500,000 passes for 65 settings. The report could name only the
-  latest culprit, and `--max-passes` could have a default.
+None.
 
 ## Rules that must always hold
 
@@ -32,6 +18,14 @@ SPEC.md is a brief, so these were decided here. The owner may want them otherwis
 ## Other rules that a user would notice
 
 - Declarations of the same fact are merged, with all their clauses, under the first one's line.
+- Declarations that disagree about one item aren't a mistake. They run, and are exposed as undoing
+  each other, like those that only disagree through a side effect.
+- Requiring and notifying one service is refused as a circle, since a restart comes after the
+  declarations that notify it, and before whatever requires the service.
+- A service restarts even if only some of its notifiers succeeded, so perhaps on a half-written
+  file. To hold the restart back, have the service require them too.
+- A service that goes stale after its turn counts as undone, and blocks what requires it for the
+  rest of that pass. A failed repair blocks too, even if it left its declaration true.
 - `requires` and `notifies` cover every declaration of the item that they name. So what requires an
   item whose declarations disagree is always blocked.
 - A declaration that needs no repair still passes a block on, and isn't printed. A `blocked` line
@@ -53,7 +47,11 @@ SPEC.md is a brief, so these were decided here. The owner may want them otherwis
 - There's no limit on passes unless `--max-passes` gives one. `fail … N times` takes N of them.
 - Only one mistake in the inputs is reported, with its file and line, and nothing is run. It's the
   first that's found, which needn't be the first in its file.
+- A script's warning goes by its action's item alone. There's none for an item in a `leaves` line,
+  or for a declared item's action that's never tried.
 - The resulting machine is sorted, and loses its comments and absent items.
+- Only `--out` changes the model's file, which then loses its comments even if nothing was repaired.
 - `--out` saves after the last pass, whether or not the machine settled, and refuses to replace the
   description. If the passes can't be printed, as with a closed pipe or a full disk, the run stops
-  there and saves nothing. If several runs save to one file, the last wins.
+  there and saves nothing. If the file can't be saved, the verdict and the machine aren't printed.
+  If several runs save to one file, the last wins.

@@ -176,6 +176,13 @@ failed. They're printed last under the action, in the order of the declarations'
 
 A running service that has had its turn goes stale, and restarts in the next pass.
 
+## Limits
+
+A huge fight isn't cut short. Each of an item's disagreeing declarations is blamed for every other,
+so 3,000 of them take about 8 seconds and 3 GB of memory. Separate fights run until all come round
+together, which can take 500,000 passes for 65 settings. `--max-passes` limits the passes, but not
+the blame.
+
 ## What's proved and what's tested
 
 The proofs begin with the declarations and the machine as they were read, and end with the passes and
@@ -210,8 +217,9 @@ Proved, of a whole run, however it ends:
 - A service that was stale, or was notified while it ran, is still stale at the end, unless it was
   repaired or a `leaves` line touched it, in that pass or a later one.
 - Whatever fails elsewhere, a declaration ends up true if no `fail` or `leaves` line names its item,
-  no other declaration disagrees with it, and the same goes for all that it requires. If one of
-  those is a service that should run, no `leaves` line may have a fact that notifies it, either.
+  no other declaration disagrees with it, and the same goes for all that it requires. This leaves
+  out a service that should run, and what requires it, if a `leaves` line has a fact that notifies
+  it, since that notice can come after the service's turn.
 
 Checked on every run: that each declaration comes after those that it requires and before the
 services that it notifies, that no fact has two turns in a pass, and, before a run is called stuck
@@ -221,9 +229,10 @@ Only tested: reading and printing both formats and the report, that a valid desc
 and keeps its written order, which action a repair takes when it isn't a restart, that an action
 fails just as many times as its `fail` line says, what remains of the script after a run, the order
 of notices and that none is printed twice, that a loop is always noticed, whether it's called stuck
-or never settling, who is blamed for it,
-the warnings, `--max-passes`, the exit codes, and that `--out` saves all or nothing.
+or never settling, who is blamed for it, the warnings, `--max-passes`, the exit codes, and that
+`--out` saves all or nothing.
 
 The tests compare the command with a separate slow model on 10,000 generated stations. The model
-predicts every line of the report, though not the order of a fight's causes. They also read back
-generated machines with odd names, values and scripts, and run the command on 100,000 declarations.
+predicts every warning and every line of the report, though not the order of a fight's causes. They
+also read back generated machines with odd names, values and scripts, try every short layout of
+comments and blank lines, and run the command on 100,000 declarations.
