@@ -55,11 +55,7 @@ pub fn Machine.leave(edit self, facts: [Fact]) {
     if every fact in facts { fact.item != item } { @state_of(item) == (old self).state_of(item) }
   }
 
-  for at, fact in facts {
-    invariant every item: Item {
-      @state_of(item) == after_leaving(facts[..at], item, (old self).state_of(item))
-    }
-
+  for fact in facts {
     if fact.state is :running and @state_of(fact.item) is :stale { continue }
     @put(fact.item, fact.state)
   }

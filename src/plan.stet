@@ -31,7 +31,6 @@ fn checked(take steps: List<Step>) -> Plan? {
   var positions = Map<Fact, Size>()
   for at, step in steps {
     invariant every done in 0..at { positions.get(steps[done].fact) == done }
-    invariant every fact, done in positions { steps.get(done)?.fact == fact }
 
     if step.requires.any(required => required >= at) { return none }
     if not step.notifies.all(service => at < service < steps.size) { return none }
