@@ -7,7 +7,8 @@ None.
 ## Rules that must always hold
 
 1. A machine that matches its description is left alone, and only such a machine is called settled.
-2. A service restarts at most once in a pass, after the turns of all the declarations that notify it.
+2. A service restarts at most once in a pass, after the turns of all the declarations that
+   notify it.
 3. A restart that a change calls for is never forgotten, whether a repair or a `leaves` line made
    the declaration true, and even if the restart fails or has to wait.
 4. Nothing is repaired when something that it requires has failed, directly or through others.

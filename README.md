@@ -128,9 +128,9 @@ A `#` where a word would begin starts a comment, except after `|`. A word that's
 space, `=`, `"` or a leading `#`, goes in double quotes, where the escapes are `\n`, `\t`, `\r`,
 `\"`, `\\` and `\u{HEX}`. An `=` without quotes is refused as a name, a value or a reason.
 
-A comment at the margin ends the entry above it, so a clause or a `|` line right after one is
-refused. Indent a comment that's inside an entry. A blank line anywhere between two `|` lines of one
-entry is refused too, since an empty line is written as `|` alone.
+A comment at the margin ends the entry above it, so a clause or a `|` line is refused from there to
+the next entry. Indent a comment that's inside an entry. A blank line anywhere between two `|` lines
+of one entry is refused too, since an empty line is written as `|` alone.
 
 **A description** says what should be true. Under a fact, indent any number of these:
 
@@ -200,8 +200,8 @@ Proved, of each pass:
   declaration notifies is then stale, or isn't running.
 - Besides a successful repair's own notices, an action sends those of just the declarations that its
   `leaves` lines made true.
-- After a repair notifies a service that should run, that service's turn is never passed over as
-  having nothing to do, unless a `leaves` line has touched the service.
+- After a repair's own notice to a service that should run, that service's turn is never passed over
+  as having nothing to do, unless a `leaves` line has touched the service.
 - A declaration is blocked exactly when one that it requires has failed, is blocked or doesn't hold
   at that moment. The block names one that it requires, directly or through others, and that failed
   or didn't hold.
