@@ -9,12 +9,16 @@ None.
 1. A machine that matches its description is left alone, and only such a machine is called settled.
 2. A service restarts at most once in a pass, after the turns of all the declarations that
    notify it.
-3. A restart that a change calls for is never forgotten, whether a repair or a `leaves` line made
-   the declaration true, and even if the restart fails or has to wait.
+3. A restart that a change calls for is never forgotten, whether a repair, a pause's stop or a
+   `leaves` line made the declaration true, and even if the restart fails or has to wait. The start
+   after a pause serves as that restart.
 4. Nothing is repaired when something that it requires has failed, directly or through others.
 5. A failure holds up nothing that doesn't require it.
 6. Declarations that keep undoing each other are named, and the run ends.
-7. The machine that's printed is what the printed actions made, and it reads back the same.
+7. The machine that's printed is what the printed actions made, a pause's stops among them, and it
+   reads back the same.
+8. A repair is never tried while a service that it pauses is up.
+9. A service is paused only for a repair that's needed and isn't blocked.
 
 ## Other rules that a user would notice
 
@@ -27,8 +31,13 @@ None.
   file. To hold the restart back, have the service require them too.
 - A service that goes stale after its turn counts as undone, and blocks what requires it for the
   rest of that pass. A failed repair blocks too, even if it left its declaration true.
-- `requires` and `notifies` cover every declaration of the item that they name. So what requires an
-  item whose declarations disagree is always blocked.
+- `requires`, `notifies` and `pauses` cover every declaration of the item that they name. So what
+  requires an item whose declarations disagree is always blocked.
+- A service that one declaration pauses twice is gone through once, at its first `pauses` line.
+- A pause doesn't look at what the service itself requires. So it stops a service whose own turn
+  will be blocked, and that service stays down.
+- A pause's failed stop counts against the pausing declaration, and not the service. The next
+  declaration that pauses the service tries again, even in the same pass.
 - A declaration that needs no repair still passes a block on, and isn't printed. A `blocked` line
   names the declaration where the trouble began, by way of the first `requires` that isn't met.
 - A fight's report names each declaration that keeps being repaired, and all that has gone against
@@ -39,6 +48,8 @@ None.
 - A notice never starts a service that's declared stopped.
 - `start` and `restart` are different actions, so a script for one doesn't apply to the other.
 - `leaves service NAME running` doesn't cancel a restart that's due.
+- In a `while` or an `unless` line, `stale` covers only a stale service.
+- A `fail` that doesn't fire leaves nothing, and the action's `after` applies.
 - An action has at most one `fail` and one `after`, and a machine lists an item at most once.
 - A path begins with `/`, and has no empty, `.` or `..` part, so that a file has one spelling. There
   are no folders, owners or modes, and a setting isn't part of any file.
@@ -48,8 +59,8 @@ None.
 - There's no limit on passes unless `--max-passes` gives one. `fail … N times` takes N of them.
 - Only one mistake in the inputs is reported, with its file and line, and nothing is run. It's the
   first that's found, which needn't be the first in its file.
-- A script's warning goes by its action's item alone. There's none for an item in a `leaves` line,
-  or for a declared item's action that's never tried.
+- A script's warning goes by its action's item alone. There's none for an item in a `leaves`,
+  `while` or `unless` line, or for a declared item's action that's never tried.
 - The resulting machine is sorted, and loses its comments and absent items.
 - Only `--out` changes the model's file, which then loses its comments even if nothing was repaired.
 - `--out` saves after the last pass, whether or not the machine settled, and refuses to replace the
