@@ -159,6 +159,19 @@ after restart dhcp                         # what else an action does when it su
 A failed repair is tried again in the next pass. The resulting machine has what remains of the
 script.
 
+A `fail` may also have `while FACT` and `unless FACT` lines, which are refused anywhere else:
+
+```
+fail start app always "can't start"
+  while file /run/app.lock = 1
+  unless service db running
+```
+
+Each is a cause of its own. Such a failure fires only if, just before the action, some `while` fact
+holds or some `unless` fact doesn't. Otherwise the action succeeds, and the count isn't used. Here
+`running` covers a stale service too, and `stopped` an absent one. The items needn't be declared.
+The resulting machine keeps these lines in their order, ahead of the `leaves` lines.
+
 A `fail` or an `after` whose action's item isn't declared gets a warning on standard error, before
 the first pass. Nothing else changes, since one machine may serve several descriptions.
 

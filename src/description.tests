@@ -25,3 +25,8 @@ test "only a service can be notified" {
     == [Reference { line: 2, item: Item { kind: :service, name: "b" } }]
   expect parse("setting a = 1\n  notifies file /b") fails Mistake { line: 2, .. }
 }
+
+test "a declaration can't have a failure's conditions" {
+  clause = "{each("while", "unless")} service b running"
+  expect parse("setting a = 1\n  {clause}") fails Mistake { line: 2, .. }
+}

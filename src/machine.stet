@@ -4,8 +4,12 @@ import ./items { Action, Fact, Item, State }
 
 pub type Times = Int where it >= 1
 
-// An action fails this many more times, or always if `times` is none.
-pub data Failure { times: Times?, reason: Text, leaves: List<Fact> }
+// A cause of a failure: a fact that holds, for a `while` line, or that doesn't, for an `unless`.
+pub data Condition { is_while: Bool, fact: Fact }
+
+// An action fails this many more times, or always if `times` is none. If it has conditions, it only
+// fails when one of them is met.
+pub data Failure { times: Times?, reason: Text, conditions: List<Condition>, leaves: List<Fact> }
 
 pub data Machine {
   // Absent items are left out, so that two machines that are alike are also equal.
@@ -25,6 +29,8 @@ pub fn Machine.has(self, fact: Fact) -> Bool {
 
   items.satisfies(@state_of(fact.item), fact.state)
 }
+
+pub fn Machine.is_up(self, service: Item) -> Bool { @state_of(service) is :running | :stale }
 
 pub fn Machine.put(edit self, item: Item, state: State) {
   if state is :absent { _ = @states.swap_remove(item) } else { @states[item] = state }
@@ -61,15 +67,36 @@ pub fn Machine.leave(edit self, facts: [Fact]) {
   }
 }
 
-// Returns the failure that's scripted for this action, and counts it off.
+// Whether the condition causes its failure, when its item is in the state `found`.
+pub spec fn is_cause(condition: Condition, found: State) -> Bool {
+  condition.is_while == match condition.fact.state {
+    :running => found is :running | :stale
+    :stopped => found is :stopped | :absent
+    else => found == condition.fact.state
+  }
+}
+
+pub spec fn would_fail(machine: Machine, action: Action) -> Bool {
+  failure = machine.failures.get(action) else return false
+  failure.conditions.is_empty() or any condition in failure.conditions {
+    is_cause(condition, machine.state_of(condition.fact.item))
+  }
+}
+
+fn Machine.meets(self, condition: Condition) -> Bool {
+  fact = condition.fact
+  condition.is_while == if fact.state is :running { @is_up(fact.item) } else { @has(fact) }
+}
+
+// Returns the failure that's scripted for this action, if it fires now, and counts it off.
 pub fn Machine.use_failure(edit self, action: Action) -> Failure? {
-  claim result == (old @failures).get(action)
+  claim result == if would_fail(old self, action) { (old @failures).get(action) } else { none }
   claim every other: Action {
     other == action or @failures.get(other) == (old @failures).get(other)
   }
 
   claim match (result, @failures.get(action)) {
-    (none, left) => left is none
+    (none, _) => identical(self, old self)
     (some(used), none) => used.times == 1
     (some(used), some(left)) => {
       left == Failure { ..used, times: left.times }
@@ -82,6 +109,9 @@ pub fn Machine.use_failure(edit self, action: Action) -> Failure? {
   }
 
   failure = try @failures.get(action)
+  fires = failure.conditions.is_empty() or failure.conditions.any(condition => @meets(condition))
+  if not fires { return none }
+
   match failure.times {
     none => {}
     some(1) => _ = @failures.swap_remove(action)

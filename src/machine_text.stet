@@ -1,7 +1,7 @@
 // Reads and writes the text model of a machine.
 
 import ./items { Action, Fact, Item, Verb }
-import ./machine { Failure, Machine, Times }
+import ./machine { Condition, Failure, Machine, Times }
 import ./syntax { Entry, Line, Reference }
 import ./words
 
@@ -46,6 +46,9 @@ fn read_item(entry: Entry, edit machine: Machine) {
 const failure_form =
   "expected `fail ACTION NAME`, then `always`, `once` or `N times`, and then any reason in quotes"
 
+const failure_clause_form =
+  "expected `while`, `unless` or `leaves`, and then a file, a setting or a service"
+
 fn read_failure(entry: Entry, edit machine: Machine) -> Action {
   head = entry.head
   [_, verb, _, ..] = head.words[..] else fail head.mistake(failure_form)
@@ -62,12 +65,19 @@ fn read_failure(entry: Entry, edit machine: Machine) -> Action {
     fail head.mistake("`fail {syntax.action_text(action)}` is listed twice")
   }
 
-  machine.failures[action] = Failure {
-    times,
-    reason: if rest.is_empty() { "" } else { head.text_at(head.words.size - 1) },
-    leaves: read_leaves(entry),
+  reason = if rest.is_empty() { "" } else { head.text_at(head.words.size - 1) }
+  var failure = Failure { times, reason, conditions: [], leaves: [] }
+  refuse_block(entry, "`while`, `unless` and `leaves`")
+  for clause in entry.clauses {
+    match (clause.words[0], clause.fact(1)) {
+      ("while", some(fact)) => failure.conditions.push(Condition { is_while: true, fact })
+      ("unless", some(fact)) => failure.conditions.push(Condition { is_while: false, fact })
+      ("leaves", some(fact)) => failure.leaves.push(fact)
+      else => fail clause.mistake(failure_clause_form)
+    }
   }
 
+  machine.failures[action] = failure
   action
 }
 
@@ -83,11 +93,14 @@ fn read_side_effects(entry: Entry, edit machine: Machine) -> Action {
   action
 }
 
-fn read_leaves(entry: Entry) -> List<Fact> {
+fn refuse_block(entry: Entry, allowed: Str) {
   if entry.block is not none {
-    fail entry.head.mistake("only `leaves` lines go under this, as in `leaves file PATH = TEXT`")
+    fail entry.head.mistake("only {allowed} lines go under this, as in `leaves file PATH = TEXT`")
   }
+}
 
+fn read_leaves(entry: Entry) -> List<Fact> {
+  refuse_block(entry, "`leaves`")
   entry.clauses.map(clause => {
     if clause.words[0] == "leaves" and clause.fact(1) is some(fact) { return fact }
     fail clause.mistake("expected `leaves`, and then a file, a setting or a service")
@@ -135,7 +148,12 @@ fn failure_entry(action: Action, failure: Failure) -> Text {
   }
 
   reason = if failure.reason.is_empty() { "" } else { " {words.quoted(failure.reason)}" }
-  "fail {syntax.action_text(action)} {times}{reason}\n{leaves_lines(failure.leaves)}"
+  conditions = failure.conditions.map(condition => condition_line(condition)).join("")
+  "fail {syntax.action_text(action)} {times}{reason}\n{conditions}{leaves_lines(failure.leaves)}"
+}
+
+fn condition_line(condition: Condition) -> Text {
+  "  {if condition.is_while { "while" } else { "unless" }} {syntax.fact_text(condition.fact)}\n"
 }
 
 fn leaves_lines(facts: [Fact]) -> Text {

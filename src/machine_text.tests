@@ -96,6 +96,37 @@ test "a side effect in the wrong form is refused" {
   expect parse("after start a\n{lines}") fails Mistake { line: 2, .. }
 }
 
+test "a failure's conditions are written in their order, ahead of what it leaves" {
+  text = """
+    fail write /a once
+      unless setting b = 1
+      leaves file /a absent
+      while service c stale
+      unless file /d absent
+    """
+  expect render(parse(text).machine) == """
+    fail write /a once
+      unless setting b = 1
+      while service c stale
+      unless file /d absent
+      leaves file /a absent
+
+    """
+}
+
+test "a condition in the wrong form is refused" {
+  fact = each("", "user a", "file /a", "service a absent", "setting a = =")
+  expect parse("fail start a once\n  {each("while", "unless")} {fact}") fails Mistake {
+    line: 2,
+    ..,
+  }
+}
+
+test "a condition goes under a failure, and nowhere else" {
+  above = each("after start a\n  ", "service a running\n  ", "fail start a once\n", "\n  ")
+  expect parse("{above}{each("while", "unless")} service b running") fails Mistake { line: 2, .. }
+}
+
 // Pieces of text that mean something to the format, or that an editor or a terminal treats oddly.
 const odd_pieces: List<Text> = [
   " ",
@@ -129,6 +160,8 @@ const odd_pieces: List<Text> = [
   "once",
   "times",
   "leaves",
+  "while",
+  "unless",
   "fail",
   "\nafter start a\n",
 ]
@@ -162,6 +195,11 @@ fn any_facts(edit rng: Rng, pieces: [Text]) -> List<Fact> {
   List.filled_by(rng.below(5), _ => any_fact(edit rng, pieces))
 }
 
+fn any_conditions(edit rng: Rng, pieces: [Text]) -> List<Condition> {
+  facts = any_facts(edit rng, pieces)
+  facts.map(fact => Condition { is_while: rng.below(2) == 0, fact })
+}
+
 fn any_action(edit rng: Rng, pieces: [Text]) -> Action {
   verb = Verb.all[rng.below(Verb.all.size)]
   Action { verb, name: any_name(edit rng, pieces, verb.kind) }
@@ -177,6 +215,7 @@ fn any_machine(edit rng: Rng, pieces: [Text]) -> Machine {
     machine.failures[action] = Failure {
       times: counts[rng.below(counts.size)],
       reason: any_text(edit rng, pieces),
+      conditions: any_conditions(edit rng, pieces),
       leaves: any_facts(edit rng, pieces),
     }
   }

@@ -536,6 +536,8 @@ const signs_found = """
     leaves setting "=" = "="
     leaves service "=" running
   fail unset "=" always "="
+    while setting "=" = "="
+    unless service "=" running
   fail stop "=" 2 times "="
   after restart "="
     leaves file /a="="
@@ -553,5 +555,66 @@ test "any name, value or reason can be = in quotes, and none can without" with s
       stderr = "settle: {name}:{start.lines().size}: {bare_sign}\n"
       expect run_command("wanted found") == CommandResult { exit_code: 2, stderr }
     }
+  })
+}
+
+test "a failure can depend on the machine's state" with scenarios {
+  wanted = """
+    file /etc/db.conf = new
+      notifies service db
+    service db running
+    service app running
+    setting licence = valid
+    """
+  found = """
+    file /etc/db.conf = old
+    service db stale
+    fail write /etc/db.conf always "locked"
+      while service db running
+    fail start app 3 times "no licence"
+      unless service db running
+      unless setting licence = valid
+      leaves file /var/app.crash = core
+    """
+  stdout = """
+    pass 1
+      FAILED to write /etc/db.conf (line 1): "locked"
+      restart db (line 3)
+      FAILED to start app (line 4): "no licence"
+        leaves file /var/app.crash = core
+      set licence = valid (line 5)
+    pass 2
+      FAILED to write /etc/db.conf (line 1): "locked"
+      start app (line 4)
+    pass 3
+      FAILED to write /etc/db.conf (line 1): "locked"
+
+    Stuck: pass 3 would repeat forever.
+
+    # The resulting machine
+    file /etc/db.conf = old
+    file /var/app.crash = core
+    setting licence = valid
+    service app running
+    service db running
+    fail write /etc/db.conf always "locked"
+      while service db running
+    fail start app 2 times "no licence"
+      unless service db running
+      unless setting licence = valid
+      leaves file /var/app.crash = core
+
+    """
+  with_files(wanted, found, () => {
+    expect run_command("wanted found") == CommandResult { exit_code: 1, stdout }
+  })
+}
+
+test "a side effect can't" with scenarios {
+  found =
+    "fail stop db once\n  while service app running\nafter stop db\n  while service app running"
+  stderr = "settle: found:4: expected `leaves`, and then a file, a setting or a service\n"
+  with_files("service db running", found, () => {
+    expect run_command("wanted found") == CommandResult { exit_code: 2, stderr }
   })
 }

@@ -20,8 +20,17 @@ const unlisted = 3
 
 type Wish { thing: Thing, level: Level, line: Int, requires: List<Thing>, notifies: List<Thing> }
 
-// `fails` counts down to 0, and is -1 for always.
-type Script { fails_left: Int, failing: List<(Thing, Level)>, working: List<(Thing, Level)> }
+// `word` is "while" or "unless".
+type Cause { word: Text, thing: Thing, level: Level }
+
+// `fails_left` counts down to 0, and is -1 for always.
+type Script {
+  fails_left: Int = 0,
+  causes: List<Cause> = [],
+  failing: List<(Thing, Level)> = [],
+  working: List<(Thing, Level)> = [],
+}
+
 type Station { levels: Map<Thing, Level>, scripts: Map<Text, Script> }
 
 // `author` gave the thing the level `written`, after which it had the level `now`.
@@ -62,6 +71,11 @@ fn action_for(thing: Thing, found: Level, wanted: Level) -> Text {
 
 fn any_level(edit rng: Rng) -> Level { rng.below(3) }
 fn any_thing(edit rng: Rng) -> Thing { Thing.all[rng.below(Thing.all.size)] }
+
+fn any_cause(edit rng: Rng) -> Cause {
+  word = if rng.below(2) == 0 { "while" } else { "unless" }
+  Cause { word, thing: any_thing(edit rng), level: any_level(edit rng) }
+}
 
 // Few effects would make a wish true by chance, so some are copied from the wishes.
 fn any_effects(edit rng: Rng, wishes: [Wish]) -> List<(Thing, Level)> {
@@ -114,6 +128,7 @@ fn any_station(edit rng: Rng, wishes: [Wish]) -> Station {
       action_for(any_thing(edit rng), any_level(edit rng), any_level(edit rng))
     ] = Script {
       fails_left: rng.below(5) - 1,
+      causes: List.filled_by(rng.below(2) * rng.below(4), _ => any_cause(edit rng)),
       failing: any_effects(edit rng, wishes),
       working: any_effects(edit rng, wishes),
     }
@@ -145,7 +160,8 @@ fn failure_text(action: Str, script: Script) -> Text {
     else => "{script.fails_left} times"
   }
 
-  "fail {action} {times}\n{leaves_text(script.failing)}"
+  causes = script.causes.map(cause => "  {cause.word} {fact_line(cause.thing, cause.level)}\n")
+  "fail {action} {times}\n{causes.join("")}{leaves_text(script.failing)}"
 }
 
 fn after_text(action: Str, script: Script) -> Text {
@@ -211,6 +227,16 @@ fn Wish.accepts(self, level: Level) -> Bool {
 
 fn Station.holds(self, wish: Wish) -> Bool { wish.accepts(@levels[wish.thing]) }
 
+fn Station.fires(self, script: Script) -> Bool {
+  active = script.causes.filter(cause => {
+    now = @levels[cause.thing]
+    is_covered = is_service(cause.thing) and (cause.level, now) is (1, 2) | (0, 3)
+    (now == cause.level or is_covered) == (cause.word == "while")
+  })
+
+  script.fails_left != 0 and (script.causes.is_empty() or not active.is_empty())
+}
+
 // Returns the lines that are printed, as the next three do.
 fn Station.apply(
   edit self,
@@ -268,14 +294,14 @@ fn Station.pass(edit self, order: [Wish], edit events: List<Event>) -> List<Text
     verb = action.cut(' ').0
     value = if verb == "set" { " = {wish.level}" } else { "" }
     title = "{action}{value} (line {wish.line})"
-    script = copy (@scripts.get(action) else Script { fails_left: 0, failing: [], working: [] })
+    script = copy (@scripts.get(action) else Script {})
     if trouble is some(why) {
       lines.push("  blocked: {title} needs {why}")
       continue
     }
 
     before = copy self
-    is_failure = script.fails_left != 0
+    is_failure = @fires(script)
     if is_failure {
       troubles[wish.line] = "{wish.name()}, which failed"
       if script.fails_left > 0 { @scripts[action].fails_left -= 1 }

@@ -3,7 +3,7 @@
 part pass_terms
 
 import ./items { Action, Fact, Item, State }
-import ./machine { Machine, after_leaving, keeps_script, may_leave, spares }
+import ./machine { Machine, after_leaving, keeps_script, may_leave, spares, would_fail }
 import ./plan { Plan, Step }
 import ./replay
 
@@ -192,7 +192,7 @@ fn take_turn(plan: Plan, step: Step, earlier: [Turn], edit machine: Machine) -> 
   }
 
   claim if tried(result) is some(attempt) {
-    (result is :failed(_, _)) == (old machine).failures.has(attempt.action)
+    (result is :failed(_, _)) == would_fail(old machine, attempt.action)
   }
 
   claim is_scripted(result, old machine)

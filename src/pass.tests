@@ -138,3 +138,32 @@ test "a blocked step notifies if it's made true" {
   found = "service s running\nfail set a always\n  leaves setting b = 1"
   expect one_pass(wanted, found).0 == "can't set a, restart s"
 }
+
+fn fires(conditions: Str, found: Str) -> Bool {
+  one_pass("setting a = 1", "{found}\nfail set a once\n  {conditions}").0 == "can't set a"
+}
+
+test "in a condition, running covers stale, and stopped covers absent" {
+  (found, holding) = each(
+    ("", "stopped"),
+    ("service s stopped", "stopped"),
+    ("service s running", "running"),
+    ("service s stale", "running stale"),
+  )
+
+  state = each("stopped", "running", "stale")
+  expect fires("while service s {state}", found) == holding.contains(state)
+  expect fires("unless service s {state}", found) != holding.contains(state)
+}
+
+test "each condition is a cause of its own" {
+  conditions = "while setting b = 1\n  unless setting c = 1"
+  expect fires(conditions, each("", "setting b = 1", "setting b = 1\nsetting c = 1"))
+  expect not fires(conditions, "setting c = 1")
+}
+
+test "a condition is judged before the action, and a failure that doesn't fire isn't counted" {
+  script = "fail set a once\n  while setting a = 1\n  leaves setting b = 1"
+  expect one_pass("setting a = 1", script)
+    == ("set a", "setting a = 1, {script.lines().join(", ")}")
+}
