@@ -8,11 +8,15 @@ pub data Declaration {
   fact: Fact,
   requires: List<Reference> = [],
   notifies: List<Reference> = [],
+  pauses: List<Reference> = [],
 }
 
 pub fn parse(text: Str) -> List<Declaration> {
   syntax.entries(text).map(entry => read_declaration(entry))
 }
+
+const clause_form =
+  "expected `requires KIND NAME`, `notifies service NAME` or `pauses service NAME`"
 
 fn read_declaration(entry: Entry) -> Declaration {
   head = entry.head
@@ -28,7 +32,11 @@ fn read_declaration(entry: Entry) -> Declaration {
     match clause.words[..] {
       ["requires", kind, _] => declaration.requires.push(read_reference(clause, kind))
       ["notifies", "service", _] => declaration.notifies.push(read_reference(clause, "service"))
-      else => fail clause.mistake("expected `requires KIND NAME` or `notifies service NAME`")
+      ["pauses", ..] if fact.item.kind is :service => {
+        fail clause.mistake("only a file or a setting can pause a service")
+      }
+      ["pauses", "service", _] => declaration.pauses.push(read_reference(clause, "service"))
+      else => fail clause.mistake(clause_form)
     }
   }
 

@@ -30,3 +30,18 @@ test "a declaration can't have a failure's conditions" {
   clause = "{each("while", "unless")} service b running"
   expect parse("setting a = 1\n  {clause}") fails Mistake { line: 2, .. }
 }
+
+test "only a service can be paused, and not by a service" {
+  expect parse("{each("setting a = 1", "file /a absent")}\n  pauses service b")[0].pauses
+    == [Reference { line: 2, item: Item { kind: :service, name: "b" } }]
+
+  text = each(
+    "setting a = 1\n  pauses file /b",
+    "setting a = 1\n  pauses b",
+    "setting a = 1\n  pauses service b c",
+    "service a running\n  pauses service b",
+    "service a stopped\n  pauses service b",
+  )
+
+  expect parse(text) fails Mistake { line: 2, .. }
+}

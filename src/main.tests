@@ -521,6 +521,7 @@ const signs_wanted = """
   file /a = "="
     requires setting "="
     notifies service "="
+    pauses service "="
   setting "=" = "="
   setting "=" absent
   service "=" running
@@ -615,6 +616,19 @@ test "a side effect can't" with scenarios {
     "fail stop db once\n  while service app running\nafter stop db\n  while service app running"
   stderr = "settle: found:4: expected `leaves`, and then a file, a setting or a service\n"
   with_files("service db running", found, () => {
+    expect run_command("wanted found") == CommandResult { exit_code: 2, stderr }
+  })
+}
+
+test "nothing can both require a service and pause it" with scenarios {
+  wanted = "file /etc/db.conf = new\n  requires service db\n  pauses service db\nservice db running"
+  stderr = """
+    settle: wanted:1: these wait for each other in a circle, so none can go first
+      line 1: file /etc/db.conf requires service db
+      line 4: service db is paused by file /etc/db.conf
+
+    """
+  with_files(wanted, "service db running", () => {
     expect run_command("wanted found") == CommandResult { exit_code: 2, stderr }
   })
 }

@@ -6,10 +6,16 @@ import ./items { Fact, Item }
 import ./syntax { Mistake, Reference }
 
 // A declaration, which names the others by their positions in its list.
-pub data Step { line: Int, fact: Fact, requires: List<Size>, notifies: List<Size> }
+pub data Step {
+  line: Int,
+  fact: Fact,
+  requires: List<Size>,
+  notifies: List<Size>,
+  pauses: List<Size>,
+}
 
 pub type Plan { pub readonly steps: List<Step>, pub readonly positions: Map<Fact, Size> }
-  // A step comes after those that it requires, and before those that it notifies.
+  // A step comes after those that it requires, and before those that it notifies or pauses.
   claim every at, step in @steps { is_in_order(step, at, @steps.size) }
   // No fact has two steps.
   claim every at, step in @steps {
@@ -21,7 +27,8 @@ pub type Plan { pub readonly steps: List<Step>, pub readonly positions: Map<Fact
 
 spec fn is_in_order(step: Step, at: Int, step_count: Int) -> Bool {
   (every required in step.requires { required < at })
-    and every service in step.notifies { at < service < step_count }
+    and (every service in step.notifies { at < service < step_count })
+    and every service in step.pauses { at < service < step_count }
 }
 
 // The passes' proofs rest on this check, and not on how the steps were sorted.
@@ -34,6 +41,7 @@ fn checked(take steps: List<Step>) -> Plan? {
 
     if step.requires.any(required => required >= at) { return none }
     if not step.notifies.all(service => at < service < steps.size) { return none }
+    if not step.pauses.all(service => at < service < steps.size) { return none }
     if positions.put(step.fact, at) is not none { return none }
   }
 
@@ -56,6 +64,10 @@ spec fn says_notifies(declarations: [Declaration], fact: Fact, item: Item) -> Bo
   }
 }
 
+spec fn says_pauses(declarations: [Declaration], fact: Fact, item: Item) -> Bool {
+  any declaration in declarations { declaration.fact == fact and names(declaration.pauses, item) }
+}
+
 spec fn declares(declarations: [Declaration], fact: Fact, line: Int) -> Bool {
   any declaration in declarations { declaration.fact == fact and declaration.line == line }
 }
@@ -73,12 +85,13 @@ pub fn Plan.of(declarations: [Declaration]) -> Plan {
     every step in result.steps { declares(declarations, step.fact, step.line) }
   }
 
-  // One step requires or notifies another exactly when a declaration says so.
+  // One step requires, notifies or pauses another exactly when a declaration says so.
   claim if succeeds {
     every step in result.steps {
       every at, other in result.steps {
         step.requires.has(at) == says_requires(declarations, step.fact, other.fact.item)
           and step.notifies.has(at) == says_notifies(declarations, step.fact, other.fact.item)
+          and step.pauses.has(at) == says_pauses(declarations, step.fact, other.fact.item)
       }
     }
   }
@@ -86,7 +99,7 @@ pub fn Plan.of(declarations: [Declaration]) -> Plan {
   // No clause is dropped for naming something that isn't declared.
   claim if succeeds {
     every declaration in declarations {
-      every reference in declaration.requires + declaration.notifies {
+      every reference in declaration.requires + declaration.notifies + declaration.pauses {
         any step in result.steps { step.fact.item == reference.item }
       }
     }
@@ -107,6 +120,7 @@ pub fn Plan.of(declarations: [Declaration]) -> Plan {
     every other in 0..plan.steps.size {
       step.requires.has(other) == names(kept[order[at]].requires, plan.steps[other].fact.item)
         and step.notifies.has(other) == names(kept[order[at]].notifies, plan.steps[other].fact.item)
+        and step.pauses.has(other) == names(kept[order[at]].pauses, plan.steps[other].fact.item)
     }
   }
 
@@ -119,6 +133,12 @@ pub fn Plan.of(declarations: [Declaration]) -> Plan {
   prove every declaration in declarations {
     every reference in declaration.notifies {
       any one in kept { names(one.notifies, reference.item) }
+    }
+  }
+
+  prove every declaration in declarations {
+    every reference in declaration.pauses {
+      any one in kept { names(one.pauses, reference.item) }
     }
   }
 
@@ -148,6 +168,7 @@ fn reordered(steps: [Step], order: [u32]) -> List<Step> {
       every other in 0..order.size {
         result[at].requires.has(other) == steps[index].requires.has(order[other])
           and result[at].notifies.has(other) == steps[index].notifies.has(order[other])
+          and result[at].pauses.has(other) == steps[index].pauses.has(order[other])
       }
     }
   }
@@ -175,6 +196,7 @@ fn reordered(steps: [Step], order: [u32]) -> List<Step> {
       ..step,
       requires: step.requires.map(other => positions[other]),
       notifies: step.notifies.map(other => positions[other]),
+      pauses: step.pauses.map(other => positions[other]),
     }
   })
 }
@@ -195,6 +217,7 @@ spec fn is_merger(kept: Declaration, declarations: [Declaration]) -> Bool {
   declares(declarations, kept.fact, kept.line) and every item: Item {
     names(kept.requires, item) == says_requires(declarations, kept.fact, item)
       and names(kept.notifies, item) == says_notifies(declarations, kept.fact, item)
+      and names(kept.pauses, item) == says_pauses(declarations, kept.fact, item)
   }
 }
 
@@ -216,6 +239,7 @@ fn merged(declarations: [Declaration]) -> List<Declaration> {
     if edit by_fact.get(declaration.fact) is some(first) {
       first.requires.extend(declaration.requires)
       first.notifies.extend(declaration.notifies)
+      first.pauses.extend(declaration.pauses)
     } else {
       by_fact[declaration.fact] = declaration
     }
@@ -243,6 +267,7 @@ fn linked(declarations: [Declaration]) -> List<Step> {
         and result[at].line == declaration.line
         and resolves(declaration.requires, result[at].requires, declarations)
         and resolves(declaration.notifies, result[at].notifies, declarations)
+        and resolves(declaration.pauses, result[at].pauses, declarations)
     }
   }
 
@@ -271,6 +296,7 @@ fn linked(declarations: [Declaration]) -> List<Step> {
     fact: declaration.fact,
     requires: resolved(declaration.requires, by_item),
     notifies: resolved(declaration.notifies, by_item),
+    pauses: resolved(declaration.pauses, by_item),
   })
 }
 
@@ -298,11 +324,13 @@ fn resolved(references: [Reference], by_item: Map<Item, List<Size>>) -> List<Siz
   indexes.keys()
 }
 
-// Has an edge from each step to those that it requires or is notified by, in their written order.
+// Has an edge from each step to those that it requires, or is notified or paused by, in their
+// written order.
 fn waits(steps: [Step]) -> graph.Graph {
   var awaited = steps.map(step => step.requires)
   for index, step in steps {
     for service in step.notifies { awaited[service].push(index) }
+    for service in step.pauses { awaited[service].push(index) }
   }
 
   graph.Graph.of(awaited, (edges, indexes) => {
@@ -315,7 +343,14 @@ fn circle(steps: [Step], nodes: [u32]) -> Mistake {
   for at, node in nodes {
     step = steps[node]
     next = nodes[(at + 1) % nodes.size]
-    relation = if step.requires.has(next) { "requires" } else { "is notified by" }
+    relation = if step.requires.has(next) {
+      "requires"
+    } else if steps[next].notifies.has(node) {
+      "is notified by"
+    } else {
+      "is paused by"
+    }
+
     message.add("\n  line {step.line}: {syntax.item_text(step.fact.item)}")
     message.add(" {relation} {syntax.item_text(steps[next].fact.item)}")
   }

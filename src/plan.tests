@@ -78,10 +78,25 @@ test "nothing can both require a service and notify it" {
   expect plan_of(text) fails Mistake(mistake) and mistake.message == message
 }
 
+test "a service comes after all that pause it, and has to be declared" {
+  text = """
+    service s running
+    setting a = 1
+      pauses service s
+    setting b = 1
+    setting b = 1
+      pauses service s
+    """
+  expect names_in_order(text) == "a b s"
+  expect plan_of(text).steps.map(step => step.pauses) == [[2], [2], []]
+  expect plan_of("setting a = 1\n  pauses service s") fails Mistake { line: 2, .. }
+}
+
 test "the check refuses steps that are out of order or repeated" {
   [first, second] = plan_of("service a running\nservice b running").steps[..] else panic("two")
   expect checked([Step { ..first, notifies: [1] }, Step { ..second, requires: [0] }]) is not none
   expect checked([Step { ..first, requires: [each(0, 1)] }, second]) is none
   expect checked([first, Step { ..second, notifies: [each(0, 1, 2)] }]) is none
+  expect checked([first, Step { ..second, pauses: [each(0, 1, 2)] }]) is none
   expect checked([first, first]) is none
 }
