@@ -36,8 +36,8 @@ pub fn undoings(plan: Plan, cycle: Loop) -> List<Undoing> {
 
 fn Inquiry.follow(edit self, plan: Plan, at: Size, turn: Turn) {
   step = plan.steps[at]
-  match turn {
-    :matched | :blocked(_, _) => {}
+  match turn.end {
+    :matched | :blocked(_, _) | :failed_to_stop(_, _) | :still_up(_, _) => {}
     :failed(attempt, _) => {
       for fact in attempt.leaves { @note(plan, at, fact, :failure(attempt.action, fact)) }
       for sender in attempt.made_true { @note_notices(plan, sender) }

@@ -27,6 +27,8 @@ pub table Verb | kind: Kind {
 
 pub data Action { verb: Verb, name: Text }
 
+pub fn Action.item(self) -> Item { Item { kind: @verb.kind, name: @name } }
+
 // A service that the machine doesn't have is as good as stopped.
 pub fn satisfies(found: State, wanted: State) -> Bool {
   found == wanted or (found is :absent and wanted is :stopped)

@@ -24,7 +24,7 @@ pub fn parse(text: Str) -> Parsed {
 }
 
 fn reference_to(action: Action, line: Line) -> Reference {
-  Reference { line: line.number, item: Item { kind: action.verb.kind, name: action.name } }
+  Reference { line: line.number, item: action.item() }
 }
 
 fn read_item(entry: Entry, edit machine: Machine) {

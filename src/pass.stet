@@ -8,23 +8,36 @@ import ./plan { Plan, Step }
 import ./replay
 
 // An action that was tried, and what the machine's script made it leave behind. `made_true` has the
-// steps that came true by those `leaves` lines, in the order of the steps' lines.
+// steps that came true by those `leaves` lines, or by a pause's stop, in the order of their lines.
 pub data Attempt { action: Action, leaves: List<Fact>, made_true: List<Size> }
 
-pub type Turn =
+pub type TurnEnd =
   | matched
   | repaired(Attempt)
   | failed(Attempt, reason: Text)
   // `by` is the step where the trouble began. A step that needs no repair is blocked too, so that
   // it passes the block on.
   | blocked(by: Size, needed: Action?)
+  | failed_to_stop(Attempt, reason: Text)
+  // The repair wasn't tried, because a service that it pauses was up after all the stops.
+  | still_up(service: Item, needed: Action)
+
+// `stops` has the stops that succeeded, of the services that the step pauses.
+pub data Turn { stops: List<Attempt>, end: TurnEnd }
+
+// A turn can end as matched because its stops made the step true.
+pub fn Turn.is_idle(self) -> Bool { @stops.is_empty() and @end is :matched }
+
+pub fn Turn.has_failed(self) -> Bool {
+  @end is :failed(_, _) | :failed_to_stop(_, _) | :still_up(_, _)
+}
 
 // Returns each step's turn, in the plan's order.
 pub fn run(plan: Plan, edit machine: Machine) -> List<Turn> {
   claim result.size == plan.steps.size
 
   // A pass has nothing to do exactly when the machine matches, and then it changes nothing.
-  claim (every turn in result { turn is :matched }) == is_settled(plan, old machine)
+  claim (every turn in result { turn.end is :matched }) == is_settled(plan, old machine)
   claim if is_settled(plan, old machine) { identical(machine, old machine) }
 
   // The items are what the turns made them.
@@ -45,10 +58,10 @@ pub fn run(plan: Plan, edit machine: Machine) -> List<Turn> {
   // script has meddled with it, say by stopping and starting it.
   claim every at, step in plan.steps {
     every service in step.notifies {
-      if result[at] is :repaired(_)
+      if result[at].end is :repaired(_)
           and plan.steps[service].fact.state is :running
           and not any turn in result[..service] { disturbs(turn, plan.steps[service].fact.item) } {
-        result[service] is not :matched
+        result[service].end is not :matched
       }
     }
   }
@@ -76,7 +89,7 @@ pub fn run(plan: Plan, edit machine: Machine) -> List<Turn> {
   // Whatever requires a step that failed or was blocked is blocked.
   claim every at, step in plan.steps {
     every required in step.requires {
-      if went_wrong(result[required]) { result[at] is :blocked(_, _) }
+      if went_wrong(result[required]) { result[at].end is :blocked(_, _) }
     }
   }
 
@@ -85,12 +98,12 @@ pub fn run(plan: Plan, edit machine: Machine) -> List<Turn> {
     is_fair(plan, result[..at], old machine, plan.steps[at], turn)
   }
 
-  claim every turn in result { is_scripted(turn, old machine) }
+  claim every turn in result { is_scripted(turn.end, old machine) }
   claim keeps_script(old machine, machine)
 
   // A block names the step where the trouble began.
   claim every at, turn in result {
-    if turn is :blocked(by, _) {
+    if turn.end is :blocked(by, _) {
       is_origin(plan, result[..at], old machine, plan.steps[at], by)
     }
   }
@@ -114,13 +127,13 @@ pub fn run(plan: Plan, edit machine: Machine) -> List<Turn> {
 
     invariant every at, turn in turns {
       every service in plan.steps[at].notifies {
-        if turn is :repaired(_)
+        if turn.end is :repaired(_)
             and plan.steps[service].fact.state is :running
             and not any other in turns[..min(service, turns.size)] {
               disturbs(other, plan.steps[service].fact.item)
             } {
           if service < turns.size {
-            turns[service] is not :matched
+            turns[service].end is not :matched
           } else {
             machine.state_of(plan.steps[service].fact.item) is not :running
           }
@@ -144,7 +157,7 @@ pub fn run(plan: Plan, edit machine: Machine) -> List<Turn> {
       lists_what_came_true(plan, turns[..at], old machine, plan.steps[at], turn)
     }
 
-    invariant every turn in turns { is_scripted(turn, old machine) }
+    invariant every turn in turns { is_scripted(turn.end, old machine) }
     invariant keeps_script(old machine, machine)
 
     invariant every at, turn in turns {
@@ -154,7 +167,7 @@ pub fn run(plan: Plan, edit machine: Machine) -> List<Turn> {
     }
 
     invariant every at, turn in turns {
-      if turn is :blocked(by, _) {
+      if turn.end is :blocked(by, _) {
         is_origin(plan, turns[..at], old machine, plan.steps[at], by)
       }
     }
@@ -170,6 +183,43 @@ pub fn run(plan: Plan, edit machine: Machine) -> List<Turn> {
 fn take_turn(plan: Plan, step: Step, earlier: [Turn], edit machine: Machine) -> Turn {
   proved require every required in step.requires { required < earlier.size <= plan.steps.size }
 
+  var stops = List<Attempt>()
+  for service in plan.paused_by(step) {
+    if not machine.is_up(service) { continue }
+
+    // The step is judged before each stop, since the last one may have made it true or blocked it.
+    if machine.has(step.fact) or obstacle(plan, step, earlier, machine) is not none { break }
+
+    action = Action { verb: :stop, name: service.name }
+    if machine.use_failure(action) is some(failure) {
+      attempt = leave_behind(plan, action, failure.leaves, edit machine)
+      return Turn { stops, end: :failed_to_stop(attempt, failure.reason) }
+    }
+
+    stops.push(pause(plan, action, edit machine))
+  }
+
+  Turn { stops, end: finish_turn(plan, step, earlier, edit machine) }
+}
+
+// Makes a stop that succeeds.
+fn pause(plan: Plan, action: Action, edit machine: Machine) -> Attempt {
+  leaves = copy (machine.side_effects.get(action) else [])
+  effects = [Fact { item: action.item(), state: :stopped }] + leaves
+  unmet = unmet_steps(plan, effects, machine)
+  Attempt { action, leaves, made_true: leave_and_notify(plan, effects, unmet, edit machine) }
+}
+
+// Does what an action that fails does.
+fn leave_behind(plan: Plan, action: Action, leaves: [Fact], edit machine: Machine) -> Attempt {
+  unmet = unmet_steps(plan, leaves, machine)
+  Attempt { action, leaves, made_true: leave_and_notify(plan, leaves, unmet, edit machine) }
+}
+
+// Takes the part of a turn that comes after any stops.
+fn finish_turn(plan: Plan, step: Step, earlier: [Turn], edit machine: Machine) -> TurnEnd {
+  proved require every required in step.requires { required < earlier.size <= plan.steps.size }
+
   // A step is blocked by what it requires, and by nothing else.
   claim (result is :blocked(_, _)) == any required in step.requires {
     went_wrong(earlier[required]) or not (old machine).has(plan.steps[required].fact)
@@ -177,7 +227,7 @@ fn take_turn(plan: Plan, step: Step, earlier: [Turn], edit machine: Machine) -> 
 
   claim if result is :blocked(by, _) {
     any required in step.requires {
-      if earlier[required] is :blocked(first, _) {
+      if earlier[required].end is :blocked(first, _) {
         first == by
       } else {
         required == by
@@ -207,16 +257,19 @@ fn take_turn(plan: Plan, step: Step, earlier: [Turn], edit machine: Machine) -> 
   // The turn accounts for every change to an item.
   claim every item: Item {
     machine.state_of(item)
-      == replay.after_turn(plan, step, result, item, (old machine).state_of(item))
+      == replay.after_end(plan, step, result, item, (old machine).state_of(item))
   }
 
   needed = step.fact.repair(machine.state_of(step.fact.item))
   if obstacle(plan, step, earlier, machine) is some(by) { return :blocked(by, needed) }
   action = needed else return :matched
+  for paused in step.pauses {
+    service = plan.steps[paused].fact.item
+    if machine.is_up(service) { return :still_up(service, action) }
+  }
+
   if machine.use_failure(action) is some(failure) {
-    unmet = unmet_steps(plan, failure.leaves, machine)
-    made_true = leave_and_notify(plan, failure.leaves, unmet, edit machine)
-    return :failed(Attempt { action, leaves: failure.leaves, made_true }, failure.reason)
+    return :failed(leave_behind(plan, action, failure.leaves, edit machine), failure.reason)
   }
 
   // The repair sends this step's notices, so a `leaves` line for its own fact doesn't.
@@ -295,9 +348,9 @@ fn send_notices(plan: Plan, step: Step, edit machine: Machine) {
 // or that has been undone since its turn.
 fn obstacle(plan: Plan, step: Step, earlier: [Turn], machine: Machine) -> Size? {
   for required in step.requires {
-    match earlier[required] {
+    match earlier[required].end {
       :blocked(by, _) => return by
-      :failed(_, _) => return required
+      :failed(_, _) | :failed_to_stop(_, _) | :still_up(_, _) => return required
       :matched | :repaired(_) => if not machine.has(plan.steps[required].fact) { return required }
     }
   }

@@ -1,17 +1,25 @@
 import ./description
 import ./machine_text
 
+fn summary(plan: Plan, turn: Turn) -> List<Text> {
+  stops = turn.stops.map(stop => "pause {stop.action.name}")
+  end = match turn.end {
+    :matched | :blocked(_, none) => return stops
+    :failed(Attempt { action, .. }, _) => "can't {action.verb.name} {action.name}"
+    :failed_to_stop(Attempt { action, .. }, _) => "can't pause {action.name}"
+    :still_up(service, action) => "{action.name} finds {service.name} up"
+    :blocked(by, some(action)) => "{action.name} waits for {plan.steps[by].fact.item.name}"
+    :repaired(Attempt { action, .. }) => "{action.verb.name} {action.name}"
+  }
+
+  stops + [end]
+}
+
 // Returns the turns of one pass, less those with nothing to do, and then the machine's lines.
 fn one_pass(wanted: Str, found: Str) -> (Text, Text) {
   plan = Plan.of(description.parse(wanted))
   var machine = machine_text.parse(found).machine
-  turns = run(plan, edit machine).filter_map(turn => match turn {
-    :matched | :blocked(_, none) => none
-    :failed(Attempt { action, .. }, _) => "can't {action.verb.name} {action.name}"
-    :blocked(by, some(action)) => "{action.name} waits for {plan.steps[by].fact.item.name}"
-    :repaired(Attempt { action, .. }) => "{action.verb.name} {action.name}"
-  })
-
+  turns = run(plan, edit machine).flat_map(turn => summary(plan, turn))
   (turns.join(", "), machine_text.render(machine).lines().join(", "))
 }
 
@@ -109,9 +117,10 @@ test "a side effect can't make a service skip its restart" {
 fn lines_made_true(wanted: Str, found: Str) -> List<Int> {
   plan = Plan.of(description.parse(wanted))
   var machine = machine_text.parse(found).machine
-  run(plan, edit machine).flat_map(turn => match turn {
-    :repaired(attempt) | :failed(attempt, _) => attempt.made_true.map(at => plan.steps[at].line)
-    :matched | :blocked(_, _) => List<Int>()
+  run(plan, edit machine).flat_map(turn => match turn.end {
+    :repaired(attempt) | :failed(attempt, _) | :failed_to_stop(attempt, _) =>
+      attempt.made_true.map(at => plan.steps[at].line)
+    :matched | :blocked(_, _) | :still_up(_, _) => List<Int>()
   })
 }
 
@@ -166,4 +175,63 @@ test "a condition is judged before the action, and a failure that doesn't fire i
   script = "fail set a once\n  while setting a = 1\n  leaves setting b = 1"
   expect one_pass("setting a = 1", script)
     == ("set a", "setting a = 1, {script.lines().join(", ")}")
+}
+
+const two_pauses = """
+  setting a = 1
+    pauses service t
+    pauses service s
+  service s running
+  service t running
+  """
+const both_up = "service s running\nservice t stale"
+
+test "a change stops those of its services that are up, in written order" {
+  expect one_pass(two_pauses, both_up).0 == "pause t, pause s, set a, start s, start t"
+  expect one_pass(two_pauses, "service s running").0 == "pause s, set a, start s, start t"
+}
+
+test "nothing is paused for a change that isn't needed, or is blocked" {
+  expect one_pass(two_pauses, "{both_up}\nsetting a = 1").0 == "restart t"
+
+  wanted = "{two_pauses}\nsetting a = 1\n  requires setting b\nsetting b = 1"
+  expect one_pass(wanted, "{both_up}\nfail set b once").0 == "can't set b, a waits for b, restart t"
+}
+
+test "a failed stop ends the turn, even if it leaves the service down" {
+  found = "{both_up}\nfail stop t once\n  leaves service t stopped"
+  expect one_pass(two_pauses, found).0 == "can't pause t, start t"
+}
+
+test "the next change tries a failed stop again, and the service isn't held up" {
+  wanted = "{two_pauses}\nsetting b = 1\n  pauses service t"
+  expect one_pass(wanted, "{both_up}\nfail stop t once").0
+    == "can't pause t, pause t, set b, start t"
+  expect one_pass(wanted, "{both_up}\nfail stop t always").0
+    == "can't pause t, can't pause t, restart t"
+}
+
+test "a stop's conditions are judged after the stops before it" {
+  found = "{both_up}\nfail stop s always\n  while service t running"
+  expect one_pass(two_pauses, found).0 == "pause t, pause s, set a, start s, start t"
+}
+
+test "a service is stopped once in a turn, however often it's named or declared" {
+  wanted = "{two_pauses}\nsetting a = 1\n  pauses service t\nservice t stopped"
+  found = "{both_up}\nafter stop t\n  leaves service t running"
+  expect one_pass(wanted, found).0 == "pause t, pause s, a finds t up, start s, stop t"
+}
+
+test "a service that a stop brings up is stopped if it's still to come, and else is named" {
+  expect one_pass(two_pauses, "service t running\nafter stop t\n  leaves service s running").0
+    == "pause t, pause s, set a, start s, start t"
+
+  found = "service s running\nafter stop s\n  leaves service s running\n  leaves service t running"
+  expect one_pass(two_pauses, found).0 == "pause s, a finds t up"
+}
+
+test "a service is started after a change that failed, unless it requires the change" {
+  wanted = "{two_pauses}\n  requires setting a"
+  expect one_pass(wanted, "{both_up}\nfail set a once").0
+    == "pause t, pause s, can't set a, start s, t waits for a"
 }

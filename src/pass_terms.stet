@@ -6,17 +6,19 @@ pub spec fn is_settled(plan: Plan, machine: Machine) -> Bool {
   every step in plan.steps { machine.has(step.fact) }
 }
 
-spec fn went_wrong(turn: Turn) -> Bool { turn is :failed(_, _) | :blocked(_, _) }
+spec fn went_wrong(turn: Turn) -> Bool { turn.end is :failed(_, _) | :blocked(_, _) }
 
-spec fn tried(turn: Turn) -> Attempt? {
-  match turn {
-    :repaired(attempt) | :failed(attempt, _) => attempt
-    :matched | :blocked(_, _) => none
+spec fn tried(end: TurnEnd) -> Attempt? {
+  match end {
+    :repaired(attempt) | :failed(attempt, _) | :failed_to_stop(attempt, _) => attempt
+    :matched | :blocked(_, _) | :still_up(_, _) => none
   }
 }
 
 spec fn restarts(turn: Turn, name: Text) -> Bool {
-  tried(turn) is some(attempt) and attempt.action.verb is :restart and attempt.action.name == name
+  tried(turn.end) is some(attempt)
+    and attempt.action.verb is :restart
+    and attempt.action.name == name
 }
 
 spec fn running(name: Text) -> Fact {
@@ -25,13 +27,13 @@ spec fn running(name: Text) -> Fact {
 
 // Whether the machine's script has this turn leave the item in some state.
 spec fn disturbs(turn: Turn, item: Item) -> Bool {
-  tried(turn) is some(attempt) and any fact in attempt.leaves { fact.item == item }
+  tried(turn.end) is some(attempt) and any fact in attempt.leaves { fact.item == item }
 }
 
 // Whether one of these turns repairs the item, or has the script leave it in some state.
 pub spec fn touches(plan: Plan, turns: [Turn], item: Item) -> Bool {
   any at, turn in turns {
-    disturbs(turn, item) or (turn is :repaired(_) and plan.steps.get(at)?.fact.item == item)
+    disturbs(turn, item) or (turn.end is :repaired(_) and plan.steps.get(at)?.fact.item == item)
   }
 }
 
@@ -39,18 +41,19 @@ pub spec fn touches(plan: Plan, turns: [Turn], item: Item) -> Bool {
 // turns.
 pub spec fn needs_restart(plan: Plan, turns: [Turn], service: Item, before: State) -> Bool {
   is_notified = any at, turn in turns {
-    plan.steps.get(at) is some(step) and replay.sends_notice(plan, step, turn, service)
+    plan.steps.get(at) is some(step) and replay.sends_notice(plan, step, turn.end, service)
   }
 
   before is :stale or (before is :running and is_notified)
 }
 
 // Whether a failure, and whatever an action leaves behind, come from the machine's script.
-spec fn is_scripted(turn: Turn, machine: Machine) -> Bool {
-  match turn {
+spec fn is_scripted(end: TurnEnd, machine: Machine) -> Bool {
+  match end {
     :repaired(attempt) => attempt.leaves == (machine.side_effects.get(attempt.action) else [])
-    :failed(attempt, _) => machine.failures.get(attempt.action)?.leaves == attempt.leaves
-    :matched | :blocked(_, _) => true
+    :failed(attempt, _) | :failed_to_stop(attempt, _) =>
+      machine.failures.get(attempt.action)?.leaves == attempt.leaves
+    :matched | :blocked(_, _) | :still_up(_, _) => true
   }
 }
 
@@ -66,16 +69,16 @@ spec fn comes_true(wanted: State, before: State, after: State) -> Bool {
 }
 
 // Whether this turn's `leaves` lines make the fact true, and it isn't the one that was repaired.
-spec fn makes_true(step: Step, turn: Turn, fact: Fact, before: State) -> Bool {
-  tried(turn) is some(attempt)
+spec fn makes_true(step: Step, end: TurnEnd, fact: Fact, before: State) -> Bool {
+  tried(end) is some(attempt)
     and attempt.leaves.has(fact)
     and not items.satisfies(before, fact.state)
-    and items.satisfies(replay.before_notices(step, turn, fact.item, before), fact.state)
-    and not (turn is :repaired(_) and fact == step.fact)
+    and items.satisfies(replay.before_notices(step, end, fact.item, before), fact.state)
+    and not (end is :repaired(_) and fact == step.fact)
 }
 
-spec fn lists_made_true(turn: Turn, at: Size) -> Bool {
-  tried(turn) is some(attempt) and attempt.made_true.has(at)
+spec fn lists_made_true(end: TurnEnd, at: Size) -> Bool {
+  tried(end) is some(attempt) and attempt.made_true.has(at)
 }
 
 spec fn lists_what_came_true(
@@ -86,8 +89,8 @@ spec fn lists_what_came_true(
   turn: Turn,
 ) -> Bool {
   every at, other in plan.steps {
-    lists_made_true(turn, at)
-      == makes_true(step, turn, other.fact, state_after(plan, earlier, start, other.fact.item))
+    lists_made_true(turn.end, at)
+      == makes_true(step, turn.end, other.fact, state_after(plan, earlier, start, other.fact.item))
   }
 }
 
@@ -102,11 +105,11 @@ spec fn loses_no_restart(
 ) -> Bool {
   every other in plan.steps {
     before = state_after(plan, earlier, start, other.fact.item)
-    after = replay.before_notices(step, turn, other.fact.item, before)
+    after = replay.before_notices(step, turn.end, other.fact.item, before)
     every service: Item {
       if comes_true(other.fact.state, before, after) and replay.notifies(plan, other, service) {
         was = state_after(plan, earlier, start, service)
-        replay.after_turn(plan, step, turn, service, was) is not :running
+        replay.after_end(plan, step, turn.end, service, was) is not :running
       }
     }
   }
@@ -135,17 +138,18 @@ spec fn is_met(plan: Plan, earlier: [Turn], start: Machine, required: Int) -> Bo
 // repair that it needs.
 spec fn is_fair(plan: Plan, earlier: [Turn], start: Machine, step: Step, turn: Turn) -> Bool {
   if every required in step.requires { is_met(plan, earlier, start, required) } {
-    turn is not :blocked(_, _)
-      and tried(turn)?.action == step.fact.repair(state_after(plan, earlier, start, step.fact.item))
+    turn.end is not :blocked(_, _)
+      and tried(turn.end)?.action
+        == step.fact.repair(state_after(plan, earlier, start, step.fact.item))
   } else {
-    turn is :blocked(_, _)
+    turn.end is :blocked(_, _)
   }
 }
 
 // Whether `by` is a requirement of the step that isn't met, or is what one of them was blocked by.
 spec fn is_origin(plan: Plan, earlier: [Turn], start: Machine, step: Step, by: Int) -> Bool {
   any required in step.requires {
-    if earlier.get(required) is some(:blocked(first, _)) {
+    if earlier.get(required)?.end is some(:blocked(first, _)) {
       first == by
     } else {
       required == by and not is_met(plan, earlier, start, required)
@@ -180,9 +184,9 @@ proof fn unaffected_is_left_alone(
   step: Step,
   turn: Turn,
 ) {
-  require is_scripted(turn, start), lists_what_came_true(plan, earlier, start, step, turn)
+  require is_scripted(turn.end, start), lists_what_came_true(plan, earlier, start, step, turn)
   claim every at, other in plan.steps {
-    if is_unaffected(plan, start, at) and tried(turn) is some(attempt) {
+    if is_unaffected(plan, start, at) and tried(turn.end) is some(attempt) {
       not disturbs(turn, other.fact.item)
         and not (other.fact.state is :running
           and replay.any_notifies(plan, attempt.made_true, other.fact.item))

@@ -156,7 +156,7 @@ pub fn repeat<E>(
     passes += 1
     spec history += [turns]
     show_pass(passes, turns, show)
-    if turns.all(turn => turn is :matched) {
+    if turns.all(turn => turn.is_idle()) {
       return Outcome { passes, ending: :settled, history: proof_only(history) }
     }
   }
@@ -167,7 +167,7 @@ fn loop_of(plan: Plan, start: Machine, length: Int) -> Set<Size>? {
   var machine = copy start, repaired = Set<Size>()
   for _ in 0..length {
     for step, turn in pass.run(plan, edit machine) {
-      if turn is :repaired(_) { repaired.add(step) }
+      if turn.end is :repaired(_) { repaired.add(step) }
     }
   }
 

@@ -206,6 +206,11 @@ pub fn Plan.notified_by(self, step: Step) -> Set<Item> {
   Set.of(step.notifies.map(service => @steps[service].fact.item))
 }
 
+// Names each service once, in the order of the `pauses` lines.
+pub fn Plan.paused_by(self, step: Step) -> Set<Item> {
+  Set.of(step.pauses.map(service => @steps[service].fact.item))
+}
+
 // Returns those of the references whose item no declaration names.
 pub fn Plan.undeclared(self, references: [Reference]) -> List<Reference> {
   declared = Set.of(@steps.map(step => step.fact.item))

@@ -2,7 +2,7 @@
 
 import ./items { Item, State }
 import ./machine { after_leaving }
-import ./pass { Turn }
+import ./pass { Turn, TurnEnd }
 import ./plan { Plan, Step }
 
 pub spec fn notifies(plan: Plan, step: Step, item: Item) -> Bool {
@@ -17,19 +17,19 @@ pub spec fn any_notifies(plan: Plan, senders: [Size], item: Item) -> Bool {
 }
 
 // Whether this turn sends the item a notice, for its own repair or for a step that it made true.
-pub spec fn sends_notice(plan: Plan, step: Step, turn: Turn, item: Item) -> Bool {
-  match turn {
-    :matched | :blocked(_, _) => false
-    :failed(attempt, _) => any_notifies(plan, attempt.made_true, item)
+pub spec fn sends_notice(plan: Plan, step: Step, end: TurnEnd, item: Item) -> Bool {
+  match end {
+    :matched | :blocked(_, _) | :still_up(_, _) => false
+    :failed(attempt, _) | :failed_to_stop(attempt, _) => any_notifies(plan, attempt.made_true, item)
     :repaired(attempt) => notifies(plan, step, item) or any_notifies(plan, attempt.made_true, item)
   }
 }
 
 // A repair sets its own item, and then leaves what the script says. A failure only does the second.
-pub spec fn before_notices(step: Step, turn: Turn, item: Item, before: State) -> State {
-  match turn {
-    :matched | :blocked(_, _) => before
-    :failed(attempt, _) => after_leaving(attempt.leaves, item, before)
+pub spec fn before_notices(step: Step, end: TurnEnd, item: Item, before: State) -> State {
+  match end {
+    :matched | :blocked(_, _) | :still_up(_, _) => before
+    :failed(attempt, _) | :failed_to_stop(attempt, _) => after_leaving(attempt.leaves, item, before)
     :repaired(attempt) => {
       repaired = if item == step.fact.item { step.fact.state } else { before }
       after_leaving(attempt.leaves, item, repaired)
@@ -38,16 +38,16 @@ pub spec fn before_notices(step: Step, turn: Turn, item: Item, before: State) ->
 }
 
 // A turn's notices come last, and make running services stale.
-pub spec fn after_turn(plan: Plan, step: Step, turn: Turn, item: Item, before: State) -> State {
-  state = before_notices(step, turn, item, before)
-  if state is :running and sends_notice(plan, step, turn, item) { :stale } else { state }
+pub spec fn after_end(plan: Plan, step: Step, end: TurnEnd, item: Item, before: State) -> State {
+  state = before_notices(step, end, item, before)
+  if state is :running and sends_notice(plan, step, end, item) { :stale } else { state }
 }
 
 // `turns` are those of a pass, or of its first steps.
 pub spec fn after_turns(plan: Plan, turns: [Turn], item: Item, before: State) -> State {
   last = turns.size - 1
   step = plan.steps.get(last) else return before
-  after_turn(plan, step, turns[last], item, after_turns(plan, turns[..last], item, before))
+  after_end(plan, step, turns[last].end, item, after_turns(plan, turns[..last], item, before))
 }
 
 pub spec fn after_passes(plan: Plan, passes: [[Turn]], item: Item, before: State) -> State {

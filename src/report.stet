@@ -11,7 +11,11 @@ import ./words
 pub fn pass_text(number: Int, plan: Plan, turns: [Turn]) -> Text {
   var lines = ""
   for at, turn in turns {
-    match turn {
+    for stop in turn.stops {
+      lines.add("  {stop_text(stop, plan.steps[at])}\n{effects_lines(plan, stop)}")
+    }
+
+    match turn.end {
       :matched | :blocked(_, none) => {}
       :repaired(attempt) => {
         lines.add("  {action_text(attempt.action, plan.steps[at])}\n{leaves_lines(attempt)}")
@@ -22,10 +26,16 @@ pub fn pass_text(number: Int, plan: Plan, turns: [Turn]) -> Text {
         lines.add(made_true_lines(plan, attempt))
       }
       :failed(attempt, reason) => {
-        because = if reason.is_empty() { "" } else { ": {words.quoted(reason)}" }
-        lines.add("  FAILED to {action_text(attempt.action, plan.steps[at])}{because}\n")
-        lines.add(leaves_lines(attempt))
-        lines.add(made_true_lines(plan, attempt))
+        lines.add(failure_line(action_text(attempt.action, plan.steps[at]), reason))
+        lines.add(effects_lines(plan, attempt))
+      }
+      :failed_to_stop(attempt, reason) => {
+        lines.add(failure_line(stop_text(attempt, plan.steps[at]), reason))
+        lines.add(effects_lines(plan, attempt))
+      }
+      :still_up(service, action) => {
+        lines.add("  FAILED to {action_text(action, plan.steps[at])}: ")
+        lines.add("{syntax.item_text(service)} is up\n")
       }
       :blocked(by, some(action)) => {
         lines.add("  blocked: {action_text(action, plan.steps[at])} ")
@@ -81,11 +91,25 @@ fn action_text(action: Action, step: Step) -> Text {
   "{text} (line {step.line})"
 }
 
+fn stop_text(stop: Attempt, step: Step) -> Text {
+  "{syntax.action_text(stop.action)}, for {step_text(step)}"
+}
+
+fn failure_line(action: Str, reason: Str) -> Text {
+  because = if reason.is_empty() { "" } else { ": {words.quoted(reason)}" }
+  "  FAILED to {action}{because}\n"
+}
+
+// What's printed under an action that has no notices of its own.
+fn effects_lines(plan: Plan, attempt: Attempt) -> Text {
+  leaves_lines(attempt) + made_true_lines(plan, attempt)
+}
+
 fn leaves_lines(attempt: Attempt) -> Text {
   attempt.leaves.map(fact => "    leaves {syntax.fact_text(fact)}\n").join("")
 }
 
-// The notices of the steps that the attempt's `leaves` lines made true.
+// The notices of the steps that the attempt made true, other than by repairing them.
 fn made_true_lines(plan: Plan, attempt: Attempt) -> Text {
   var lines = ""
   for at in attempt.made_true {
@@ -98,7 +122,7 @@ fn made_true_lines(plan: Plan, attempt: Attempt) -> Text {
 }
 
 fn obstacle_text(step: Step, turn: Turn) -> Text {
-  "needs {step_text(step)}, which {if turn is :failed(_, _) { "failed" } else { "was undone" }}"
+  "needs {step_text(step)}, which {if turn.has_failed() { "failed" } else { "was undone" }}"
 }
 
 fn step_text(step: Step) -> Text { "{syntax.item_text(step.fact.item)} (line {step.line})" }
