@@ -6,7 +6,7 @@ import ./pass { Turn }
 import ./passes { Loop }
 import ./plan { Plan }
 
-pub type Means = own_repair | side_effect(Action, Fact) | failure(Action, Fact) | notice
+pub type Means = own_repair | pause | side_effect(Action, Fact) | failure(Action, Fact) | notice
 
 // The repair of step `victim` has to be made again and again, because of step `culprit`.
 pub data Undoing { victim: Size, culprit: Size, means: Means }
@@ -36,9 +36,15 @@ pub fn undoings(plan: Plan, cycle: Loop) -> List<Undoing> {
 
 fn Inquiry.follow(edit self, plan: Plan, at: Size, turn: Turn) {
   step = plan.steps[at]
+  for stop in turn.stops {
+    @note(plan, at, Fact { item: stop.action.item(), state: :stopped }, :pause)
+    for fact in stop.leaves { @note(plan, at, fact, :side_effect(stop.action, fact)) }
+    for sender in stop.made_true { @note_notices(plan, sender) }
+  }
+
   match turn.end {
-    :matched | :blocked(_, _) | :failed_to_stop(_, _) | :still_up(_, _) => {}
-    :failed(attempt, _) => {
+    :matched | :blocked(_, _) | :still_up(_, _) => {}
+    :failed(attempt, _) | :failed_to_stop(attempt, _) => {
       for fact in attempt.leaves { @note(plan, at, fact, :failure(attempt.action, fact)) }
       for sender in attempt.made_true { @note_notices(plan, sender) }
     }

@@ -75,3 +75,14 @@ test "a notice that a leaves line set off is blamed on the step that has the not
   found = "fail set b always\n  leaves setting a = 1\nafter restart s\n  leaves setting a = 0"
   expect blame(wanted, "service s running\n{found}") == [(4, 2)]
 }
+
+test "a start after a pause is blamed on the pause, and not on a notice before it" {
+  wanted = """
+    setting a = 1
+      notifies service s
+    setting a = 2
+      pauses service s
+    service s running
+    """
+  expect blame(wanted, "") == [(1, 3), (3, 1), (5, 3)]
+}

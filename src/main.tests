@@ -842,3 +842,78 @@ test "a change isn't tried if a stop blocks it, or leaves the service up" with s
     expect run_command("wanted found") == CommandResult { exit_code: 1, stdout }
   })
 }
+
+test "a change that takes a service down in every pass is blamed" with scenarios {
+  wanted = """
+    file /etc/db.conf = new
+      pauses service db
+    service db running
+    setting mode = normal
+    """
+  found = """
+    file /etc/db.conf = old
+    setting mode = normal
+    service db running
+    fail write /etc/db.conf always "disk full"
+    after stop db
+      leaves setting mode = safe
+    """
+  stdout = """
+    pass 1
+      stop db, for file /etc/db.conf (line 1)
+        leaves setting mode = safe
+      FAILED to write /etc/db.conf (line 1): "disk full"
+      start db (line 3)
+      set mode = normal (line 4)
+
+    Never settles: pass 1 would repeat forever.
+      service db (line 3) keeps being undone
+        by file /etc/db.conf (line 1), which pauses it
+      setting mode (line 4) keeps being undone
+        by file /etc/db.conf (line 1), whose stop of db leaves setting mode = safe
+
+    # The resulting machine
+    file /etc/db.conf = old
+    setting mode = normal
+    service db running
+    fail write /etc/db.conf always "disk full"
+    after stop db
+      leaves setting mode = safe
+
+    """
+  with_files(wanted, found, () => {
+    expect run_command("wanted found") == CommandResult { exit_code: 3, stdout }
+  })
+}
+
+test "so is its failed stop, and a paused service's name is quoted as any other" with scenarios {
+  wanted = """
+    setting a = 1
+      pauses service "my db"
+    service "my db" running
+    setting mode = normal
+    """
+  found = """
+    setting mode = normal
+    service "my db" running
+    fail stop "my db" always
+      leaves setting mode = safe
+    """
+  stdout = """
+    pass 1
+      FAILED to stop "my db", for setting a (line 1)
+        leaves setting mode = safe
+      set mode = normal (line 4)
+
+    Never settles: pass 1 would repeat forever.
+      setting mode (line 4) keeps being undone
+        by setting a (line 1), whose failed stop of "my db" leaves setting mode = safe
+
+    # The resulting machine
+    {found}
+
+    """
+  with_files(wanted, found, () => {
+    expect run_command("wanted found") == CommandResult { exit_code: 3, stdout }
+  })
+}

@@ -57,3 +57,24 @@ test "a limit stops the passes, unless the last one decides" {
   expect summary("setting a = 1", "", 2) == "settled in 2"
   expect summary("setting a = 1", "fail set a always", 1) == "stuck from 0 to 1"
 }
+
+const pausing = "setting a = 1\n  pauses service s\nservice s running"
+
+test "in a loop, the start after a pause is a repair, and the stop isn't" {
+  expect summary(pausing, "service s running\nfail set a always") == "fight from 0 to 1"
+  expect summary(pausing, "service s running\nfail stop s always") == "stuck from 0 to 1"
+  expect summary(pausing, "service s running\nafter stop s\n  leaves service s running")
+    == "stuck from 0 to 1"
+}
+
+test "a pass whose only action is a stop doesn't settle the machine" {
+  found = """
+    setting b = 1
+    service s running
+    after stop s
+      leaves setting a = 1
+      leaves setting b = 0
+      leaves service s running
+    """
+  expect summary("setting b = 1\n{pausing}", found) == "settled in 3"
+}

@@ -1,7 +1,7 @@
 // Words what happened, for the technician.
 
 import ./fights { Undoing }
-import ./items { Action }
+import ./items { Action, Fact }
 import ./pass { Attempt, Turn }
 import ./passes { Outcome }
 import ./plan { Plan, Step }
@@ -73,8 +73,9 @@ fn undoings_text(plan: Plan, undoings: [Undoing]) -> Text {
       culprit = plan.steps[undoing.culprit]
       how = match undoing.means {
         :own_repair => "which wants {syntax.fact_text(culprit.fact)}"
-        :side_effect(action, fact) => "whose {action.verb.name} leaves {syntax.fact_text(fact)}"
-        :failure(action, fact) => "whose failed {action.verb.name} leaves {syntax.fact_text(fact)}"
+        :pause => "which pauses it"
+        :side_effect(action, fact) => "whose {effect_text(culprit, action, fact)}"
+        :failure(action, fact) => "whose failed {effect_text(culprit, action, fact)}"
         :notice => "which calls for another restart"
       }
 
@@ -83,6 +84,12 @@ fn undoings_text(plan: Plan, undoings: [Undoing]) -> Text {
   }
 
   text
+}
+
+// A step's only action on another item is a pause's stop, which has to say what it stops.
+fn effect_text(step: Step, action: Action, left: Fact) -> Text {
+  target = if action.item() == step.fact.item { "" } else { " of {words.word(action.name)}" }
+  "{action.verb.name}{target} leaves {syntax.fact_text(left)}"
 }
 
 fn action_text(action: Action, step: Step) -> Text {
