@@ -18,7 +18,14 @@ table Thing | kind: Str | id: Str {
 type Level = Int where 0 <= it <= 3
 const unlisted = 3
 
-type Wish { thing: Thing, level: Level, line: Int, requires: List<Thing>, notifies: List<Thing> }
+type Wish {
+  thing: Thing,
+  level: Level,
+  line: Int,
+  requires: List<Thing> = [],
+  notifies: List<Thing> = [],
+  pauses: List<Thing> = [],
+}
 
 // `word` is "while" or "unless".
 type Cause { word: Text, thing: Thing, level: Level }
@@ -90,7 +97,7 @@ fn any_effects(edit rng: Rng, wishes: [Wish]) -> List<(Thing, Level)> {
 }
 
 // Each declaration takes ten lines of its file. It may repeat another's fact, or contradict it.
-fn any_wishes(edit rng: Rng) -> List<Wish> {
+fn any_wishes(edit rng: Rng, has_pauses: Bool) -> List<Wish> {
   var wishes = List<Wish>()
   for _ in 0..rng.below(10) {
     thing = any_thing(edit rng)
@@ -99,7 +106,7 @@ fn any_wishes(edit rng: Rng) -> List<Wish> {
       continue
     }
 
-    wishes.push(Wish { thing, level, line: wishes.size * 10 + 1, requires: [], notifies: [] })
+    wishes.push(Wish { thing, level, line: wishes.size * 10 + 1 })
   }
 
   declared = Set.of(wishes.map(wish => wish.thing)).keys()
@@ -107,6 +114,10 @@ fn any_wishes(edit rng: Rng) -> List<Wish> {
     others = declared.filter(other => other != wish.thing)
     wish.requires = others.filter(_ => rng.below(6) == 0)
     wish.notifies = others.filter(other => is_service(other) and rng.below(3) == 0)
+    services = others.filter(other => is_service(other))
+    if has_pauses and not is_service(wish.thing) and not services.is_empty() {
+      wish.pauses = List.filled_by(rng.below(4), _ => services[rng.below(services.size)])
+    }
   }
 
   wishes
@@ -143,6 +154,7 @@ fn description_text(wishes: [Wish]) -> Text {
       lines = [fact_line(wish.thing, wish.level)]
         + wish.requires.map(other => "  requires {other.kind} {other.id}")
         + wish.notifies.map(other => "  notifies service {other.id}")
+        + wish.pauses.map(other => "  pauses service {other.id}")
       lines.join("\n") + "\n".repeat(11 - lines.size)
     })
     .join("")
@@ -202,6 +214,7 @@ fn distinct(written: [Wish]) -> List<Wish> {
       ..wish,
       requires: Set.of(alike.flat_map(other => other.requires)).keys(),
       notifies: Set.of(alike.flat_map(other => other.notifies)).keys(),
+      pauses: Set.of(alike.flat_map(other => other.pauses)).keys(),
     }
   })
 }
@@ -211,7 +224,7 @@ fn place(wish: Wish, wishes: [Wish], depth: Int, edit order: List<Wish>) -> Bool
   if order.has(wish) { return true }
   if depth > wishes.size { return false }
   for other in wishes {
-    is_awaited = wish.requires.has(other.thing) or other.notifies.has(wish.thing)
+    is_awaited = wish.requires.has(other.thing) or (other.notifies + other.pauses).has(wish.thing)
     if is_awaited and not place(other, wishes, depth + 1, edit order) { return false }
   }
 
@@ -227,6 +240,8 @@ fn Wish.accepts(self, level: Level) -> Bool {
 
 fn Station.holds(self, wish: Wish) -> Bool { wish.accepts(@levels[wish.thing]) }
 
+fn Station.is_up(self, service: Thing) -> Bool { @levels[service] is 1 | 2 }
+
 fn Station.fires(self, script: Script) -> Bool {
   active = script.causes.filter(cause => {
     now = @levels[cause.thing]
@@ -237,7 +252,7 @@ fn Station.fires(self, script: Script) -> Bool {
   script.fails_left != 0 and (script.causes.is_empty() or not active.is_empty())
 }
 
-// Returns the lines that are printed, as the next three do.
+// Returns the lines that are printed, as the next four do.
 fn Station.apply(
   edit self,
   author: Wish,
@@ -255,6 +270,7 @@ fn Station.apply(
 }
 
 const by_repair = "which wants"
+const by_pause = "which pauses it"
 const by_notice = "which calls for another restart"
 
 fn Station.repair(
@@ -285,41 +301,94 @@ fn Station.notify(edit self, author: Wish, ending: Str, edit events: List<Event>
 fn Station.pass(edit self, order: [Wish], edit events: List<Event>) -> List<Text> {
   // For the line of each wish that failed or was blocked, `troubles` says where that began.
   var lines = List<Text>(), troubles = Map<Int, Text>()
-  for wish in order {
-    trouble = @trouble_for(wish, order, troubles)
-    if trouble is some(why) { troubles[wish.line] = why }
-    if @holds(wish) { continue }
+  for wish in order { lines += @turn(wish, order, edit troubles, edit events) }
 
+  lines
+}
+
+fn Station.turn(
+  edit self,
+  wish: Wish,
+  order: [Wish],
+  edit troubles: Map<Int, Text>,
+  edit events: List<Event>,
+) -> List<Text> {
+  failed = "{wish.name()}, which failed"
+  var lines = List<Text>(), waiting = copy wish.pauses
+  loop {
     action = action_for(wish.thing, @levels[wish.thing], wish.level)
-    verb = action.cut(' ').0
-    value = if verb == "set" { " = {wish.level}" } else { "" }
+    value = if action.starts_with("set ") { " = {wish.level}" } else { "" }
     title = "{action}{value} (line {wish.line})"
-    script = copy (@scripts.get(action) else Script {})
-    if trouble is some(why) {
-      lines.push("  blocked: {title} needs {why}")
-      continue
+    if @trouble_for(wish, order, troubles) is some(why) {
+      troubles[wish.line] = why
+      if not @holds(wish) { lines.push("  blocked: {title} needs {why}") }
+      return lines
     }
 
-    before = copy self
-    is_failure = @fires(script)
-    if is_failure {
-      troubles[wish.line] = "{wish.name()}, which failed"
-      if script.fails_left > 0 { @scripts[action].fails_left -= 1 }
-      lines += ["  FAILED to {title}"] + @apply(wish, "failed {verb}", script.failing, edit events)
-    } else {
-      lines += ["  {title}"] + @repair(wish, verb, script.working, edit events)
-    }
+    if @holds(wish) { return lines }
 
-    made_true = order.filter(other => @holds(other) and not before.holds(other))
-    if not is_failure { lines += @notify(wish, "", edit events) }
-    for other in made_true.sorted_by(it => it.line) {
-      if is_failure or other != wish {
-        lines += @notify(other, ", for {other.name()}", edit events)
+    if waiting.is_empty() {
+      if wish.pauses.first_where(service => @is_up(service)) is some(up) {
+        troubles[wish.line] = failed
+        return lines + ["  FAILED to {title}: service {up.id} is up"]
       }
+
+      if not @act(wish, none, title, order, edit lines, edit events) {
+        troubles[wish.line] = failed
+      }
+
+      return lines
+    }
+
+    next = waiting.remove(0)
+    stop = "stop {next.id}, for {wish.name()}"
+    if @is_up(next) and not @act(wish, next, stop, order, edit lines, edit events) {
+      troubles[wish.line] = failed
+      return lines
+    }
+  }
+}
+
+// Tries to stop `paused` for the wish, or else to repair the wish. Returns whether that worked.
+fn Station.act(
+  edit self,
+  wish: Wish,
+  paused: Thing?,
+  title: Str,
+  order: [Wish],
+  edit lines: List<Text>,
+  edit events: List<Event>,
+) -> Bool {
+  repair = action_for(wish.thing, @levels[wish.thing], wish.level)
+  (action, deed): (Text, Text) = match paused {
+    some(service) => ("stop {service.id}", "stop of {service.id}")
+    none => (repair, repair.cut(' ').0)
+  }
+
+  script = copy (@scripts.get(action) else Script {})
+  before = copy self
+  is_failure = @fires(script)
+  if is_failure {
+    if script.fails_left > 0 { @scripts[action].fails_left -= 1 }
+    lines += ["  FAILED to {title}"] + @apply(wish, "failed {deed}", script.failing, edit events)
+  } else if paused is some(service) {
+    @levels[service] = 0
+    events.push(Event { author: wish, how: by_pause, thing: service, written: 0, now: 0 })
+    lines += ["  {title}"] + @apply(wish, deed, script.working, edit events)
+  } else {
+    lines += ["  {title}"] + @repair(wish, deed, script.working, edit events)
+  }
+
+  made_true = order.filter(other => @holds(other) and not before.holds(other))
+  is_repaired = not is_failure and paused is none
+  if is_repaired { lines += @notify(wish, "", edit events) }
+  for other in made_true.sorted_by(it => it.line) {
+    if not is_repaired or other != wish {
+      lines += @notify(other, ", for {other.name()}", edit events)
     }
   }
 
-  lines
+  not is_failure
 }
 
 // Says what's wrong with the first of the wish's requirements that isn't met.
@@ -373,7 +442,7 @@ fn printed_blame(verdict: Str) -> List<Text> {
 
 // Whether this line of a pass is a repair that succeeded.
 fn is_repair(line: Str) -> Bool {
-  line.ends_with(")") and not line.contains("FAILED") and not line.starts_with("    notifies ")
+  line.ends_with(")") and not line.contains("FAILED") and not line.contains(", for ")
 }
 
 fn Station.settle(edit self, wishes: [Wish], limit: Int?) -> Prediction {
@@ -433,9 +502,15 @@ fn warnings(file: Str, machine: Str, wishes: [Wish]) -> Text {
 }
 
 // Returns what was printed.
-fn check_one_station(edit rng: Rng) -> Text {
-  wishes = any_wishes(edit rng)
+fn check_one_station(edit rng: Rng, has_pauses: Bool) -> Text {
+  wishes = any_wishes(edit rng, has_pauses)
   var station = any_station(edit rng, wishes)
+
+  // A stop is only blamed for failing if it always does, which is rare by chance.
+  if has_pauses and rng.below(5) == 0 {
+    station.scripts["stop s"] = Script { fails_left: -1, failing: any_effects(edit rng, wishes) }
+  }
+
   limit: Int? = if rng.below(4) == 0 { 1 + rng.below(4) } else { none }
   option = if limit is some(count) { " --max-passes {count}" } else { "" }
   scenarios.write_file("wanted", description_text(wishes))
@@ -504,8 +579,27 @@ const phrases: List<Text> = [
 test "the command agrees with the model, and its result holds in a second run" with scenarios {
   var rng = random.new(each(0..25)), printed = ""
   scenarios.run(main.main, autostart: false, () => {
-    for _ in 0..400 { printed.add(check_one_station(edit rng)) }
+    for _ in 0..400 { printed.add(check_one_station(edit rng, has_pauses: false)) }
   })
 
   expect phrases.filter(phrase => not printed.contains(phrase)) == []
+}
+
+const pause_phrases: List<Text> = [
+  "is paused by",
+  "  stop s, for",
+  "FAILED to stop t, for",
+  " is up",
+  by_pause,
+  "whose stop of",
+  "whose failed stop of",
+]
+
+test "so it does when changes pause services" with scenarios {
+  var rng = random.new(each(0..10)), printed = ""
+  scenarios.run(main.main, autostart: false, () => {
+    for _ in 0..1000 { printed.add(check_one_station(edit rng, has_pauses: true)) }
+  })
+
+  expect (phrases + pause_phrases).filter(phrase => not printed.contains(phrase)) == []
 }
