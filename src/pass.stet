@@ -183,6 +183,11 @@ pub fn run(plan: Plan, edit machine: Machine) -> List<Turn> {
 fn take_turn(plan: Plan, step: Step, earlier: [Turn], edit machine: Machine) -> Turn {
   proved require every required in step.requires { required < earlier.size <= plan.steps.size }
 
+  // Most steps pause nothing, and a long run is slower if each of their turns makes an empty Set.
+  if step.pauses.is_empty() {
+    return Turn { stops: [], end: finish_turn(plan, step, earlier, edit machine) }
+  }
+
   var stops = List<Attempt>()
   for service in plan.paused_by(step) {
     if not machine.is_up(service) { continue }

@@ -45,3 +45,25 @@ code=0
 awk 'BEGIN { print "file /big"; for (n = 0; n < 500000; n++) print "  | line " n }' > big
 "$PROGRAM" big /dev/null --out saved > out
 cmp big saved
+
+# 100,000 changes that share one pause, and can't be made without it.
+awk 'BEGIN {
+  print "service s running"
+  for (n = 0; n < 100000; n++) print "setting k" n " = 1\n  pauses service s"
+}' > sharing
+awk 'BEGIN {
+  print "service s running"
+  for (n = 0; n < 100000; n++) print "fail set k" n " always\n  while service s running"
+}' > machine
+"$PROGRAM" sharing machine > out
+[ "$(grep -c '^  stop ' out)" = 1 ]
+[ "$(grep -c '^  set ' out)" = 100000 ]
+[ "$(grep -c '^  start ' out)" = 1 ]
+
+# One change that pauses 100,000 services, and fails while any of them is up.
+awk 'BEGIN { for (n = 0; n < 100000; n++) print "service s" n " running" }' > services
+{ cat services; echo 'setting k = 1'; awk '{ print "  pauses service " $2 }' services; } > wide
+{ cat services; echo 'fail set k always'; sed 's/^/  while /' services; } > machine
+"$PROGRAM" wide machine > out
+[ "$(grep -c '^  stop ' out)" = 100000 ]
+[ "$(grep -c '^  start ' out)" = 100000 ]
