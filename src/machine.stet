@@ -141,6 +141,12 @@ pub spec fn spares(machine: Machine, item: Item) -> Bool {
   }
 }
 
+// Whether the script has no `fail` for this service's stop, and no `leaves` line for the service.
+pub spec fn stops_cleanly(machine: Machine, service: Item) -> Bool {
+  not machine.failures.has(Action { verb: :stop, name: service.name })
+    and every fact: Fact { fact.item != service or not may_leave(machine, fact) }
+}
+
 // Whether the script has a `leaves` line for this fact.
 pub spec fn may_leave(machine: Machine, fact: Fact) -> Bool {
   any action: Action {

@@ -3,7 +3,10 @@
 part pass_terms
 
 import ./items { Action, Fact, Item, State }
-import ./machine { Machine, after_leaving, keeps_script, may_leave, spares, would_fail }
+import ./machine {
+  Failure, Machine, after_leaving, is_cause, keeps_script, may_leave, spares, stops_cleanly,
+  would_fail,
+}
 import ./plan { Plan, Step }
 import ./replay
 
@@ -37,7 +40,7 @@ pub fn run(plan: Plan, edit machine: Machine) -> List<Turn> {
   claim result.size == plan.steps.size
 
   // A pass has nothing to do exactly when the machine matches, and then it changes nothing.
-  claim (every turn in result { turn.end is :matched }) == is_settled(plan, old machine)
+  claim (every turn in result { does_nothing(turn) }) == is_settled(plan, old machine)
   claim if is_settled(plan, old machine) { identical(machine, old machine) }
 
   // The items are what the turns made them.
@@ -61,7 +64,7 @@ pub fn run(plan: Plan, edit machine: Machine) -> List<Turn> {
       if result[at].end is :repaired(_)
           and plan.steps[service].fact.state is :running
           and not any turn in result[..service] { disturbs(turn, plan.steps[service].fact.item) } {
-        result[service].end is not :matched
+        not does_nothing(result[service])
       }
     }
   }
@@ -73,17 +76,31 @@ pub fn run(plan: Plan, edit machine: Machine) -> List<Turn> {
     listing_loses_no_restart(plan, result[..at], old machine, plan.steps[at], turn)
   }
 
-  // A turn sends notices for just the declarations that its `leaves` lines made true.
+  // A turn sends notices for just the declarations that its stops and `leaves` lines made true.
   claim every at, turn in result {
     lists_what_came_true(plan, result[..at], old machine, plan.steps[at], turn)
   }
 
-  // A restart stays due until the service is repaired, or the script says otherwise.
+  // A restart stays due until the service is repaired or paused, or the script says otherwise. Only
+  // a repair or the script brings a paused service up again.
   claim every service: Item {
-    if needs_restart(plan, result, service, (old machine).state_of(service))
-        and not touches(plan, result, service) {
-      machine.state_of(service) is :stale
+    if not touches(plan, result, service) {
+      if was_paused(result, service) {
+        machine.state_of(service) is :stopped
+      } else if needs_restart(plan, result, service, (old machine).state_of(service)) {
+        machine.state_of(service) is :stale
+      }
     }
+  }
+
+  // A repair is never tried while a service that it pauses is up.
+  claim every at, turn in result {
+    repairs_only_when_down(plan, result[..at], old machine, plan.steps[at], turn)
+  }
+
+  // A service is paused only for a repair that's needed and isn't blocked.
+  claim every at, turn in result {
+    pauses_only_in_need(plan, result[..at], old machine, plan.steps[at], turn)
   }
 
   // Whatever requires a step that failed or was blocked is blocked.
@@ -98,14 +115,12 @@ pub fn run(plan: Plan, edit machine: Machine) -> List<Turn> {
     is_fair(plan, result[..at], old machine, plan.steps[at], turn)
   }
 
-  claim every turn in result { is_scripted(turn.end, old machine) }
+  claim every turn in result { is_scripted(turn, old machine) }
   claim keeps_script(old machine, machine)
 
   // A block names the step where the trouble began.
   claim every at, turn in result {
-    if turn.end is :blocked(by, _) {
-      is_origin(plan, result[..at], old machine, plan.steps[at], by)
-    }
+    names_origin(plan, result[..at], old machine, plan.steps[at], turn)
   }
 
   // Whatever fails elsewhere, one pass makes an unaffected declaration true.
@@ -113,8 +128,18 @@ pub fn run(plan: Plan, edit machine: Machine) -> List<Turn> {
     if is_unaffected(plan, old machine, at) { machine.has(step.fact) }
   }
 
+  spec start = machine
   var turns = List<Turn>()
   for step in plan.steps {
+    invariant if is_settled(plan, old machine) {
+      every turn in turns { does_nothing(turn) }
+    }
+
+    invariant if every turn in turns { does_nothing(turn) } {
+      identical(machine, old machine)
+        and every done in plan.steps[..turns.size] { machine.has(done.fact) }
+    }
+
     invariant every item: Item {
       machine.state_of(item) == replay.after_turns(plan, turns, item, (old machine).state_of(item))
     }
@@ -133,7 +158,7 @@ pub fn run(plan: Plan, edit machine: Machine) -> List<Turn> {
               disturbs(other, plan.steps[service].fact.item)
             } {
           if service < turns.size {
-            turns[service].end is not :matched
+            not does_nothing(turns[service])
           } else {
             machine.state_of(plan.steps[service].fact.item) is not :running
           }
@@ -145,7 +170,13 @@ pub fn run(plan: Plan, edit machine: Machine) -> List<Turn> {
       if not touches(plan, turns, service) {
         before = (old machine).state_of(service)
         machine.state_of(service)
-          == if needs_restart(plan, turns, service, before) { :stale } else { before }
+          == if was_paused(turns, service) {
+            :stopped
+          } else if needs_restart(plan, turns, service, before) {
+            :stale
+          } else {
+            before
+          }
       }
     }
 
@@ -157,7 +188,7 @@ pub fn run(plan: Plan, edit machine: Machine) -> List<Turn> {
       lists_what_came_true(plan, turns[..at], old machine, plan.steps[at], turn)
     }
 
-    invariant every turn in turns { is_scripted(turn.end, old machine) }
+    invariant every turn in turns { is_scripted(turn, old machine) }
     invariant keeps_script(old machine, machine)
 
     invariant every at, turn in turns {
@@ -167,21 +198,67 @@ pub fn run(plan: Plan, edit machine: Machine) -> List<Turn> {
     }
 
     invariant every at, turn in turns {
-      if turn.end is :blocked(by, _) {
-        is_origin(plan, turns[..at], old machine, plan.steps[at], by)
-      }
+      names_origin(plan, turns[..at], old machine, plan.steps[at], turn)
     }
 
-    turn = take_turn(plan, step, turns, edit machine)
+    invariant every at, turn in turns {
+      repairs_only_when_down(plan, turns[..at], old machine, plan.steps[at], turn)
+    }
+
+    invariant every at, turn in turns {
+      pauses_only_in_need(plan, turns[..at], old machine, plan.steps[at], turn)
+    }
+
+    turn = take_turn(plan, step, turns, edit machine, proof_only(start))
     proof unaffected_is_left_alone(plan, turns, old machine, step, turn)
+    proof clean_stops_go_through(plan, turns, old machine, step, turn)
     turns.push(turn)
   }
 
   turns
 }
 
-fn take_turn(plan: Plan, step: Step, earlier: [Turn], edit machine: Machine) -> Turn {
-  proved require every required in step.requires { required < earlier.size <= plan.steps.size }
+// `start` is the machine as it was before the pass.
+fn take_turn(
+  plan: Plan,
+  step: Step,
+  earlier: [Turn],
+  edit machine: Machine,
+  start: ProofOnly<Machine>,
+) -> Turn {
+  proved require plan.steps.get(earlier.size) == step
+  proved require every item: Item {
+    machine.state_of(item) == replay.after_turns(plan, earlier, item, start.state_of(item))
+  }
+
+  claim repairs_only_when_down(plan, earlier, start, step, result)
+  claim pauses_only_in_need(plan, earlier, start, step, result)
+  claim is_fair(plan, earlier, start, step, result)
+  claim names_origin(plan, earlier, start, step, result)
+  claim lists_what_came_true(plan, earlier, start, step, result)
+  claim is_scripted(result, old machine)
+  claim keeps_script(old machine, machine)
+  claim if does_nothing(result) { identical(machine, old machine) and machine.has(step.fact) }
+  claim if is_settled(plan, old machine) and every turn in earlier { does_nothing(turn) } {
+    does_nothing(result)
+  }
+
+  // Each stop, and the repair, fails exactly if the script says so of the machine just before it.
+  claim every at, stop in result.stops {
+    now = Point { start, earlier, stops: result.stops[..at] }
+    not fails_at(plan, now, (old machine).failures, stop.action)
+  }
+
+  claim if tried(result.end) is some(attempt) {
+    now = Point { start, earlier, stops: result.stops }
+    (result.end is not :repaired(_)) == fails_at(plan, now, (old machine).failures, attempt.action)
+  }
+
+  // The turn accounts for every change to an item.
+  claim every item: Item {
+    machine.state_of(item)
+      == replay.after_turn(plan, step, result, item, (old machine).state_of(item))
+  }
 
   // Most steps pause nothing, and a long run is slower if each of their turns makes an empty Set.
   if step.pauses.is_empty() {
@@ -189,13 +266,56 @@ fn take_turn(plan: Plan, step: Step, earlier: [Turn], edit machine: Machine) -> 
   }
 
   var stops = List<Attempt>()
-  for service in plan.paused_by(step) {
+  services = plan.paused_by(step)
+  for service in services {
+    invariant if stops.is_empty() {
+      identical(machine, old machine)
+    } else {
+      not (old machine).has(step.fact)
+    }
+
+    invariant identical(machine.failures, (old machine).failures)
+    invariant identical(machine.side_effects, (old machine).side_effects)
+    invariant every item: Item {
+      machine.state_of(item) == replay.after_stops(plan, stops, item, (old machine).state_of(item))
+    }
+
+    invariant every stop in stops {
+      stop.leaves == (machine.side_effects.get(stop.action) else [])
+    }
+
+    invariant every at, stop in stops {
+      is_needed_stop(plan, Point { start, earlier, stops: stops[..at] }, step, stop.action)
+    }
+
+    invariant every at, stop in stops {
+      stop_lists_what_came_true(plan, Point { start, earlier, stops: stops[..at] }, stop)
+    }
+
+    invariant every at, stop in stops {
+      not fails_at(
+        plan,
+        Point { start, earlier, stops: stops[..at] },
+        machine.failures,
+        stop.action,
+      )
+    }
+
+    invariant every done: Item {
+      if pauses(plan, step, done) and not _rest.has(done) and machine.is_up(done) {
+        replay.stops_disturb(stops, done)
+      }
+    }
+
     if not machine.is_up(service) { continue }
 
     // The step is judged before each stop, since the last one may have made it true or blocked it.
     if machine.has(step.fact) or obstacle(plan, step, earlier, machine) is not none { break }
 
     action = Action { verb: :stop, name: service.name }
+    spec now = Point { start, earlier, stops }
+    prove every item: Item { machine.state_of(item) == state_at(plan, now, item) }
+    prove is_needed_stop(plan, now, step, action)
     if machine.use_failure(action) is some(failure) {
       attempt = leave_behind(plan, action, failure.leaves, edit machine)
       return Turn { stops, end: :failed_to_stop(attempt, failure.reason) }
@@ -204,19 +324,61 @@ fn take_turn(plan: Plan, step: Step, earlier: [Turn], edit machine: Machine) -> 
     stops.push(pause(plan, action, edit machine))
   }
 
+  prove every item: Item {
+    machine.state_of(item) == state_at(plan, Point { start, earlier, stops }, item)
+  }
+
+  prove every service: Item {
+    if pauses(plan, step, service)
+        and machine.is_up(service)
+        and not machine.has(step.fact)
+        and not is_blocked(plan, Point { start, earlier, stops }, step) {
+      replay.stops_disturb(stops, service)
+    }
+  }
+
   Turn { stops, end: finish_turn(plan, step, earlier, edit machine) }
 }
 
 // Makes a stop that succeeds.
 fn pause(plan: Plan, action: Action, edit machine: Machine) -> Attempt {
+  claim result.action == action and result.leaves == (machine.side_effects.get(action) else [])
+  claim every at, other in plan.steps {
+    result.made_true.has(at)
+      == stop_makes_true(result, other.fact, (old machine).state_of(other.fact.item))
+  }
+
+  claim every item: Item {
+    machine.state_of(item) == replay.after_stop(plan, result, item, (old machine).state_of(item))
+  }
+
   leaves = copy (machine.side_effects.get(action) else [])
-  effects = [Fact { item: action.item(), state: :stopped }] + leaves
-  unmet = unmet_steps(plan, effects, machine)
-  Attempt { action, leaves, made_true: leave_and_notify(plan, effects, unmet, edit machine) }
+  unmet = unmet_steps(plan, leaves + [Fact { item: action.item(), state: :stopped }], machine)
+  machine.put(action.item(), :stopped)
+  Attempt { action, leaves, made_true: leave_and_notify(plan, leaves, unmet, edit machine) }
 }
 
 // Does what an action that fails does.
 fn leave_behind(plan: Plan, action: Action, leaves: [Fact], edit machine: Machine) -> Attempt {
+  claim result.action == action and result.leaves == leaves
+  claim every at, other in plan.steps {
+    before = (old machine).state_of(other.fact.item)
+    result.made_true.has(at)
+      == (leaves.has(other.fact)
+        and not items.satisfies(before, other.fact.state)
+        and items.satisfies(after_leaving(leaves, other.fact.item, before), other.fact.state))
+  }
+
+  claim every item: Item {
+    state = after_leaving(leaves, item, (old machine).state_of(item))
+    machine.state_of(item)
+      == if state is :running and replay.any_notifies(plan, result.made_true, item) {
+        :stale
+      } else {
+        state
+      }
+  }
+
   unmet = unmet_steps(plan, leaves, machine)
   Attempt { action, leaves, made_true: leave_and_notify(plan, leaves, unmet, edit machine) }
 }
@@ -241,16 +403,29 @@ fn finish_turn(plan: Plan, step: Step, earlier: [Turn], edit machine: Machine) -
     }
   }
 
-  // One that isn't blocked tries the repair that it needs, which fails only if the script says so.
-  claim if result is not :blocked(_, _) {
-    tried(result)?.action == step.fact.repair((old machine).state_of(step.fact.item))
+  // One that isn't blocked tries the repair that it needs, exactly if no service is in its way.
+  spec repair = step.fact.repair((old machine).state_of(step.fact.item))
+  claim match result {
+    :blocked(_, _) => true
+    :matched | :repaired(_) | :failed(_, _) => tried(result)?.action == repair
+    :failed_to_stop(_, _) => false
+    :still_up(service, action) => {
+      repair == action and pauses(plan, step, service) and (old machine).is_up(service)
+    }
   }
 
+  claim if tried(result) is not none {
+    every service: Item {
+      not (pauses(plan, step, service) and (old machine).is_up(service))
+    }
+  }
+
+  // The repair fails only if the script says so.
   claim if tried(result) is some(attempt) {
     (result is :failed(_, _)) == would_fail(old machine, attempt.action)
   }
 
-  claim is_scripted(result, old machine)
+  claim is_scripted_end(result, old machine)
   claim keeps_script(old machine, machine)
   claim if tried(result) is none { identical(machine, old machine) }
 
@@ -352,6 +527,13 @@ fn send_notices(plan: Plan, step: Step, edit machine: Machine) {
 // Returns the step that keeps this one from going ahead: one that it requires and that has failed,
 // or that has been undone since its turn.
 fn obstacle(plan: Plan, step: Step, earlier: [Turn], machine: Machine) -> Size? {
+  claim (result is none) == (every required in step.requires {
+    earlier.get(required) is some(turn)
+      and not went_wrong(turn)
+      and plan.steps.get(required) is some(other)
+      and machine.has(other.fact)
+  })
+
   for required in step.requires {
     match earlier[required].end {
       :blocked(by, _) => return by

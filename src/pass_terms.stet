@@ -6,7 +6,9 @@ pub spec fn is_settled(plan: Plan, machine: Machine) -> Bool {
   every step in plan.steps { machine.has(step.fact) }
 }
 
-spec fn went_wrong(turn: Turn) -> Bool { turn.end is :failed(_, _) | :blocked(_, _) }
+spec fn does_nothing(turn: Turn) -> Bool { turn.stops.is_empty() and turn.end is :matched }
+
+spec fn went_wrong(turn: Turn) -> Bool { turn.end is not :matched | :repaired(_) }
 
 spec fn tried(end: TurnEnd) -> Attempt? {
   match end {
@@ -25,9 +27,14 @@ spec fn running(name: Text) -> Fact {
   Fact { item: Item { kind: :service, name }, state: :running }
 }
 
+spec fn pauses(plan: Plan, step: Step, item: Item) -> Bool {
+  any service in step.pauses { plan.steps.get(service)?.fact.item == item }
+}
+
 // Whether the machine's script has this turn leave the item in some state.
 spec fn disturbs(turn: Turn, item: Item) -> Bool {
-  tried(turn.end) is some(attempt) and any fact in attempt.leaves { fact.item == item }
+  replay.stops_disturb(turn.stops, item)
+    or (tried(turn.end) is some(attempt) and any fact in attempt.leaves { fact.item == item })
 }
 
 // Whether one of these turns repairs the item, or has the script leave it in some state.
@@ -37,18 +44,23 @@ pub spec fn touches(plan: Plan, turns: [Turn], item: Item) -> Bool {
   }
 }
 
+pub spec fn was_paused(turns: [Turn], service: Item) -> Bool {
+  any turn in turns { replay.stops_pause(turn.stops, service) }
+}
+
 // Whether a service that was in the state `before` needs a restart, already or because of these
 // turns.
 pub spec fn needs_restart(plan: Plan, turns: [Turn], service: Item, before: State) -> Bool {
   is_notified = any at, turn in turns {
-    plan.steps.get(at) is some(step) and replay.sends_notice(plan, step, turn.end, service)
+    replay.stops_notify(plan, turn.stops, service)
+      or (plan.steps.get(at) is some(step) and replay.sends_notice(plan, step, turn.end, service))
   }
 
   before is :stale or (before is :running and is_notified)
 }
 
 // Whether a failure, and whatever an action leaves behind, come from the machine's script.
-spec fn is_scripted(end: TurnEnd, machine: Machine) -> Bool {
+spec fn is_scripted_end(end: TurnEnd, machine: Machine) -> Bool {
   match end {
     :repaired(attempt) => attempt.leaves == (machine.side_effects.get(attempt.action) else [])
     :failed(attempt, _) | :failed_to_stop(attempt, _) =>
@@ -57,9 +69,27 @@ spec fn is_scripted(end: TurnEnd, machine: Machine) -> Bool {
   }
 }
 
-// The state of an item after the first turns of a pass over the machine `start`.
-spec fn state_after(plan: Plan, earlier: [Turn], start: Machine, item: Item) -> State {
-  replay.after_turns(plan, earlier, item, start.state_of(item))
+spec fn is_scripted(turn: Turn, machine: Machine) -> Bool {
+  is_scripted_end(turn.end, machine) and every stop in turn.stops {
+    stop.leaves == (machine.side_effects.get(stop.action) else [])
+  }
+}
+
+// A point in a pass over the machine `start`: after the turns `earlier`, and these stops of the
+// next.
+spec data Point { start: Machine, earlier: List<Turn>, stops: List<Attempt> }
+
+spec fn state_at(plan: Plan, now: Point, item: Item) -> State {
+  before = replay.after_turns(plan, now.earlier, item, now.start.state_of(item))
+  replay.after_stops(plan, now.stops, item, before)
+}
+
+// Whether one of these failures fires, if the action is tried at this point.
+spec fn fails_at(plan: Plan, now: Point, failures: Map<Action, Failure>, action: Action) -> Bool {
+  failure = failures.get(action) else return false
+  failure.conditions.is_empty() or any condition in failure.conditions {
+    is_cause(condition, state_at(plan, now, condition.fact.item))
+  }
 }
 
 // Whether an item's change makes a declaration of the state `wanted` true. An absent service would
@@ -81,6 +111,27 @@ spec fn lists_made_true(end: TurnEnd, at: Size) -> Bool {
   tried(end) is some(attempt) and attempt.made_true.has(at)
 }
 
+// Whether a pause's stop makes the fact true, by stopping its service or by its `leaves` lines.
+spec fn stop_makes_true(stop: Attempt, fact: Fact, before: State) -> Bool {
+  (stop.leaves.has(fact) or fact == Fact { item: stop.action.item(), state: :stopped })
+    and not items.satisfies(before, fact.state)
+    and items.satisfies(replay.before_stop_notices(stop, fact.item, before), fact.state)
+}
+
+spec fn end_lists_what_came_true(plan: Plan, now: Point, step: Step, end: TurnEnd) -> Bool {
+  every at, other in plan.steps {
+    lists_made_true(end, at)
+      == makes_true(step, end, other.fact, state_at(plan, now, other.fact.item))
+  }
+}
+
+spec fn stop_lists_what_came_true(plan: Plan, now: Point, stop: Attempt) -> Bool {
+  every at, other in plan.steps {
+    stop.made_true.has(at)
+      == stop_makes_true(stop, other.fact, state_at(plan, now, other.fact.item))
+  }
+}
+
 spec fn lists_what_came_true(
   plan: Plan,
   earlier: [Turn],
@@ -88,14 +139,39 @@ spec fn lists_what_came_true(
   step: Step,
   turn: Turn,
 ) -> Bool {
-  every at, other in plan.steps {
-    lists_made_true(turn.end, at)
-      == makes_true(step, turn.end, other.fact, state_after(plan, earlier, start, other.fact.item))
+  end_lists_what_came_true(plan, Point { start, earlier, stops: turn.stops }, step, turn.end)
+    and every at, stop in turn.stops {
+      stop_lists_what_came_true(plan, Point { start, earlier, stops: turn.stops[..at] }, stop)
+    }
+}
+
+// Whether each service that's notified by a declaration that came true in this end of a turn is
+// stale after it, or else is down.
+spec fn end_loses_no_restart(plan: Plan, now: Point, step: Step, end: TurnEnd) -> Bool {
+  every other in plan.steps {
+    before = state_at(plan, now, other.fact.item)
+    after = replay.before_notices(step, end, other.fact.item, before)
+    every service: Item {
+      if comes_true(other.fact.state, before, after) and replay.notifies(plan, other, service) {
+        replay.after_end(plan, step, end, service, state_at(plan, now, service)) is not :running
+      }
+    }
   }
 }
 
-// Whether each service that's notified by a declaration that came true in this turn is stale after
-// it, or else is down.
+// The same, of a pause's stop.
+spec fn stop_loses_no_restart(plan: Plan, now: Point, stop: Attempt) -> Bool {
+  every other in plan.steps {
+    before = state_at(plan, now, other.fact.item)
+    after = replay.before_stop_notices(stop, other.fact.item, before)
+    every service: Item {
+      if comes_true(other.fact.state, before, after) and replay.notifies(plan, other, service) {
+        replay.after_stop(plan, stop, service, state_at(plan, now, service)) is not :running
+      }
+    }
+  }
+}
+
 spec fn loses_no_restart(
   plan: Plan,
   earlier: [Turn],
@@ -103,16 +179,10 @@ spec fn loses_no_restart(
   step: Step,
   turn: Turn,
 ) -> Bool {
-  every other in plan.steps {
-    before = state_after(plan, earlier, start, other.fact.item)
-    after = replay.before_notices(step, turn.end, other.fact.item, before)
-    every service: Item {
-      if comes_true(other.fact.state, before, after) and replay.notifies(plan, other, service) {
-        was = state_after(plan, earlier, start, service)
-        replay.after_end(plan, step, turn.end, service, was) is not :running
-      }
+  end_loses_no_restart(plan, Point { start, earlier, stops: turn.stops }, step, turn.end)
+    and every at, stop in turn.stops {
+      stop_loses_no_restart(plan, Point { start, earlier, stops: turn.stops[..at] }, stop)
     }
-  }
 }
 
 proof fn listing_loses_no_restart(
@@ -126,33 +196,84 @@ proof fn listing_loses_no_restart(
   claim loses_no_restart(plan, earlier, start, step, turn)
 }
 
-// Whether the step `required` went through in the turns so far, and still holds after them.
-spec fn is_met(plan: Plan, earlier: [Turn], start: Machine, required: Int) -> Bool {
-  earlier.get(required) is some(turn)
+// Whether the step `required` went through in the turns so far, and still holds.
+spec fn is_met(plan: Plan, now: Point, required: Int) -> Bool {
+  now.earlier.get(required) is some(turn)
     and not went_wrong(turn)
     and plan.steps.get(required) is some(step)
-    and items.satisfies(state_after(plan, earlier, start, step.fact.item), step.fact.state)
+    and items.satisfies(state_at(plan, now, step.fact.item), step.fact.state)
 }
 
-// A step is blocked by what it requires, and by nothing else. One that isn't blocked tries the
-// repair that it needs.
-spec fn is_fair(plan: Plan, earlier: [Turn], start: Machine, step: Step, turn: Turn) -> Bool {
-  if every required in step.requires { is_met(plan, earlier, start, required) } {
-    turn.end is not :blocked(_, _)
-      and tried(turn.end)?.action
-        == step.fact.repair(state_after(plan, earlier, start, step.fact.item))
-  } else {
-    turn.end is :blocked(_, _)
+spec fn is_blocked(plan: Plan, now: Point, step: Step) -> Bool {
+  any required in step.requires { not is_met(plan, now, required) }
+}
+
+// Whether the step pauses this service, and it's up.
+spec fn is_in_the_way(plan: Plan, now: Point, step: Step, service: Item) -> Bool {
+  pauses(plan, step, service) and state_at(plan, now, service) is :running | :stale
+}
+
+// Whether the action stops a service that's in the way of a repair that's needed and isn't blocked.
+spec fn is_needed_stop(plan: Plan, now: Point, step: Step, action: Action) -> Bool {
+  action.verb is :stop
+    and is_in_the_way(plan, now, step, action.item())
+    and not items.satisfies(state_at(plan, now, step.fact.item), step.fact.state)
+    and not is_blocked(plan, now, step)
+}
+
+spec fn pauses_only_in_need(
+  plan: Plan,
+  earlier: [Turn],
+  start: Machine,
+  step: Step,
+  turn: Turn,
+) -> Bool {
+  (every at, stop in turn.stops {
+    is_needed_stop(plan, Point { start, earlier, stops: turn.stops[..at] }, step, stop.action)
+  })
+    and if turn.end is :failed_to_stop(stop, _) {
+      is_needed_stop(plan, Point { start, earlier, stops: turn.stops }, step, stop.action)
+    }
+}
+
+spec fn repairs_only_when_down(
+  plan: Plan,
+  earlier: [Turn],
+  start: Machine,
+  step: Step,
+  turn: Turn,
+) -> Bool {
+  now = Point { start, earlier, stops: turn.stops }
+  if turn.end is :repaired(_) | :failed(_, _) {
+    every service: Item { not is_in_the_way(plan, now, step, service) }
   }
 }
 
-// Whether `by` is a requirement of the step that isn't met, or is what one of them was blocked by.
-spec fn is_origin(plan: Plan, earlier: [Turn], start: Machine, step: Step, by: Int) -> Bool {
+// A step is blocked by what it requires, and by nothing else. One that isn't blocked tries the
+// repair that it needs, unless a stop fails, or leaves a service in its way.
+spec fn is_fair(plan: Plan, earlier: [Turn], start: Machine, step: Step, turn: Turn) -> Bool {
+  now = Point { start, earlier, stops: turn.stops }
+  needed = step.fact.repair(state_at(plan, now, step.fact.item))
+  (turn.end is :blocked(_, _)) == is_blocked(plan, now, step) and match turn.end {
+    :blocked(_, _) => true
+    :matched | :repaired(_) | :failed(_, _) => tried(turn.end)?.action == needed
+    :failed_to_stop(_, _) => needed is not none
+    :still_up(service, action) => {
+      needed == action
+        and is_in_the_way(plan, now, step, service)
+        and replay.stops_disturb(turn.stops, service)
+    }
+  }
+}
+
+// Whether a block names a requirement that isn't met, or what one of them was blocked by.
+spec fn names_origin(plan: Plan, earlier: [Turn], start: Machine, step: Step, turn: Turn) -> Bool {
+  :blocked(by, _) = turn.end else return true
   any required in step.requires {
     if earlier.get(required)?.end is some(:blocked(first, _)) {
       first == by
     } else {
-      required == by and not is_met(plan, earlier, start, required)
+      required == by and not is_met(plan, Point { start, earlier, stops: turn.stops }, required)
     }
   }
 }
@@ -165,13 +286,16 @@ spec fn may_go_stale(plan: Plan, machine: Machine, step: Step) -> Bool {
   }
 }
 
-// Whether the script spares the step at `at` and can't have it notified, no other step disagrees
-// with it, and the same goes for all that it requires.
+// Whether the script spares the step at `at`, lets its services stop and can't have it notified, no
+// other step disagrees with it, and the same goes for all that it requires.
 pub spec fn is_unaffected(plan: Plan, machine: Machine, at: Int) -> Bool {
   decreases at
 
   step = plan.steps.get(at) else return false
   spares(machine, step.fact.item)
+    and (every service: Item {
+      if pauses(plan, step, service) { stops_cleanly(machine, service) }
+    })
     and not may_go_stale(plan, machine, step)
     and (every index, other in plan.steps { index == at or other.fact.item != step.fact.item })
     and every required in step.requires { is_unaffected(plan, machine, required) }
@@ -184,12 +308,50 @@ proof fn unaffected_is_left_alone(
   step: Step,
   turn: Turn,
 ) {
-  require is_scripted(turn.end, start), lists_what_came_true(plan, earlier, start, step, turn)
+  require is_scripted(turn, start), lists_what_came_true(plan, earlier, start, step, turn)
+  require plan.steps.get(earlier.size) == step,
+    pauses_only_in_need(plan, earlier, start, step, turn)
+  claim every at, other in plan.steps[..earlier.size] {
+    if is_unaffected(plan, start, at) {
+      not replay.stops_disturb(turn.stops, other.fact.item)
+        and not replay.stops_pause(turn.stops, other.fact.item)
+        and not (other.fact.state is :running
+          and replay.stops_notify(plan, turn.stops, other.fact.item))
+    }
+  }
+
   claim every at, other in plan.steps {
     if is_unaffected(plan, start, at) and tried(turn.end) is some(attempt) {
       not disturbs(turn, other.fact.item)
         and not (other.fact.state is :running
           and replay.any_notifies(plan, attempt.made_true, other.fact.item))
     }
+  }
+
+  prove every stop in turn.stops {
+    every sender in stop.made_true {
+      if plan.steps.get(sender) is some(other) {
+        may_leave(start, other.fact)
+          or (other.fact.item == stop.action.item() and pauses(plan, step, other.fact.item))
+      }
+    }
+  }
+}
+
+proof fn clean_stops_go_through(
+  plan: Plan,
+  earlier: [Turn],
+  start: Machine,
+  step: Step,
+  turn: Turn,
+) {
+  require is_scripted(turn, start), is_fair(plan, earlier, start, step, turn)
+  require pauses_only_in_need(plan, earlier, start, step, turn)
+  claim if turn.end is :failed_to_stop(stop, _) {
+    pauses(plan, step, stop.action.item()) and not stops_cleanly(start, stop.action.item())
+  }
+
+  claim if turn.end is :still_up(service, _) {
+    pauses(plan, step, service) and not stops_cleanly(start, service)
   }
 }

@@ -38,6 +38,13 @@ spec fn awaits_restart(
     and every later in since..history.size { not pass.touches(plan, history[later], service) }
 }
 
+// Whether the service is found stale, or else stopped by a pause, so that its next start will
+// serve.
+spec fn is_stale_or_paused(history: [List<Turn>], since: Int, service: Item, found: State) -> Bool {
+  is_paused = any later, turns in history { later >= since and pass.was_paused(turns, service) }
+  if is_paused { found is :stopped } else { found is :stale }
+}
+
 proof fn stays_unaffected(plan: Plan, first: Machine, later: Machine, at: Int) {
   require keeps_script(first, later)
   claim if pass.is_unaffected(plan, first, at) { pass.is_unaffected(plan, later, at) }
@@ -85,12 +92,13 @@ pub fn repeat<E>(
     }
   }
 
-  // However the run ends, a restart that hasn't been made is still due.
+  // However the run ends, a restart that hasn't been made is still due, unless a pause has left
+  // the service down.
   claim if succeeds {
     every service: Item {
       every since in 0..result.passes {
         if awaits_restart(plan, result.history, since, service, (old machine).state_of(service)) {
-          machine.state_of(service) is :stale
+          is_stale_or_paused(result.history, since, service, machine.state_of(service))
         }
       }
     }
@@ -122,7 +130,7 @@ pub fn repeat<E>(
     invariant every service: Item {
       every since in 0..passes {
         if awaits_restart(plan, history, since, service, (old machine).state_of(service)) {
-          machine.state_of(service) is :stale
+          is_stale_or_paused(history, since, service, machine.state_of(service))
         }
       }
     }

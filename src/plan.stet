@@ -17,6 +17,10 @@ pub data Step {
 pub type Plan { pub readonly steps: List<Step>, pub readonly positions: Map<Fact, Size> }
   // A step comes after those that it requires, and before those that it notifies or pauses.
   claim every at, step in @steps { is_in_order(step, at, @steps.size) }
+  // Only services are paused, and one that's declared stopped hasn't had that turn yet.
+  claim every at, step in @steps {
+    every service in step.pauses { can_pause(@steps, at, service) }
+  }
   // No fact has two steps.
   claim every at, step in @steps {
     every other in @steps[..at] { other.fact != step.fact }
@@ -31,6 +35,12 @@ spec fn is_in_order(step: Step, at: Int, step_count: Int) -> Bool {
     and every service in step.pauses { at < service < step_count }
 }
 
+spec fn can_pause(steps: [Step], at: Int, service: Int) -> Bool {
+  item = steps.get(service)?.fact.item else return false
+  item.kind is :service
+    and every index, other in steps { index >= at or other.fact != Fact { item, state: :stopped } }
+}
+
 // The passes' proofs rest on this check, and not on how the steps were sorted.
 fn checked(take steps: List<Step>) -> Plan? {
   claim if result is some(plan) { plan.steps == steps }
@@ -42,6 +52,11 @@ fn checked(take steps: List<Step>) -> Plan? {
     if step.requires.any(required => required >= at) { return none }
     if not step.notifies.all(service => at < service < steps.size) { return none }
     if not step.pauses.all(service => at < service < steps.size) { return none }
+    for service in step.pauses {
+      item = steps[service].fact.item
+      if item.kind is not :service or positions.has(Fact { item, state: :stopped }) { return none }
+    }
+
     if positions.put(step.fact, at) is not none { return none }
   }
 
@@ -208,6 +223,10 @@ pub fn Plan.notified_by(self, step: Step) -> Set<Item> {
 
 // Names each service once, in the order of the `pauses` lines.
 pub fn Plan.paused_by(self, step: Step) -> Set<Item> {
+  claim every item: Item {
+    result.has(item) == any service in step.pauses { @steps.get(service)?.fact.item == item }
+  }
+
   Set.of(step.pauses.map(service => @steps[service].fact.item))
 }
 

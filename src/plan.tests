@@ -100,3 +100,12 @@ test "the check refuses steps that are out of order or repeated" {
   expect checked([first, Step { ..second, pauses: [each(0, 1, 2)] }]) is none
   expect checked([first, first]) is none
 }
+
+test "the check refuses a pause of a setting, or of a service whose turn to stop has passed" {
+  [a, b, up, down] = plan_of(
+    "setting a = 1\nsetting b = 1\nservice s running\nservice s stopped"
+  ).steps[..] else panic("four")
+  expect checked([Step { ..a, pauses: [1, 2] }, up, down]) is not none
+  expect checked([Step { ..a, pauses: [1] }, b]) is none
+  expect checked([down, Step { ..a, pauses: [2] }, up]) is none
+}

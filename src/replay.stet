@@ -2,7 +2,7 @@
 
 import ./items { Item, State }
 import ./machine { after_leaving }
-import ./pass { Turn, TurnEnd }
+import ./pass { Attempt, Turn, TurnEnd }
 import ./plan { Plan, Step }
 
 pub spec fn notifies(plan: Plan, step: Step, item: Item) -> Bool {
@@ -16,7 +16,7 @@ pub spec fn any_notifies(plan: Plan, senders: [Size], item: Item) -> Bool {
   }
 }
 
-// Whether this turn sends the item a notice, for its own repair or for a step that it made true.
+// Whether a turn's end sends the item a notice, for its own repair or for a step that it made true.
 pub spec fn sends_notice(plan: Plan, step: Step, end: TurnEnd, item: Item) -> Bool {
   match end {
     :matched | :blocked(_, _) | :still_up(_, _) => false
@@ -37,17 +37,61 @@ pub spec fn before_notices(step: Step, end: TurnEnd, item: Item, before: State) 
   }
 }
 
-// A turn's notices come last, and make running services stale.
+// An action's notices come last, and make running services stale.
 pub spec fn after_end(plan: Plan, step: Step, end: TurnEnd, item: Item, before: State) -> State {
   state = before_notices(step, end, item, before)
   if state is :running and sends_notice(plan, step, end, item) { :stale } else { state }
+}
+
+// A pause's stop takes its service down, and then leaves what the script says.
+pub spec fn before_stop_notices(stop: Attempt, item: Item, before: State) -> State {
+  after_leaving(stop.leaves, item, if item == stop.action.item() { :stopped } else { before })
+}
+
+pub spec fn after_stop(plan: Plan, stop: Attempt, item: Item, before: State) -> State {
+  state = before_stop_notices(stop, item, before)
+  if state is :running and any_notifies(plan, stop.made_true, item) { :stale } else { state }
+}
+
+pub spec fn stops_disturb(stops: [Attempt], item: Item) -> Bool {
+  any stop in stops {
+    any fact in stop.leaves { fact.item == item }
+  }
+}
+
+pub spec fn stops_pause(stops: [Attempt], item: Item) -> Bool {
+  any stop in stops { stop.action.item() == item }
+}
+
+pub spec fn stops_notify(plan: Plan, stops: [Attempt], item: Item) -> Bool {
+  any stop in stops { any_notifies(plan, stop.made_true, item) }
+}
+
+pub spec fn after_stops(plan: Plan, stops: [Attempt], item: Item, before: State) -> State {
+  claim if not stops_disturb(stops, item) {
+    result
+      == if stops_pause(stops, item) {
+        :stopped
+      } else if before is :running and stops_notify(plan, stops, item) {
+        :stale
+      } else {
+        before
+      }
+  }
+
+  last = stops.last() else return before
+  after_stop(plan, last, item, after_stops(plan, stops[..stops.size - 1], item, before))
+}
+
+pub spec fn after_turn(plan: Plan, step: Step, turn: Turn, item: Item, before: State) -> State {
+  after_end(plan, step, turn.end, item, after_stops(plan, turn.stops, item, before))
 }
 
 // `turns` are those of a pass, or of its first steps.
 pub spec fn after_turns(plan: Plan, turns: [Turn], item: Item, before: State) -> State {
   last = turns.size - 1
   step = plan.steps.get(last) else return before
-  after_end(plan, step, turns[last].end, item, after_turns(plan, turns[..last], item, before))
+  after_turn(plan, step, turns[last], item, after_turns(plan, turns[..last], item, before))
 }
 
 pub spec fn after_passes(plan: Plan, passes: [[Turn]], item: Item, before: State) -> State {
