@@ -47,8 +47,6 @@ fn checked(take steps: List<Step>) -> Plan? {
 
   var positions = Map<Fact, Size>()
   for at, step in steps {
-    invariant every done in 0..at { positions.get(steps[done].fact) == done }
-
     if step.requires.any(required => required >= at) { return none }
     if not step.notifies.all(service => at < service < steps.size) { return none }
     if not step.pauses.all(service => at < service < steps.size) { return none }
@@ -315,12 +313,17 @@ fn linked(declarations: [Declaration]) -> List<Step> {
     }
   }
 
-  declarations.map(declaration => Step {
-    line: declaration.line,
-    fact: declaration.fact,
-    requires: resolved(declaration.requires, by_item),
-    notifies: resolved(declaration.notifies, by_item),
-    pauses: resolved(declaration.pauses, by_item),
+  declarations.map(declaration => {
+    requires = resolved(declaration.requires, by_item)
+    notifies = resolved(declaration.notifies, by_item)
+    pauses = resolved(declaration.pauses, by_item)
+
+    // Without this step, the proof needs a long search.
+    prove resolves(declaration.requires, requires, declarations)
+      and resolves(declaration.notifies, notifies, declarations)
+      and resolves(declaration.pauses, pauses, declarations)
+
+    Step { line: declaration.line, fact: declaration.fact, requires, notifies, pauses }
   })
 }
 
