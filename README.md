@@ -15,7 +15,7 @@ Build it with `stet build`, which writes tmp/main.
 | Exit code | Meaning |
 |-|-|
 | 0 | Settled: a pass found nothing to do. |
-| 1 | Stuck: only failed and blocked repairs are left, and they would repeat forever. |
+| 1 | Stuck: only failures, blocks and pauses are left, and they would repeat forever. |
 | 2 | A mistake in an input or an option, or a file that couldn't be read or written. |
 | 3 | Never settles: repairs keep being undone. The report says by what. |
 | 4 | Stopped by `--max-passes`. |
@@ -111,6 +111,46 @@ after restart dhcp
   leaves file /etc/resolv.conf = "nameserver 10.9.9.9\n"
 ```
 
+A database's files can only be changed while it's down. examples/database.wanted says so:
+
+```
+file /etc/db.conf = "cache 512"
+  pauses service db
+file /var/db/old.idx absent
+  pauses service db
+service db running
+```
+
+So does examples/database.machine, where a description that forgot to pause would be stuck:
+
+```
+file /etc/db.conf = "cache 64"
+file /var/db/old.idx = index
+service db running
+
+fail write /etc/db.conf always "locked"
+  while service db running
+```
+
+```
+$ tmp/main examples/database.wanted examples/database.machine
+pass 1
+  stop db, for file /etc/db.conf (line 1)
+  write /etc/db.conf (line 1)
+  remove /var/db/old.idx (line 3)
+  start db (line 5)
+pass 2
+  nothing to do
+
+Settled in 2 passes.
+
+# The resulting machine
+file /etc/db.conf = "cache 512"
+service db running
+fail write /etc/db.conf always "locked"
+  while service db running
+```
+
 ## The language
 
 Both files are UTF-8, with lines that end in LF or CR LF. They're made of facts, each beginning at
@@ -139,8 +179,10 @@ of one entry is refused too, since an empty line is written as `|` alone.
 - `notifies service NAME`: when this repair succeeds, or `leaves` lines make this fact true, the
   service needs a restart. Its turn comes after those of all that notify it. If it isn't running
   then, starting it is enough.
+- `pauses service NAME`, under a file or a setting: the service is stopped before this repair, as
+  [Pauses](#pauses) says. Its turn comes after those of all that pause it.
 
-Both have to name something that's declared, and they can't form a circle. Each pass takes the
+All have to name something that's declared, and they can't form a circle. Each pass takes the
 declarations in their written order, except that what one waits for is moved ahead of it.
 
 **A machine** says what's true now. What it doesn't list is absent, and an absent service counts as
@@ -189,12 +231,44 @@ failed. They're printed last under the action, in the order of the declarations'
 
 A running service that has had its turn goes stale, and restarts in the next pass.
 
+## Pauses
+
+When a declaration needs a repair and isn't blocked, it first goes through the services that it
+pauses, once and in written order, and stops each that's running or stale. This is an ordinary
+`stop`, so its `fail` and `after` apply. Any declaration that it makes true, by stopping the service
+or by `leaves` lines, sends its notices.
+
+After each successful stop, the declaration is judged afresh, and its turn ends if it's now blocked
+or holds. If a stop fails, or one of its services is up after all the stops, the repair isn't tried,
+and the declaration counts as failed:
+
+```
+  FAILED to stop db, for file /etc/db.conf (line 1): "busy"
+  FAILED to write /etc/db.conf (line 1): service db is up
+```
+
+Nothing starts the service again but its own turn, so several changes share one stop and one start.
+That start also serves for any restart that was due. It comes even if the change failed, so to keep
+the service down, have it require the change. A service that's declared stopped stays down.
+
+In a loop, a pause's stop isn't a repair, but the start is. So a stop that always fails is "Stuck",
+while a write that always fails takes its service down in every pass:
+
+```
+Never settles: pass 1 would repeat forever.
+  service db (line 3) keeps being undone
+    by file /etc/db.conf (line 1), which pauses it
+```
+
 ## Limits
 
 A huge fight isn't cut short. Each of an item's disagreeing declarations is blamed for every other,
 so 3,000 of them take about 8 seconds and 3 GB of memory. Separate fights run until all come round
 together, which can take 500,000 passes for 65 settings. `--max-passes` limits the passes, but not
 the blame.
+
+A declaration's requirements are looked at again for each of its stops, so one that has 10,000 of
+each takes about 2 seconds.
 
 ## What's proved and what's tested
 
@@ -203,49 +277,60 @@ the machine that are handed over to be printed. They cover the runs that finish.
 
 Proved, of any description that's accepted:
 
-- No declaration is lost or made up. One requires or notifies another exactly when the description
-  says so, even if its fact is declared several times, and every clause names something declared.
+- No declaration is lost or made up. One requires, notifies or pauses another exactly when the
+  description says so, even if its fact is declared several times, and every clause names something
+  declared.
 
-Proved, of each pass:
+Proved, of each pass, with a pause's stops counted among its actions:
 
+- No repair is tried while a service that it pauses is running or stale.
+- A declaration only tries to pause a service that it names and that's up, and only if at that
+  moment it needs a repair and isn't blocked.
 - No service is restarted twice, even counting restarts that fail.
-- When an action makes a declaration true, by its repair or by `leaves` lines, each service that the
-  declaration notifies is then stale, or isn't running.
-- Besides a successful repair's own notices, an action sends those of just the declarations that its
-  `leaves` lines made true.
+- When an action makes a declaration true, by its repair, by a pause's stop or by `leaves` lines,
+  each service that the declaration notifies is then stale, or isn't running.
+- Besides a successful repair's own notices, an action sends those of just the declarations that it
+  made true by a pause's stop or by `leaves` lines.
 - After a repair's own notice to a service that should run, that service's turn is never passed over
   as having nothing to do, unless a `leaves` line has touched the service.
 - A declaration is blocked exactly when one that it requires has failed, is blocked or doesn't hold
   at that moment. The block names one that it requires, directly or through others, and that failed
   or didn't hold.
-- Any other tries a repair if it needs one, which fails only if the script has a `fail` line for
-  that action. What an action leaves behind comes from the script too.
+- Any other tries a repair if it still needs one after its stops, unless a stop failed, or one of
+  its services is up and a `leaves` line of those stops touched it.
+- An action fails exactly when what remains of the script has a `fail` for it, either with no
+  `while` or `unless` line, or with one that calls for it just before the action. What an action
+  leaves behind comes from the script too.
 
 Proved, of a whole run, however it ends:
 
 - It ends as settled only if the machine matches every declaration. A machine that matches already
   takes one pass, with no actions and no change.
-- The resulting files, settings and services are just what its passes' repairs, `leaves` lines and
-  notices made them.
+- The resulting files, settings and services are just what its passes' repairs, stops, `leaves`
+  lines and notices made them.
 - A service that was stale, or was notified while it ran, is still stale at the end, unless it was
-  repaired or a `leaves` line touched it, in that pass or a later one.
+  paused or repaired, or a `leaves` line touched it, in that pass or a later one. If it was only
+  paused, it's stopped at the end.
 - Whatever fails elsewhere, a declaration ends up true if no `fail` or `leaves` line names its item,
   no other declaration disagrees with it, and the same goes for all that it requires. This leaves
   out a service that should run, and what requires it, if a `leaves` line has a fact that notifies
-  it, since that notice can come after the service's turn.
+  it, since that notice can come after the service's turn. It also leaves out a declaration, and
+  what requires it, if it pauses a service that has a `fail stop`, or that a `leaves` line names.
 
 Checked on every run: that each declaration comes after those that it requires and before the
-services that it notifies, that no fact has two turns in a pass, and, before a run is called stuck
-or never settling, that the machine really does come back to the same state.
+services that it notifies or pauses, that only services are paused, that no fact has two turns in a
+pass, and, before a run is called stuck or never settling, that the machine really does come back to
+the same state.
 
 Only tested: reading and printing both formats and the report, that a valid description is accepted
 and keeps its written order, which action a repair takes when it isn't a restart, that an action
 fails just as many times as its `fail` line says, what remains of the script after a run, the order
-of notices and that none is printed twice, that a loop is always noticed, whether it's called stuck
-or never settling, who is blamed for it, the warnings, `--max-passes`, the exit codes, and that
-`--out` saves all or nothing.
+of notices and that none is printed twice, the order of a turn's stops and that none is made twice,
+that the service which is named as up is the first, that a loop is always noticed, whether it's
+called stuck or never settling, who is blamed for it, the warnings, `--max-passes`, the exit codes,
+and that `--out` saves all or nothing.
 
-The tests compare the command with a separate slow model on 10,000 generated stations. The model
+The tests compare the command with a separate slow model on 20,000 generated stations. The model
 predicts every warning and every line of the report, though not the order of a fight's causes. They
 also read back generated machines with odd names, values and scripts, try every short layout of
 comments and blank lines, and run the command on 100,000 declarations.

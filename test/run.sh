@@ -22,6 +22,13 @@ expect_exit 0 "$PROGRAM" station.wanted station.machine
 shown_after 'examples/station.wanted examples/station.machine' | diff - out
 expect_exit 3 "$PROGRAM" fight.wanted fight.machine
 shown_after 'examples/fight.wanted examples/fight.machine' | diff - out
+expect_exit 0 "$PROGRAM" database.wanted database.machine
+shown_after 'examples/database.wanted examples/database.machine' | diff - out
+
+# Without its pauses, that one is stuck.
+grep -v pauses database.wanted > forgot
+expect_exit 1 "$PROGRAM" forgot database.machine
+grep -qx '  FAILED to write /etc/db.conf (line 1): "locked"' out
 
 # A model that's settled in place, even through a link, needs nothing more.
 ln -s station.machine link
