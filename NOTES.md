@@ -2,7 +2,9 @@
 
 ## Open questions
 
-None.
+- Should declarations that undo each other only through their pauses' stops be named? If the stops'
+  `leaves` lines make each true in turn, and bring the services back up, no repair is ever made. A
+  stop isn't a repair, so that loop is "Stuck" and names nobody, as a loop of failures does.
 
 ## Rules that must always hold
 
