@@ -89,6 +89,8 @@ pub fn run(plan: Plan, edit machine: Machine) -> List<Turn> {
         machine.state_of(service) is :stopped
       } else if needs_restart(plan, result, service, (old machine).state_of(service)) {
         machine.state_of(service) is :stale
+      } else {
+        machine.state_of(service) == (old machine).state_of(service)
       }
     }
   }
