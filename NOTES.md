@@ -2,9 +2,9 @@
 
 ## Open questions
 
-- Should declarations that undo each other only through their pauses' stops be named? If the stops'
-  `leaves` lines make each true in turn, and bring the services back up, no repair is ever made. A
-  stop isn't a repair, so that loop is "Stuck" and names nobody, as a loop of failures does.
+- Should a retry stop a paused service again, if the failed try's `leaves` lines brought it up? The
+  ticket for `retries` doesn't list that among the things that end the tries, but trying again with
+  the service up would break rule 8. For now the tries end there, and the change counts as failed.
 
 ## Rules that must always hold
 
@@ -16,11 +16,14 @@
    after a pause serves as that restart.
 4. Nothing is repaired when something that it requires has failed, directly or through others.
 5. A failure holds up nothing that doesn't require it.
-6. Declarations that keep undoing each other are named, and the run ends.
+6. Declarations that keep undoing each other are named, and the run ends. A loop in which no repair
+   succeeds is "Stuck" and names nobody, even if its pauses' stops undo each other.
 7. The machine that's printed is what the printed actions made, a pause's stops among them, and it
    reads back the same.
-8. A repair is never tried while a service that it pauses is up.
+8. A repair is never tried while a service that it pauses is up, and a retry is no exception.
 9. A service is paused only for a repair that's needed and isn't blocked.
+10. A change with `retries N` is tried at most N + 1 times in a pass, and not again in that pass
+    once it has succeeded.
 
 ## Other rules that a user would notice
 
@@ -32,7 +35,8 @@
 - A service restarts even if only some of its notifiers succeeded, so perhaps on a half-written
   file. To hold the restart back, have the service require them too.
 - A service that goes stale after its turn counts as undone, and blocks what requires it for the
-  rest of that pass. A failed repair blocks too, even if it left its declaration true.
+  rest of that pass. A repair whose last try failed blocks too, even if it left its declaration
+  true.
 - `requires`, `notifies` and `pauses` cover every declaration of the item that they name. So what
   requires an item whose declarations disagree is always blocked.
 - A service that one declaration pauses twice is gone through once, at its first `pauses` line.
@@ -40,6 +44,11 @@
   will be blocked, and that service stays down.
 - A pause's failed stop counts against the pausing declaration, and not the service. The next
   declaration that pauses the service tries again, even in the same pass.
+- Before a retry, requirements are judged as before a first try: the declaration's own, and not
+  theirs in turn. A required service that the failed try's notices made stale is no longer true.
+- When the tries end early, no line says why. What requires the change is told that it failed.
+- Declarations that disagree about one item each have their own `retries`, though they use up the
+  same `fail`.
 - A declaration that needs no repair still passes a block on, and isn't printed. A `blocked` line
   names the declaration where the trouble began, by way of the first `requires` that isn't met.
 - A fight's report names each declaration that keeps being repaired, and all that has gone against
@@ -58,7 +67,7 @@
 - A CR that isn't part of a CR LF is refused, even in a comment or after `|`. A value can hold one
   as `\r`, in quotes.
 - Items that no declaration names are left alone.
-- There's no limit on passes unless `--max-passes` gives one. `fail … N times` takes N of them.
+- There's no limit on passes unless `--max-passes` gives one. `fail … N times` takes N tries.
 - Only one mistake in the inputs is reported, with its file and line, and nothing is run. It's the
   first that's found, which needn't be the first in its file.
 - A script's warning goes by its action's item alone. There's none for an item in a `leaves`,
