@@ -3,12 +3,18 @@
 import ./items { Fact, Kind }
 import ./syntax { Entry, Line, Reference }
 
+const max_retries = 10
+
+// How many more times a failed repair may be tried in its turn. It's 0 with no `retries` line.
+pub type Retries = Int where 0 <= it <= max_retries
+
 pub data Declaration {
   line: Int,
   fact: Fact,
   requires: List<Reference> = [],
   notifies: List<Reference> = [],
   pauses: List<Reference> = [],
+  retries: Retries = 0,
 }
 
 pub fn parse(text: Str) -> List<Declaration> {
@@ -16,7 +22,7 @@ pub fn parse(text: Str) -> List<Declaration> {
 }
 
 const clause_form =
-  "expected `requires KIND NAME`, `notifies service NAME` or `pauses service NAME`"
+  "expected `requires KIND NAME`, `notifies service NAME`, `pauses service NAME` or `retries N`"
 
 fn read_declaration(entry: Entry) -> Declaration {
   head = entry.head
@@ -36,6 +42,12 @@ fn read_declaration(entry: Entry) -> Declaration {
         fail clause.mistake("only a file or a setting can pause a service")
       }
       ["pauses", "service", _] => declaration.pauses.push(read_reference(clause, "service"))
+      ["retries", ..] if fact.item.kind is :service => {
+        fail clause.mistake("only a file or a setting can have retries")
+      }
+      ["retries", count] => {
+        declaration.retries = max(declaration.retries, read_retries(clause, count))
+      }
       else => fail clause.mistake(clause_form)
     }
   }
@@ -46,4 +58,9 @@ fn read_declaration(entry: Entry) -> Declaration {
 fn read_reference(clause: Line, kind_name: Str) -> Reference {
   kind = Kind.from_name(kind_name) else fail clause.mistake("expected file, setting or service")
   Reference { line: clause.number, item: clause.item(kind, name_at: 2) }
+}
+
+fn read_retries(clause: Line, digits: Str) -> Retries {
+  if digits.parse_digits(10) is some(count) and 1 <= count <= max_retries { return Retries(count) }
+  fail clause.mistake("the number of retries must be a whole number from 1 to {max_retries}")
 }

@@ -45,3 +45,34 @@ test "only a service can be paused, and not by a service" {
 
   expect parse(text) fails Mistake { line: 2, .. }
 }
+
+test "a file or a setting can have from 1 to 10 retries, and the largest counts" {
+  fact = each("setting a = 1", "setting a absent", "file /a\n  | x", "file /a absent")
+  count = each(1..=10)
+  expect parse(fact)[0].retries == 0
+  expect parse("{fact}\n  retries {count}")[0].retries == count
+  expect parse("{fact}\n  retries 1\n  retries {count}\n  retries 1")[0].retries == count
+}
+
+test "any other number of retries is refused, even beside a good one" {
+  count = each(
+    "",
+    "0",
+    "11",
+    "-1",
+    "+1",
+    "1.0",
+    "1_0",
+    "two",
+    `""`,
+    "= 2",
+    "2 times",
+    "18446744073709551617",
+  )
+  expect parse("setting a = 1\n  retries 10\n  retries {count}") fails Mistake { line: 3, .. }
+}
+
+test "a service can't have retries" {
+  text = "service a {each("running", "stopped")}\n  retries 1"
+  expect parse(text) fails Mistake { line: 2, message: "only a file or a setting can have retries" }
+}

@@ -917,3 +917,30 @@ test "so is its failed stop, and a paused service's name is quoted as any other"
     expect run_command("wanted found") == CommandResult { exit_code: 3, stdout }
   })
 }
+
+test "retries are refused under a service, and above 10" with scenarios {
+  (wanted, message) = each(
+    (
+      "setting timezone = UTC\n  retries 10\nservice uplink running\n  retries 2\n",
+      "only a file or a setting can have retries",
+    ),
+    (
+      "setting timezone = UTC\n  retries 1\nfile /etc/hosts = new\n  retries 11\n",
+      "the number of retries must be a whole number from 1 to 10",
+    ),
+  )
+
+  with_files(wanted, "", () => {
+    expect run_command("wanted found")
+      == CommandResult { exit_code: 2, stderr: "settle: wanted:4: {message}\n" }
+  })
+}
+
+test "retries are refused anywhere in a machine" with scenarios {
+  above = each("setting a = 1\n  ", "fail set a once\n  ", "after set a\n  ", "\n")
+  with_files("setting a = 1", "{above}retries 2", () => {
+    result = run_command("wanted found")
+    expect result.exit_code == 2 and result.stdout == ""
+    expect result.stderr.starts_with("settle: found:2: ")
+  })
+}

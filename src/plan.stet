@@ -1,7 +1,7 @@
 // Puts a description's declarations in the order in which each pass takes them.
 
 import graph
-import ./description { Declaration }
+import ./description { Declaration, Retries }
 import ./items { Fact, Item }
 import ./syntax { Mistake, Reference }
 
@@ -12,6 +12,7 @@ pub data Step {
   requires: List<Size>,
   notifies: List<Size>,
   pauses: List<Size>,
+  retries: Retries,
 }
 
 pub type Plan { pub readonly steps: List<Step>, pub readonly positions: Map<Fact, Size> }
@@ -262,6 +263,7 @@ fn merged(declarations: [Declaration]) -> List<Declaration> {
       first.requires.extend(declaration.requires)
       first.notifies.extend(declaration.notifies)
       first.pauses.extend(declaration.pauses)
+      first.retries = max(first.retries, declaration.retries)
     } else {
       by_fact[declaration.fact] = declaration
     }
@@ -323,7 +325,14 @@ fn linked(declarations: [Declaration]) -> List<Step> {
       and resolves(declaration.notifies, notifies, declarations)
       and resolves(declaration.pauses, pauses, declarations)
 
-    Step { line: declaration.line, fact: declaration.fact, requires, notifies, pauses }
+    Step {
+      line: declaration.line,
+      fact: declaration.fact,
+      requires,
+      notifies,
+      pauses,
+      retries: declaration.retries,
+    }
   })
 }
 

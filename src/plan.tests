@@ -92,6 +92,20 @@ test "a service comes after all that pause it, and has to be declared" {
   expect plan_of("setting a = 1\n  pauses service s") fails Mistake { line: 2, .. }
 }
 
+test "a fact has the largest of its declarations' retries, and not another fact's" {
+  text = """
+    setting a = 1
+    setting a = 1
+      retries 3
+    setting a = 2
+      retries 5
+    setting a = 1
+      retries 2
+    setting b = 1
+    """
+  expect plan_of(text).steps.map(step => step.retries) == [3, 5, 0]
+}
+
 test "the check refuses steps that are out of order or repeated" {
   [first, second] = plan_of("service a running\nservice b running").steps[..] else panic("two")
   expect checked([Step { ..first, notifies: [1] }, Step { ..second, requires: [0] }]) is not none
