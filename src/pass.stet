@@ -25,8 +25,12 @@ pub type TurnEnd =
   // The repair wasn't tried, because a service that it pauses was up after all the stops.
   | still_up(service: Item, needed: Action)
 
-// `stops` has the stops that succeeded, of the services that the step pauses.
-pub data Turn { stops: List<Attempt>, end: TurnEnd }
+// A try of a repair that would have ended the turn, but for the step's `retries`.
+pub type FailedTry = TurnEnd where it is :failed(_, _)
+
+// `stops` has the stops that succeeded, of the services that the step pauses. After them come the
+// tries that were `retried`, and so the last try is the `end`.
+pub data Turn { stops: List<Attempt>, retried: List<FailedTry>, end: TurnEnd }
 
 // A turn can end as matched because its stops made the step true.
 pub fn Turn.is_idle(self) -> Bool { @stops.is_empty() and @end is :matched }
@@ -263,9 +267,7 @@ fn take_turn(
   }
 
   // Most steps pause nothing, and a long run is slower if each of their turns makes an empty Set.
-  if step.pauses.is_empty() {
-    return Turn { stops: [], end: finish_turn(plan, step, earlier, edit machine) }
-  }
+  if step.pauses.is_empty() { return finish_turn(plan, step, earlier, [], edit machine) }
 
   var stops = List<Attempt>()
   services = plan.paused_by(step)
@@ -320,7 +322,7 @@ fn take_turn(
     prove is_needed_stop(plan, now, step, action)
     if machine.use_failure(action) is some(failure) {
       attempt = leave_behind(plan, action, failure.leaves, edit machine)
-      return Turn { stops, end: :failed_to_stop(attempt, failure.reason) }
+      return Turn { stops, retried: [], end: :failed_to_stop(attempt, failure.reason) }
     }
 
     stops.push(pause(plan, action, edit machine))
@@ -339,7 +341,7 @@ fn take_turn(
     }
   }
 
-  Turn { stops, end: finish_turn(plan, step, earlier, edit machine) }
+  finish_turn(plan, step, earlier, stops, edit machine)
 }
 
 // Makes a stop that succeeds.
@@ -386,7 +388,35 @@ fn leave_behind(plan: Plan, action: Action, leaves: [Fact], edit machine: Machin
 }
 
 // Takes the part of a turn that comes after any stops.
-fn finish_turn(plan: Plan, step: Step, earlier: [Turn], edit machine: Machine) -> TurnEnd {
+fn finish_turn(
+  plan: Plan,
+  step: Step,
+  earlier: [Turn],
+  take stops: List<Attempt>,
+  edit machine: Machine,
+) -> Turn {
+  var retried = List<FailedTry>()
+  loop {
+    end = try_repair(plan, step, earlier, edit machine)
+    if end is :failed(_, _)
+        and retried.size < step.retries
+        and can_retry(plan, step, earlier, machine) {
+      retried.push(end)
+    } else {
+      return Turn { stops, retried, end }
+    }
+  }
+}
+
+// A failed try's effects can make the step true, block it, or bring up a service that it paused.
+fn can_retry(plan: Plan, step: Step, earlier: [Turn], machine: Machine) -> Bool {
+  not machine.has(step.fact)
+    and obstacle(plan, step, earlier, machine) is none
+    and not step.pauses.any(service => machine.is_up(plan.steps[service].fact.item))
+}
+
+// Tries the step's repair once, if it needs one and nothing is in the way.
+fn try_repair(plan: Plan, step: Step, earlier: [Turn], edit machine: Machine) -> TurnEnd {
   proved require every required in step.requires { required < earlier.size <= plan.steps.size }
 
   // A step is blocked by what it requires, and by nothing else.

@@ -2,9 +2,9 @@ import ./description
 import ./machine_text
 
 fn summary(plan: Plan, turn: Turn) -> List<Text> {
-  stops = turn.stops.map(stop => "pause {stop.action.name}")
+  lead_up = turn.stops.map(stop => "pause {stop.action.name}") + turn.retried.map(_ => "retry")
   end = match turn.end {
-    :matched | :blocked(_, none) => return stops
+    :matched | :blocked(_, none) => return lead_up
     :failed(Attempt { action, .. }, _) => "can't {action.verb.name} {action.name}"
     :failed_to_stop(Attempt { action, .. }, _) => "can't pause {action.name}"
     :still_up(service, action) => "{action.name} finds {service.name} up"
@@ -12,7 +12,7 @@ fn summary(plan: Plan, turn: Turn) -> List<Text> {
     :repaired(Attempt { action, .. }) => "{action.verb.name} {action.name}"
   }
 
-  stops + [end]
+  lead_up + [end]
 }
 
 // Returns the turns of one pass, less those with nothing to do, and then the machine's lines.
@@ -234,4 +234,55 @@ test "a service is started after a change that failed, unless it requires the ch
   wanted = "{two_pauses}\n  requires setting a"
   expect one_pass(wanted, "{both_up}\nfail set a once").0
     == "pause t, pause s, can't set a, start s, t waits for a"
+}
+
+test "a change is tried until it succeeds, or has had all its retries" {
+  retries = each(1..=10)
+  failures = each(1..=12)
+  (turns, left) = one_pass("setting a = 1\n  retries {retries}", "fail set a {failures} times")
+  if failures <= retries {
+    expect (turns, left) == ("{"retry, ".repeat(failures)}set a", "setting a = 1")
+  } else {
+    expect turns == "{"retry, ".repeat(retries)}can't set a"
+    expect machine_text.parse(left).machine.failures.values().sum(it => it.times else 0)
+      == failures - retries - 1
+  }
+}
+
+test "a change that succeeds isn't tried again, even if it undoes itself" {
+  found = "fail set a once\nafter set a\n  leaves setting a = 0"
+  expect one_pass("setting a = 1\n  retries 5", found).0 == "retry, set a"
+}
+
+test "a failed try's notices are sent before the next try" {
+  wanted = "setting a = 1\n  retries 5\nsetting b = 1\n  notifies service s\nservice s running"
+  found = "service s running\nfail set a always\n  unless service s stale\n  leaves setting b = 1"
+  expect one_pass(wanted, found).0 == "retry, set a, restart s"
+}
+
+test "the tries end if a failed one's notice makes a required service stale" {
+  wanted = """
+    setting b = 1
+      notifies service s
+    service s running
+    setting a = 1
+      requires service s
+      retries 5
+    """
+  found = "fail set b once\nfail set a once\n  leaves setting b = 1"
+  expect one_pass(wanted, "service s running\n{found}").0 == "can't set b, can't set a"
+}
+
+test "they go on if it only undoes what a requirement requires" {
+  wanted = "setting a = 1\nsetting b = 1\n  requires setting a\nsetting c = 1\n  requires setting b"
+  found = "fail set c once\n  leaves setting a = 0"
+  expect one_pass("{wanted}\n  retries 1", found).0 == "set a, set b, retry, set c"
+}
+
+test "they end if a failed one brings up a service that the change pauses" {
+  wanted = "{two_pauses}\nsetting a = 1\n  retries 5"
+  found = "{both_up}\nfail set a once\n  leaves service s {each("running", "stale")}"
+  expect one_pass(wanted, found).0.starts_with("pause t, pause s, can't set a, ")
+  expect one_pass(wanted, "{found}\n  leaves service s stopped").0
+    == "pause t, pause s, retry, set a, start s, start t"
 }

@@ -2,7 +2,7 @@
 
 import ./fights { Undoing }
 import ./items { Action, Fact }
-import ./pass { Attempt, Turn }
+import ./pass { Attempt, Turn, TurnEnd }
 import ./passes { Outcome }
 import ./plan { Plan, Step }
 import ./syntax
@@ -15,36 +15,33 @@ pub fn pass_text(number: Int, plan: Plan, turns: [Turn]) -> Text {
       lines.add("  {stop_text(stop, plan.steps[at])}\n{effects_lines(plan, stop)}")
     }
 
-    match turn.end {
-      :matched | :blocked(_, none) => {}
-      :repaired(attempt) => {
-        lines.add("  {action_text(attempt.action, plan.steps[at])}\n{leaves_lines(attempt)}")
-        for service in plan.notified_by(plan.steps[at]) {
-          lines.add("    notifies {syntax.item_text(service)}\n")
-        }
-
-        lines.add(made_true_lines(plan, attempt))
-      }
-      :failed(attempt, reason) => {
-        lines.add(failure_line(action_text(attempt.action, plan.steps[at]), reason))
-        lines.add(effects_lines(plan, attempt))
-      }
-      :failed_to_stop(attempt, reason) => {
-        lines.add(failure_line(stop_text(attempt, plan.steps[at]), reason))
-        lines.add(effects_lines(plan, attempt))
-      }
-      :still_up(service, action) => {
-        lines.add("  FAILED to {action_text(action, plan.steps[at])}: ")
-        lines.add("{syntax.item_text(service)} is up\n")
-      }
-      :blocked(by, some(action)) => {
-        lines.add("  blocked: {action_text(action, plan.steps[at])} ")
-        lines.add("{obstacle_text(plan.steps[by], turns[by])}\n")
-      }
-    }
+    for failed in turn.retried { lines.add(end_lines(plan, turns, plan.steps[at], failed)) }
+    lines.add(end_lines(plan, turns, plan.steps[at], turn.end))
   }
 
   "pass {number}\n{if lines.is_empty() { "  nothing to do\n" } else { lines }}"
+}
+
+fn end_lines(plan: Plan, turns: [Turn], step: Step, end: TurnEnd) -> Text {
+  match end {
+    :matched | :blocked(_, none) => ""
+    :repaired(attempt) => {
+      var lines = "  {action_text(attempt.action, step)}\n{leaves_lines(attempt)}"
+      for service in plan.notified_by(step) {
+        lines.add("    notifies {syntax.item_text(service)}\n")
+      }
+
+      lines + made_true_lines(plan, attempt)
+    }
+    :failed(attempt, reason) =>
+      failure_line(action_text(attempt.action, step), reason) + effects_lines(plan, attempt)
+    :failed_to_stop(attempt, reason) =>
+      failure_line(stop_text(attempt, step), reason) + effects_lines(plan, attempt)
+    :still_up(service, action) =>
+      "  FAILED to {action_text(action, step)}: {syntax.item_text(service)} is up\n"
+    :blocked(by, some(action)) =>
+      "  blocked: {action_text(action, step)} {obstacle_text(plan.steps[by], turns[by])}\n"
+  }
 }
 
 pub fn outcome_text(plan: Plan, outcome: Outcome) -> Text {
