@@ -2,7 +2,7 @@
 
 import ./items { Action, Fact, Item }
 import ./machine { Machine }
-import ./pass { Turn }
+import ./pass { Turn, TurnEnd }
 import ./passes { Loop }
 import ./plan { Plan }
 
@@ -35,14 +35,19 @@ pub fn undoings(plan: Plan, cycle: Loop) -> List<Undoing> {
 }
 
 fn Inquiry.follow(edit self, plan: Plan, at: Size, turn: Turn) {
-  step = plan.steps[at]
   for stop in turn.stops {
     @note(plan, at, Fact { item: stop.action.item(), state: :stopped }, :pause)
     for fact in stop.leaves { @note(plan, at, fact, :side_effect(stop.action, fact)) }
     for sender in stop.made_true { @note_notices(plan, sender) }
   }
 
-  match turn.end {
+  for failed in turn.retried { @follow_end(plan, at, failed) }
+  @follow_end(plan, at, turn.end)
+}
+
+fn Inquiry.follow_end(edit self, plan: Plan, at: Size, end: TurnEnd) {
+  step = plan.steps[at]
+  match end {
     :matched | :blocked(_, _) | :still_up(_, _) => {}
     :failed(attempt, _) | :failed_to_stop(attempt, _) => {
       for fact in attempt.leaves { @note(plan, at, fact, :failure(attempt.action, fact)) }

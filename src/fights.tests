@@ -86,3 +86,17 @@ test "a start after a pause is blamed on the pause, and not on a notice before i
     """
   expect blame(wanted, "") == [(1, 3), (3, 1), (5, 3)]
 }
+
+test "a failed try is blamed for what it undoes, though its retry succeeds" {
+  wanted = "setting a = 1\n  retries 1\nsetting b = 1"
+  found = """
+    fail set a always
+      while setting b = 1
+      leaves setting b = 0
+    after set b
+      leaves setting a = 0
+    """
+  expect blame(wanted, found) == [(1, 3), (3, 1)]
+  expect blame(wanted, "{found}\nafter set a\n  leaves setting b = 1\n  leaves setting a = 0")
+    == [(1, 1)]
+}

@@ -78,3 +78,26 @@ test "a pass whose only action is a stop doesn't settle the machine" {
     """
   expect summary("setting b = 1\n{pausing}", found) == "settled in 3"
 }
+
+test "retries use up a failure in fewer passes, and don't hide one that lasts" {
+  wanted = "setting a = 1\n  retries 2"
+  expect summary(wanted, "fail set a 5 times") == "settled in 3"
+  expect summary(wanted, "fail set a 6 times") == "settled in 4"
+  expect summary(wanted, "fail set a always") == "stuck from 0 to 1"
+}
+
+test "stops that undo each other are only stuck, since no repair succeeds" {
+  wanted = "{pausing}\nsetting a = 2\n  pauses service t\nservice t running"
+  found = """
+    setting a = 2
+    service s running
+    service t running
+    after stop s
+      leaves setting a = 1
+      leaves service s running
+    after stop t
+      leaves setting a = 2
+      leaves service t running
+    """
+  expect summary(wanted, found) == "stuck from 0 to 1"
+}
