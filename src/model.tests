@@ -25,6 +25,7 @@ type Wish {
   requires: List<Thing> = [],
   notifies: List<Thing> = [],
   pauses: List<Thing> = [],
+  retries: List<Int> = [],
 }
 
 // `word` is "while" or "unless".
@@ -96,8 +97,8 @@ fn any_effects(edit rng: Rng, wishes: [Wish]) -> List<(Thing, Level)> {
   effects
 }
 
-// Each declaration takes ten lines of its file. It may repeat another's fact, or contradict it.
-fn any_wishes(edit rng: Rng, has_pauses: Bool) -> List<Wish> {
+// Each declaration takes 20 lines of its file. It may repeat another's fact, or contradict it.
+fn any_wishes(edit rng: Rng, has_pauses: Bool, has_retries: Bool) -> List<Wish> {
   var wishes = List<Wish>()
   for _ in 0..rng.below(10) {
     thing = any_thing(edit rng)
@@ -106,7 +107,7 @@ fn any_wishes(edit rng: Rng, has_pauses: Bool) -> List<Wish> {
       continue
     }
 
-    wishes.push(Wish { thing, level, line: wishes.size * 10 + 1 })
+    wishes.push(Wish { thing, level, line: wishes.size * 20 + 1 })
   }
 
   declared = Set.of(wishes.map(wish => wish.thing)).keys()
@@ -117,6 +118,10 @@ fn any_wishes(edit rng: Rng, has_pauses: Bool) -> List<Wish> {
     services = others.filter(other => is_service(other))
     if has_pauses and not is_service(wish.thing) and not services.is_empty() {
       wish.pauses = List.filled_by(rng.below(4), _ => services[rng.below(services.size)])
+    }
+
+    if has_retries and not is_service(wish.thing) {
+      wish.retries = List.filled_by(rng.below(3), _ => 1 + rng.below(1 + rng.below(10)))
     }
   }
 
@@ -155,7 +160,8 @@ fn description_text(wishes: [Wish]) -> Text {
         + wish.requires.map(other => "  requires {other.kind} {other.id}")
         + wish.notifies.map(other => "  notifies service {other.id}")
         + wish.pauses.map(other => "  pauses service {other.id}")
-      lines.join("\n") + "\n".repeat(11 - lines.size)
+        + wish.retries.map(count => "  retries {count}")
+      lines.join("\n") + "\n".repeat(21 - lines.size)
     })
     .join("")
 }
@@ -215,6 +221,7 @@ fn distinct(written: [Wish]) -> List<Wish> {
       requires: Set.of(alike.flat_map(other => other.requires)).keys(),
       notifies: Set.of(alike.flat_map(other => other.notifies)).keys(),
       pauses: Set.of(alike.flat_map(other => other.pauses)).keys(),
+      retries: alike.flat_map(other => other.retries),
     }
   })
 }
@@ -333,10 +340,13 @@ fn Station.turn(
         return lines + ["  FAILED to {title}: service {up.id} is up"]
       }
 
-      if not @act(wish, none, title, order, edit lines, edit events) {
-        troubles[wish.line] = failed
+      for _ in 0..=(wish.retries.max() else 0) {
+        if @act(wish, none, title, order, edit lines, edit events) { return lines }
+        if @holds(wish) or @trouble_for(wish, order, troubles) is not none { break }
+        if wish.pauses.any(service => @is_up(service)) { break }
       }
 
+      troubles[wish.line] = failed
       return lines
     }
 
@@ -502,8 +512,8 @@ fn warnings(file: Str, machine: Str, wishes: [Wish]) -> Text {
 }
 
 // Returns what was printed.
-fn check_one_station(edit rng: Rng, has_pauses: Bool) -> Text {
-  wishes = any_wishes(edit rng, has_pauses)
+fn check_one_station(edit rng: Rng, has_pauses: Bool, has_retries: Bool = false) -> Text {
+  wishes = any_wishes(edit rng, has_pauses, has_retries)
   var station = any_station(edit rng, wishes)
 
   // A stop is only blamed for failing if it always does, which is rare by chance.
@@ -602,4 +612,30 @@ test "so it does when changes pause services" with scenarios {
   })
 
   expect (phrases + pause_phrases).filter(phrase => not printed.contains(phrase)) == []
+}
+
+// Returns the line of each try that repeats the failed one just before it.
+fn retries_in(printed: Str) -> List<Text> {
+  actions = printed.lines().filter(line => not line.starts_with("    "))
+  var retries = List<Text>()
+  for at in 1..actions.size {
+    title = actions[at - 1].strip_prefix("  FAILED to ") else continue
+    if actions[at].ends_with(title) { retries.push(actions[at]) }
+  }
+
+  retries
+}
+
+test "and when they're retried" with scenarios {
+  var rng = random.new(each(0..10)), printed = ""
+  scenarios.run(main.main, autostart: false, () => {
+    for at in 0..1000 {
+      printed.add(check_one_station(edit rng, has_pauses: at % 2 == 0, has_retries: true))
+    }
+  })
+
+  expect phrases.filter(phrase => not printed.contains(phrase)) == []
+  retries = retries_in(printed)
+  expect retries.count(line => is_repair(line)) >= 20
+  expect retries.count(line => not is_repair(line)) >= 20
 }
