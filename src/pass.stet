@@ -136,6 +136,7 @@ pub fn run(plan: Plan, edit machine: Machine) -> List<Turn> {
 
   spec start = machine
   var turns = List<Turn>()
+  turns.reserve(plan.steps.size)
   for step in plan.steps {
     invariant if is_settled(plan, old machine) {
       every turn in turns { does_nothing(turn) }
@@ -266,8 +267,10 @@ fn take_turn(
       == replay.after_turn(plan, step, result, item, (old machine).state_of(item))
   }
 
-  // Most steps pause nothing, and a long run is slower if each of their turns makes an empty Set.
-  if step.pauses.is_empty() { return finish_turn(plan, step, earlier, [], edit machine) }
+  // Most steps neither pause nor retry, and a long run is slower if their turns set out to.
+  if step.pauses.is_empty() and step.retries == 0 {
+    return Turn { stops: [], retried: [], end: try_repair(plan, step, earlier, edit machine) }
+  }
 
   var stops = List<Attempt>()
   services = plan.paused_by(step)

@@ -11,6 +11,7 @@ import ./words
 pub fn pass_text(number: Int, plan: Plan, turns: [Turn]) -> Text {
   var lines = ""
   for at, turn in turns {
+    if turn.is_idle() { continue }
     for stop in turn.stops {
       lines.add("  {stop_text(stop, plan.steps[at])}\n{effects_lines(plan, stop)}")
     }

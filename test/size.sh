@@ -67,3 +67,15 @@ awk 'BEGIN { for (n = 0; n < 100000; n++) print "service s" n " running" }' > se
 "$PROGRAM" wide machine > out
 [ "$(grep -c '^  stop ' out)" = 100000 ]
 [ "$(grep -c '^  start ' out)" = 100000 ]
+
+# 100,000 changes that each need all ten of their retries, and share one pause.
+awk '{ print } /^setting/ { print "  retries 10" }' sharing > retrying
+awk 'BEGIN {
+  print "service s running"
+  for (n = 0; n < 100000; n++) print "fail set k" n " 10 times"
+}' > machine
+"$PROGRAM" retrying machine > out
+[ "$(grep -c '^  FAILED to set ' out)" = 1000000 ]
+[ "$(grep -c '^  set ' out)" = 100000 ]
+[ "$(grep -c '^  stop ' out)" = 1 ]
+[ "$(grep -c '^pass ' out)" = 2 ]
