@@ -22,6 +22,8 @@ pub type Plan { pub readonly steps: List<Step>, pub readonly positions: Map<Fact
   claim every at, step in @steps {
     every service in step.pauses { can_pause(@steps, at, service) }
   }
+  // A service's own action is never retried.
+  claim every step in @steps { step.retries == 0 or step.fact.item.kind is not :service }
   // No fact has two steps.
   claim every at, step in @steps {
     every other in @steps[..at] { other.fact != step.fact }
@@ -56,6 +58,7 @@ fn checked(take steps: List<Step>) -> Plan? {
       if item.kind is not :service or positions.has(Fact { item, state: :stopped }) { return none }
     }
 
+    if step.retries > 0 and step.fact.item.kind is :service { return none }
     if positions.put(step.fact, at) is not none { return none }
   }
 
@@ -80,6 +83,13 @@ spec fn says_notifies(declarations: [Declaration], fact: Fact, item: Item) -> Bo
 
 spec fn says_pauses(declarations: [Declaration], fact: Fact, item: Item) -> Bool {
   any declaration in declarations { declaration.fact == fact and names(declaration.pauses, item) }
+}
+
+spec fn is_most_retries(declarations: [Declaration], fact: Fact, retries: Int) -> Bool {
+  (any declaration in declarations { declaration.fact == fact and declaration.retries == retries })
+    and every declaration in declarations {
+      declaration.fact != fact or declaration.retries <= retries
+    }
 }
 
 spec fn declares(declarations: [Declaration], fact: Fact, line: Int) -> Bool {
@@ -108,6 +118,11 @@ pub fn Plan.of(declarations: [Declaration]) -> Plan {
           and step.pauses.has(at) == says_pauses(declarations, step.fact, other.fact.item)
       }
     }
+  }
+
+  // A step has the largest number of retries that a declaration of its fact gives.
+  claim if succeeds {
+    every step in result.steps { is_most_retries(declarations, step.fact, step.retries) }
   }
 
   // No clause is dropped for naming something that isn't declared.
@@ -175,6 +190,7 @@ fn reordered(steps: [Step], order: [u32]) -> List<Step> {
     index < steps.size
       and result[at].fact == steps[index].fact
       and result[at].line == steps[index].line
+      and result[at].retries == steps[index].retries
   }
 
   claim if is_ordering(order, steps.size) {
@@ -237,11 +253,13 @@ pub fn Plan.undeclared(self, references: [Reference]) -> List<Reference> {
 
 // Whether `kept` has the clauses of all the declarations of its fact, and no others.
 spec fn is_merger(kept: Declaration, declarations: [Declaration]) -> Bool {
-  declares(declarations, kept.fact, kept.line) and every item: Item {
-    names(kept.requires, item) == says_requires(declarations, kept.fact, item)
-      and names(kept.notifies, item) == says_notifies(declarations, kept.fact, item)
-      and names(kept.pauses, item) == says_pauses(declarations, kept.fact, item)
-  }
+  declares(declarations, kept.fact, kept.line)
+    and is_most_retries(declarations, kept.fact, kept.retries)
+    and every item: Item {
+      names(kept.requires, item) == says_requires(declarations, kept.fact, item)
+        and names(kept.notifies, item) == says_notifies(declarations, kept.fact, item)
+        and names(kept.pauses, item) == says_pauses(declarations, kept.fact, item)
+    }
 }
 
 // Declarations of the same fact become one, or a failing repair would be tried once for each.
@@ -289,6 +307,7 @@ fn linked(declarations: [Declaration]) -> List<Step> {
     result.size == declarations.size and every at, declaration in declarations {
       result[at].fact == declaration.fact
         and result[at].line == declaration.line
+        and result[at].retries == declaration.retries
         and resolves(declaration.requires, result[at].requires, declarations)
         and resolves(declaration.notifies, result[at].notifies, declarations)
         and resolves(declaration.pauses, result[at].pauses, declarations)

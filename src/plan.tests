@@ -123,3 +123,9 @@ test "the check refuses a pause of a setting, or of a service whose turn to stop
   expect checked([Step { ..a, pauses: [1] }, b]) is none
   expect checked([down, Step { ..a, pauses: [2] }, up]) is none
 }
+
+test "the check refuses a service's retries" {
+  [a, s] = plan_of("setting a = 1\nservice s running").steps[..] else panic("two")
+  expect checked([Step { ..a, retries: 1 }, s]) is not none
+  expect checked([a, Step { ..s, retries: 1 }]) is none
+}
