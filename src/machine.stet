@@ -121,6 +121,14 @@ pub fn Machine.use_failure(edit self, action: Action) -> Failure? {
   failure
 }
 
+// Whether `later` is what remains of the failure `first`, once it has fired `count` times.
+pub spec fn is_counted_off(first: Failure?, later: Failure?, count: Int) -> Bool {
+  failure = first else return later is none
+  times = failure.times else return later == first
+  left = later else return times == count
+  left.conditions == failure.conditions and left.times is some(fewer) and fewer == times - count
+}
+
 // Whether `later` has the side effects of `first`, and no failure that `first` didn't have.
 pub spec fn keeps_script(first: Machine, later: Machine) -> Bool {
   identical(later.side_effects, first.side_effects) and every action: Action {

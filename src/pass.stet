@@ -4,8 +4,8 @@ part pass_terms
 
 import ./items { Action, Fact, Item, State }
 import ./machine {
-  Failure, Machine, after_leaving, is_cause, keeps_script, may_leave, spares, stops_cleanly,
-  would_fail,
+  Failure, Machine, after_leaving, is_cause, is_counted_off, keeps_script, may_leave, spares,
+  stops_cleanly, would_fail,
 }
 import ./plan { Plan, Step }
 import ./replay
@@ -102,6 +102,19 @@ pub fn run(plan: Plan, edit machine: Machine) -> List<Turn> {
   // A repair is never tried while a service that it pauses is up.
   claim every at, turn in result {
     repairs_only_when_down(plan, result[..at], old machine, plan.steps[at], turn)
+  }
+
+  // A change is tried at most once more than its `retries`, and only its last try can succeed.
+  claim every at, turn in result {
+    turn.retried.size <= plan.steps[at].retries and every failed in turn.retried {
+      failed is :failed(attempt, _) and attempt.action.verb.kind is not :service
+    }
+  }
+
+  // Within that limit, a failed try is retried exactly if the repair is still needed, isn't
+  // blocked, and has no service in its way.
+  claim every at, turn in result {
+    retries_when_due(plan, result[..at], old machine, plan.steps[at], turn)
   }
 
   // A service is paused only for a repair that's needed and isn't blocked.
@@ -216,6 +229,16 @@ pub fn run(plan: Plan, edit machine: Machine) -> List<Turn> {
       pauses_only_in_need(plan, turns[..at], old machine, plan.steps[at], turn)
     }
 
+    invariant every at, turn in turns {
+      retries_when_due(plan, turns[..at], old machine, plan.steps[at], turn)
+    }
+
+    invariant every at, turn in turns {
+      turn.retried.size <= plan.steps[at].retries and every failed in turn.retried {
+        failed is :failed(attempt, _) and attempt.action.verb.kind is not :service
+      }
+    }
+
     turn = take_turn(plan, step, turns, edit machine, proof_only(start))
     proof unaffected_is_left_alone(plan, turns, old machine, step, turn)
     proof clean_stops_go_through(plan, turns, old machine, step, turn)
@@ -240,6 +263,8 @@ fn take_turn(
 
   claim repairs_only_when_down(plan, earlier, start, step, result)
   claim pauses_only_in_need(plan, earlier, start, step, result)
+  claim result.retried.size <= step.retries
+  claim retries_when_due(plan, earlier, start, step, result)
   claim is_fair(plan, earlier, start, step, result)
   claim names_origin(plan, earlier, start, step, result)
   claim lists_what_came_true(plan, earlier, start, step, result)
@@ -250,16 +275,13 @@ fn take_turn(
     does_nothing(result)
   }
 
-  // Each stop, and the repair, fails exactly if the script says so of the machine just before it.
+  // Each stop, and each try, fails exactly if the script says so of the machine just before it.
   claim every at, stop in result.stops {
     now = Point { start, earlier, stops: result.stops[..at] }
     not fails_at(plan, now, (old machine).failures, stop.action)
   }
 
-  claim if tried(result.end) is some(attempt) {
-    now = Point { start, earlier, stops: result.stops }
-    (result.end is not :repaired(_)) == fails_at(plan, now, (old machine).failures, attempt.action)
-  }
+  claim fails_as_scripted(plan, earlier, start, result, (old machine).failures)
 
   // The turn accounts for every change to an item.
   claim every item: Item {
@@ -335,16 +357,7 @@ fn take_turn(
     machine.state_of(item) == state_at(plan, Point { start, earlier, stops }, item)
   }
 
-  prove every service: Item {
-    if pauses(plan, step, service)
-        and machine.is_up(service)
-        and not machine.has(step.fact)
-        and not is_blocked(plan, Point { start, earlier, stops }, step) {
-      replay.stops_disturb(stops, service)
-    }
-  }
-
-  finish_turn(plan, step, earlier, stops, edit machine)
+  finish_turn(plan, step, earlier, stops, edit machine, start)
 }
 
 // Makes a stop that succeeds.
@@ -397,17 +410,84 @@ fn finish_turn(
   earlier: [Turn],
   take stops: List<Attempt>,
   edit machine: Machine,
+  start: ProofOnly<Machine>,
 ) -> Turn {
+  proved require plan.steps.get(earlier.size) == step
+  proved require every item: Item {
+    machine.state_of(item) == state_at(plan, Point { start, earlier, stops }, item)
+  }
+
+  proved require every service: Item {
+    if pauses(plan, step, service)
+        and machine.is_up(service)
+        and not machine.has(step.fact)
+        and not is_blocked(plan, Point { start, earlier, stops }, step) {
+      replay.stops_disturb(stops, service)
+    }
+  }
+
+  claim result.stops == stops and result.end is not :failed_to_stop(_, _)
+  claim repairs_only_when_down(plan, earlier, start, step, result)
+  claim result.retried.size <= step.retries
+  claim retries_when_due(plan, earlier, start, step, result)
+  claim is_fair(plan, earlier, start, step, result)
+  claim names_origin(plan, earlier, start, step, result)
+  claim tries_list_what_came_true(plan, earlier, start, step, result)
+  claim fails_as_scripted(plan, earlier, start, result, (old machine).failures)
+  claim is_scripted_end(result.end, old machine)
+  claim every failed in result.retried { is_scripted_end(failed, old machine) }
+  claim keeps_script(old machine, machine)
+  claim if (old machine).has(step.fact) { result.retried.is_empty() }
+  claim if tried(result.end) is none { identical(machine, old machine) }
+  claim every item: Item {
+    before = state_at(plan, before_end(start, earlier, result), item)
+    machine.state_of(item) == replay.after_end(plan, step, result.end, item, before)
+  }
+
   var retried = List<FailedTry>()
   loop {
-    end = try_repair(plan, step, earlier, edit machine)
-    if end is :failed(_, _)
-        and retried.size < step.retries
-        and can_retry(plan, step, earlier, machine) {
-      retried.push(end)
+    invariant retried.size <= step.retries
+    invariant keeps_script(old machine, machine)
+    invariant every item: Item {
+      machine.state_of(item)
+        == state_at(plan, Point { start, earlier, stops, tries: retried }, item)
+    }
+
+    invariant if retried.is_empty() {
+      identical(machine, old machine)
     } else {
+      may_try(plan, Point { start, earlier, stops, tries: retried }, step)
+        and step.fact.repair(machine.state_of(step.fact.item)) is some(action)
+        and is_counted_off(
+          (old machine).failures.get(action),
+          machine.failures.get(action),
+          retried.size,
+        )
+    }
+
+    invariant every failed in retried { is_scripted_end(failed, old machine) }
+    invariant every at, failed in retried {
+      now = Point { start, earlier, stops, tries: retried[..at] }
+      failed is :failed(attempt, _)
+        and is_due(plan, now, step, attempt.action)
+        and fails_at(plan, now, (old machine).failures, attempt.action)
+        and end_lists_what_came_true(plan, now, step, failed)
+    }
+
+    invariant every at in 0..retried.size {
+      is_clear(plan, Point { start, earlier, stops, tries: retried[..at] }, step)
+    }
+
+    end = try_repair(plan, step, earlier, edit machine)
+    if end is not :failed(_, _) or retried.size == step.retries {
       return Turn { stops, retried, end }
     }
+
+    spec after = Point { start, earlier, stops, tries: retried + [end] }
+    prove every item: Item { machine.state_of(item) == state_at(plan, after, item) }
+    if not can_retry(plan, step, earlier, machine) { return Turn { stops, retried, end } }
+    prove may_try(plan, after, step)
+    retried.push(end)
   }
 }
 
@@ -458,6 +538,14 @@ fn try_repair(plan: Plan, step: Step, earlier: [Turn], edit machine: Machine) ->
   // The repair fails only if the script says so.
   claim if tried(result) is some(attempt) {
     (result is :failed(_, _)) == would_fail(old machine, attempt.action)
+  }
+
+  claim if result is :failed(attempt, _) {
+    is_counted_off(
+      (old machine).failures.get(attempt.action),
+      machine.failures.get(attempt.action),
+      1,
+    )
   }
 
   claim is_scripted_end(result, old machine)

@@ -6,7 +6,9 @@ pub spec fn is_settled(plan: Plan, machine: Machine) -> Bool {
   every step in plan.steps { machine.has(step.fact) }
 }
 
-spec fn does_nothing(turn: Turn) -> Bool { turn.stops.is_empty() and turn.end is :matched }
+spec fn does_nothing(turn: Turn) -> Bool {
+  turn.stops.is_empty() and turn.retried.is_empty() and turn.end is :matched
+}
 
 spec fn went_wrong(turn: Turn) -> Bool { turn.end is not :matched | :repaired(_) }
 
@@ -34,6 +36,7 @@ spec fn pauses(plan: Plan, step: Step, item: Item) -> Bool {
 // Whether the machine's script has this turn leave the item in some state.
 spec fn disturbs(turn: Turn, item: Item) -> Bool {
   replay.stops_disturb(turn.stops, item)
+    or replay.tries_disturb(turn.retried, item)
     or (tried(turn.end) is some(attempt) and any fact in attempt.leaves { fact.item == item })
 }
 
@@ -53,6 +56,7 @@ pub spec fn was_paused(turns: [Turn], service: Item) -> Bool {
 pub spec fn needs_restart(plan: Plan, turns: [Turn], service: Item, before: State) -> Bool {
   is_notified = any at, turn in turns {
     replay.stops_notify(plan, turn.stops, service)
+      or replay.tries_notify(plan, turn.retried, service)
       or (plan.steps.get(at) is some(step) and replay.sends_notice(plan, step, turn.end, service))
   }
 
@@ -70,23 +74,43 @@ spec fn is_scripted_end(end: TurnEnd, machine: Machine) -> Bool {
 }
 
 spec fn is_scripted(turn: Turn, machine: Machine) -> Bool {
-  is_scripted_end(turn.end, machine) and every stop in turn.stops {
-    stop.leaves == (machine.side_effects.get(stop.action) else [])
-  }
+  is_scripted_end(turn.end, machine)
+    and (every failed in turn.retried { is_scripted_end(failed, machine) })
+    and every stop in turn.stops {
+      stop.leaves == (machine.side_effects.get(stop.action) else [])
+    }
 }
 
-// A point in a pass over the machine `start`: after the turns `earlier`, and these stops of the
-// next.
-spec data Point { start: Machine, earlier: List<Turn>, stops: List<Attempt> }
+// A point in a pass over the machine `start`: after the turns `earlier`, and these stops and
+// failed tries of the next.
+spec data Point {
+  start: Machine,
+  earlier: List<Turn>,
+  stops: List<Attempt>,
+  tries: List<FailedTry> = [],
+}
+
+// The point just before a turn's retried try `at`.
+spec fn before_try(start: Machine, earlier: [Turn], turn: Turn, at: Int) -> Point {
+  Point { start, earlier, stops: turn.stops, tries: turn.retried.first_items(at) }
+}
+
+spec fn before_end(start: Machine, earlier: [Turn], turn: Turn) -> Point {
+  Point { start, earlier, stops: turn.stops, tries: turn.retried }
+}
 
 spec fn state_at(plan: Plan, now: Point, item: Item) -> State {
   before = replay.after_turns(plan, now.earlier, item, now.start.state_of(item))
-  replay.after_stops(plan, now.stops, item, before)
+  stopped = replay.after_stops(plan, now.stops, item, before)
+  step = plan.steps.get(now.earlier.size) else return stopped
+  replay.after_tries(plan, step, now.tries, item, stopped)
 }
 
-// Whether one of these failures fires, if the action is tried at this point.
+// Whether one of the failures that the turn began with fires, if the action is tried at this point.
+// Each of the turn's failed tries has used it once.
 spec fn fails_at(plan: Plan, now: Point, failures: Map<Action, Failure>, action: Action) -> Bool {
   failure = failures.get(action) else return false
+  if failure.times is some(times) and times <= now.tries.size { return false }
   failure.conditions.is_empty() or any condition in failure.conditions {
     is_cause(condition, state_at(plan, now, condition.fact.item))
   }
@@ -132,6 +156,19 @@ spec fn stop_lists_what_came_true(plan: Plan, now: Point, stop: Attempt) -> Bool
   }
 }
 
+spec fn tries_list_what_came_true(
+  plan: Plan,
+  earlier: [Turn],
+  start: Machine,
+  step: Step,
+  turn: Turn,
+) -> Bool {
+  end_lists_what_came_true(plan, before_end(start, earlier, turn), step, turn.end)
+    and every at, failed in turn.retried {
+      end_lists_what_came_true(plan, before_try(start, earlier, turn, at), step, failed)
+    }
+}
+
 spec fn lists_what_came_true(
   plan: Plan,
   earlier: [Turn],
@@ -139,10 +176,9 @@ spec fn lists_what_came_true(
   step: Step,
   turn: Turn,
 ) -> Bool {
-  end_lists_what_came_true(plan, Point { start, earlier, stops: turn.stops }, step, turn.end)
-    and every at, stop in turn.stops {
-      stop_lists_what_came_true(plan, Point { start, earlier, stops: turn.stops[..at] }, stop)
-    }
+  tries_list_what_came_true(plan, earlier, start, step, turn) and every at, stop in turn.stops {
+    stop_lists_what_came_true(plan, Point { start, earlier, stops: turn.stops[..at] }, stop)
+  }
 }
 
 // Whether each service that's notified by a declaration that came true in this end of a turn is
@@ -179,7 +215,10 @@ spec fn loses_no_restart(
   step: Step,
   turn: Turn,
 ) -> Bool {
-  end_loses_no_restart(plan, Point { start, earlier, stops: turn.stops }, step, turn.end)
+  end_loses_no_restart(plan, before_end(start, earlier, turn), step, turn.end)
+    and (every at, failed in turn.retried {
+      end_loses_no_restart(plan, before_try(start, earlier, turn, at), step, failed)
+    })
     and every at, stop in turn.stops {
       stop_loses_no_restart(plan, Point { start, earlier, stops: turn.stops[..at] }, stop)
     }
@@ -213,6 +252,10 @@ spec fn is_in_the_way(plan: Plan, now: Point, step: Step, service: Item) -> Bool
   pauses(plan, step, service) and state_at(plan, now, service) is :running | :stale
 }
 
+spec fn is_clear(plan: Plan, now: Point, step: Step) -> Bool {
+  every service: Item { not is_in_the_way(plan, now, step, service) }
+}
+
 // Whether the action stops a service that's in the way of a repair that's needed and isn't blocked.
 spec fn is_needed_stop(plan: Plan, now: Point, step: Step, action: Action) -> Bool {
   action.verb is :stop
@@ -232,7 +275,7 @@ spec fn pauses_only_in_need(
     is_needed_stop(plan, Point { start, earlier, stops: turn.stops[..at] }, step, stop.action)
   })
     and if turn.end is :failed_to_stop(stop, _) {
-      is_needed_stop(plan, Point { start, earlier, stops: turn.stops }, step, stop.action)
+      is_needed_stop(plan, before_end(start, earlier, turn), step, stop.action)
     }
 }
 
@@ -243,16 +286,66 @@ spec fn repairs_only_when_down(
   step: Step,
   turn: Turn,
 ) -> Bool {
-  now = Point { start, earlier, stops: turn.stops }
-  if turn.end is :repaired(_) | :failed(_, _) {
-    every service: Item { not is_in_the_way(plan, now, step, service) }
-  }
+  (every at in 0..turn.retried.size { is_clear(plan, before_try(start, earlier, turn, at), step) })
+    and if turn.end is :repaired(_) | :failed(_, _) {
+      is_clear(plan, before_end(start, earlier, turn), step)
+    }
+}
+
+// Whether the step needs a repair, isn't blocked, and has no service in its way.
+spec fn may_try(plan: Plan, now: Point, step: Step) -> Bool {
+  not items.satisfies(state_at(plan, now, step.fact.item), step.fact.state)
+    and not is_blocked(plan, now, step)
+    and is_clear(plan, now, step)
+}
+
+// Whether the action is the repair that the step needs at this point, and it may be tried.
+spec fn is_due(plan: Plan, now: Point, step: Step, action: Action) -> Bool {
+  may_try(plan, now, step) and step.fact.repair(state_at(plan, now, step.fact.item)) == action
+}
+
+// Each try that's retried was due and failed, and another follows it. A failed try ends the turn
+// only if no retry is left, or the step may not be tried after it.
+spec fn retries_when_due(
+  plan: Plan,
+  earlier: [Turn],
+  start: Machine,
+  step: Step,
+  turn: Turn,
+) -> Bool {
+  (every at, failed in turn.retried {
+    failed is :failed(attempt, _)
+      and is_due(plan, before_try(start, earlier, turn, at), step, attempt.action)
+  })
+    and (turn.retried.is_empty() or turn.end is :repaired(_) | :failed(_, _))
+    and if turn.end is :failed(_, _) and turn.retried.size < step.retries {
+      after = Point { start, earlier, stops: turn.stops, tries: turn.retried + [turn.end] }
+      not may_try(plan, after, step)
+    }
+}
+
+// Whether each try, and a stop that ends the turn, fails exactly if these failures say so.
+spec fn fails_as_scripted(
+  plan: Plan,
+  earlier: [Turn],
+  start: Machine,
+  turn: Turn,
+  failures: Map<Action, Failure>,
+) -> Bool {
+  (every at, failed in turn.retried {
+    failed is :failed(attempt, _)
+      and fails_at(plan, before_try(start, earlier, turn, at), failures, attempt.action)
+  })
+    and if tried(turn.end) is some(attempt) {
+      (turn.end is not :repaired(_))
+        == fails_at(plan, before_end(start, earlier, turn), failures, attempt.action)
+    }
 }
 
 // A step is blocked by what it requires, and by nothing else. One that isn't blocked tries the
 // repair that it needs, unless a stop fails, or leaves a service in its way.
 spec fn is_fair(plan: Plan, earlier: [Turn], start: Machine, step: Step, turn: Turn) -> Bool {
-  now = Point { start, earlier, stops: turn.stops }
+  now = before_end(start, earlier, turn)
   needed = step.fact.repair(state_at(plan, now, step.fact.item))
   (turn.end is :blocked(_, _)) == is_blocked(plan, now, step) and match turn.end {
     :blocked(_, _) => true
@@ -273,7 +366,7 @@ spec fn names_origin(plan: Plan, earlier: [Turn], start: Machine, step: Step, tu
     if earlier.get(required)?.end is some(:blocked(first, _)) {
       first == by
     } else {
-      required == by and not is_met(plan, Point { start, earlier, stops: turn.stops }, required)
+      required == by and not is_met(plan, before_end(start, earlier, turn), required)
     }
   }
 }
@@ -317,6 +410,14 @@ proof fn unaffected_is_left_alone(
         and not replay.stops_pause(turn.stops, other.fact.item)
         and not (other.fact.state is :running
           and replay.stops_notify(plan, turn.stops, other.fact.item))
+    }
+  }
+
+  claim every at, other in plan.steps {
+    if is_unaffected(plan, start, at) {
+      not replay.tries_disturb(turn.retried, other.fact.item)
+        and not (other.fact.state is :running
+          and replay.tries_notify(plan, turn.retried, other.fact.item))
     }
   }
 

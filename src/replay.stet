@@ -2,7 +2,7 @@
 
 import ./items { Item, State }
 import ./machine { after_leaving }
-import ./pass { Attempt, Turn, TurnEnd }
+import ./pass { Attempt, FailedTry, Turn, TurnEnd }
 import ./plan { Plan, Step }
 
 pub spec fn notifies(plan: Plan, step: Step, item: Item) -> Bool {
@@ -83,8 +83,37 @@ pub spec fn after_stops(plan: Plan, stops: [Attempt], item: Item, before: State)
   after_stop(plan, last, item, after_stops(plan, stops[..stops.size - 1], item, before))
 }
 
+pub spec fn tries_disturb(tries: [FailedTry], item: Item) -> Bool {
+  any failed in tries {
+    failed is :failed(attempt, _) and any fact in attempt.leaves { fact.item == item }
+  }
+}
+
+pub spec fn tries_notify(plan: Plan, tries: [FailedTry], item: Item) -> Bool {
+  any failed in tries {
+    failed is :failed(attempt, _) and any_notifies(plan, attempt.made_true, item)
+  }
+}
+
+// A try that's retried has the same effects as one that ends its turn.
+pub spec fn after_tries(
+  plan: Plan,
+  step: Step,
+  tries: [FailedTry],
+  item: Item,
+  before: State,
+) -> State {
+  claim if not tries_disturb(tries, item) {
+    result == if before is :running and tries_notify(plan, tries, item) { :stale } else { before }
+  }
+
+  last = tries.last() else return before
+  after_end(plan, step, last, item, after_tries(plan, step, tries[..tries.size - 1], item, before))
+}
+
 pub spec fn after_turn(plan: Plan, step: Step, turn: Turn, item: Item, before: State) -> State {
-  after_end(plan, step, turn.end, item, after_stops(plan, turn.stops, item, before))
+  stopped = after_stops(plan, turn.stops, item, before)
+  after_end(plan, step, turn.end, item, after_tries(plan, step, turn.retried, item, stopped))
 }
 
 // `turns` are those of a pass, or of its first steps.
