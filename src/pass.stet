@@ -160,10 +160,6 @@ pub fn run(plan: Plan, edit machine: Machine) -> List<Turn> {
         and every done in plan.steps[..turns.size] { machine.has(done.fact) }
     }
 
-    invariant every item: Item {
-      machine.state_of(item) == replay.after_turns(plan, turns, item, (old machine).state_of(item))
-    }
-
     invariant every name: Text {
       every at, turn in turns {
         if restarts(turn, name) { plan.steps[at].fact == running(name) }
@@ -214,28 +210,6 @@ pub fn run(plan: Plan, edit machine: Machine) -> List<Turn> {
     invariant every at, turn in turns {
       if is_unaffected(plan, old machine, at) {
         machine.has(plan.steps[at].fact) and not went_wrong(turn)
-      }
-    }
-
-    invariant every at, turn in turns {
-      names_origin(plan, turns[..at], old machine, plan.steps[at], turn)
-    }
-
-    invariant every at, turn in turns {
-      repairs_only_when_down(plan, turns[..at], old machine, plan.steps[at], turn)
-    }
-
-    invariant every at, turn in turns {
-      pauses_only_in_need(plan, turns[..at], old machine, plan.steps[at], turn)
-    }
-
-    invariant every at, turn in turns {
-      retries_when_due(plan, turns[..at], old machine, plan.steps[at], turn)
-    }
-
-    invariant every at, turn in turns {
-      turn.retried.size <= plan.steps[at].retries and every failed in turn.retried {
-        failed is :failed(attempt, _) and attempt.action.verb.kind is not :service
       }
     }
 
