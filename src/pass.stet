@@ -263,7 +263,7 @@ fn take_turn(
       == replay.after_turn(plan, step, result, item, (old machine).state_of(item))
   }
 
-  // Most steps neither pause nor retry, and a long run is slower if their turns set out to.
+  // Most steps neither pause nor retry, and a long run is faster if they skip both loops.
   if step.pauses.is_empty() and step.retries == 0 {
     return Turn { stops: [], retried: [], end: try_repair(plan, step, earlier, edit machine) }
   }
