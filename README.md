@@ -181,9 +181,11 @@ of one entry is refused too, since an empty line is written as `|` alone.
   then, starting it is enough.
 - `pauses service NAME`, under a file or a setting: the service is stopped before this repair, as
   [Pauses](#pauses) says. Its turn comes after those of all that pause it.
+- `retries N`, under a file or a setting: if the repair fails, it's tried again at once, up to N
+  more times, as [Retries](#retries) says.
 
-All have to name something that's declared, and they can't form a circle. Each pass takes the
-declarations in their written order, except that what one waits for is moved ahead of it.
+The first three have to name something that's declared, and they can't form a circle. Each pass
+takes the declarations in their written order, except that what one waits for is moved ahead of it.
 
 **A machine** says what's true now. What it doesn't list is absent, and an absent service counts as
 stopped. `service NAME stale` is one that's running, with a restart due. A machine can also script
@@ -198,8 +200,8 @@ after restart dhcp                         # what else an action does when it su
   leaves service dns stopped
 ```
 
-A failed repair is tried again in the next pass. The resulting machine has what remains of the
-script.
+A failed repair is tried again in the next pass, or sooner if it has `retries`. The resulting
+machine has what remains of the script.
 
 A `fail` may also have `while FACT` and `unless FACT` lines, which are refused anywhere else:
 
@@ -260,7 +262,57 @@ Never settles: pass 1 would repeat forever.
     by file /etc/db.conf (line 1), which pauses it
 ```
 
+## Retries
+
+A write that fails for a moment needn't cost a second restart. examples/web.wanted allows two more
+tries, and in examples/web.machine the certificate's write fails once:
+
+```
+file /etc/web.key = new
+  notifies service web
+file /etc/web.crt = new
+  notifies service web
+  retries 2
+service web running
+```
+
+```
+$ tmp/main examples/web.wanted examples/web.machine
+pass 1
+  write /etc/web.key (line 1)
+    notifies service web
+  FAILED to write /etc/web.crt (line 3): "timed out"
+  write /etc/web.crt (line 3)
+    notifies service web
+  restart web (line 6)
+pass 2
+  nothing to do
+
+Settled in 2 passes.
+
+# The resulting machine
+file /etc/web.crt = new
+file /etc/web.key = new
+service web running
+```
+
+N is a whole number from 1 to 10. If one fact has several `retries` lines, in one declaration or in
+several, the largest counts. Each pass allows N retries afresh.
+
+Each try is an ordinary action. It uses the machine's script, and its `leaves` lines and notices
+apply before the next. The tries end early when one succeeds, or when a failed one leaves:
+
+- the declaration true,
+- something that it requires no longer true, or
+- a service that it pauses up again.
+
+The last try decides whether the declaration counts as repaired or as failed. All the tries share
+the turn's pauses, and a pause's failed stop isn't retried.
+
 ## Limits
+
+A loop in which no repair succeeds is "Stuck" and names nobody, even if its pauses' stops undo each
+other.
 
 A huge fight isn't cut short. Each of an item's disagreeing declarations is blamed for every other,
 so 3,000 of them take about 8 seconds and 3 GB of memory. Separate fights run until all come round
@@ -280,9 +332,14 @@ Proved, of any description that's accepted:
 - No declaration is lost or made up. One requires, notifies or pauses another exactly when the
   description says so, even if its fact is declared several times, and every clause names something
   declared.
+- A fact has the largest number of retries that its declarations give.
 
-Proved, of each pass, with a pause's stops counted among its actions:
+Proved, of each pass, with a pause's stops and each try of a repair counted among its actions:
 
+- A change is tried at most N + 1 times, or once if it has no `retries`, and not again once it has
+  succeeded.
+- Within that limit, a change's failed try is retried exactly if the declaration still doesn't hold,
+  all that it requires still does, and no service that it pauses is up.
 - No repair is tried while a service that it pauses is running or stale.
 - A declaration only tries to pause a service that it names and that's up, and only if at that
   moment it needs a repair and isn't blocked.
@@ -318,19 +375,19 @@ Proved, of a whole run, however it ends:
   what requires it, if it pauses a service that has a `fail stop`, or that a `leaves` line names.
 
 Checked on every run: that each declaration comes after those that it requires and before the
-services that it notifies or pauses, that only services are paused, that no fact has two turns in a
-pass, and, before a run is called stuck or never settling, that the machine really does come back to
-the same state.
+services that it notifies or pauses, that only services are paused, that no service has retries,
+that no fact has two turns in a pass, and, before a run is called stuck or never settling, that the
+machine really does come back to the same state.
 
-Only tested: reading and printing both formats and the report, that a valid description is accepted
-and keeps its written order, which action a repair takes when it isn't a restart, that an action
-fails just as many times as its `fail` line says, what remains of the script after a run, the order
-of notices and that none is printed twice, the order of a turn's stops and that none is made twice,
-that the service which is named as up is the first, that a loop is always noticed, whether it's
-called stuck or never settling, who is blamed for it, the warnings, `--max-passes`, the exit codes,
-and that `--out` saves all or nothing.
+Only tested: reading and printing both formats and the report, that the largest of one declaration's
+`retries` lines counts, that a valid description is accepted and keeps its written order, which
+action a repair takes when it isn't a restart, that an action fails just as many times as its `fail`
+line says, what remains of the script after a run, the order of notices and that none is printed
+twice, the order of a turn's stops and that none is made twice, that the service which is named as
+up is the first, that a loop is always noticed, whether it's called stuck or never settling, who is
+blamed for it, the warnings, `--max-passes`, the exit codes, and that `--out` saves all or nothing.
 
-The tests compare the command with a separate slow model on 20,000 generated stations. The model
+The tests compare the command with a separate slow model on 30,000 generated stations. The model
 predicts every warning and every line of the report, though not the order of a fight's causes. They
 also read back generated machines with odd names, values and scripts, try every short layout of
 comments and blank lines, and run the command on 100,000 declarations.

@@ -22,6 +22,8 @@ expect_exit 0 "$PROGRAM" station.wanted station.machine
 shown_after 'examples/station.wanted examples/station.machine' | diff - out
 expect_exit 3 "$PROGRAM" fight.wanted fight.machine
 shown_after 'examples/fight.wanted examples/fight.machine' | diff - out
+expect_exit 0 "$PROGRAM" web.wanted web.machine
+shown_after 'examples/web.wanted examples/web.machine' | diff - out
 expect_exit 0 "$PROGRAM" database.wanted database.machine
 shown_after 'examples/database.wanted examples/database.machine' | diff - out
 
