@@ -324,40 +324,42 @@ each takes about 2 seconds.
 
 ## What's proved and what's tested
 
-The proofs begin with the declarations and the machine as they were read, and end with the passes and
-the machine that are handed over to be printed. They cover the runs that finish.
+The proofs cover what happens after the two files are read and before the results are printed, in
+runs that finish. Here a change is the repair of a file or a setting, and an action is any try of a
+repair, or a pause's stop.
 
 Proved, of any description that's accepted:
 
-- No declaration is lost or made up. One requires, notifies or pauses another exactly when the
-  description says so, even if its fact is declared several times, and every clause names something
-  declared.
-- A fact has the largest number of retries that its declarations give.
+- No declaration is lost or made up, and every clause names something that's declared.
+- One declaration requires, notifies or pauses another exactly when the description says so, even if
+  its fact is declared several times.
+- A fact that's declared several times gets the largest of those declarations' retries.
 
-Proved, of each pass, with a pause's stops and each try of a repair counted among its actions:
+Proved, of each pass:
 
-- A change is tried at most N + 1 times, or once if it has no `retries`, and not again once it has
-  succeeded.
-- Within that limit, a change's failed try is retried exactly if the declaration still doesn't hold,
-  all that it requires still does, and no service that it pauses is up.
+- A declaration is blocked exactly when one that it requires has failed, is blocked or doesn't hold
+  at that moment. The block names one that failed or didn't hold, and that it requires directly or
+  through others.
+- A declaration that isn't blocked, and still needs a repair after its stops, tries it. Only two
+  things prevent that: a stop fails, or a service that it pauses is still up, and one of those
+  stops has a `leaves` line for it.
+- A change with `retries N` is tried at most N + 1 times, and one without is tried at most once.
+  Neither is tried again once it has succeeded.
+- While a change has retries left, a failed try is retried exactly if the declaration still doesn't
+  hold, all that it requires still does, and no service that it pauses is up.
 - No repair is tried while a service that it pauses is running or stale.
 - A declaration only tries to pause a service that it names and that's up, and only if at that
   moment it needs a repair and isn't blocked.
 - No service is restarted twice, even counting restarts that fail.
 - When an action makes a declaration true, by its repair, by a pause's stop or by `leaves` lines,
-  each service that the declaration notifies is then stale, or isn't running.
-- Besides a successful repair's own notices, an action sends those of just the declarations that it
-  made true by a pause's stop or by `leaves` lines.
-- After a repair's own notice to a service that should run, that service's turn is never passed over
-  as having nothing to do, unless a `leaves` line has touched the service.
-- A declaration is blocked exactly when one that it requires has failed, is blocked or doesn't hold
-  at that moment. The block names one that it requires, directly or through others, and that failed
-  or didn't hold.
-- Any other tries a repair if it still needs one after its stops, unless a stop failed, or one of
-  its services is up and a `leaves` line of those stops touched it.
-- An action fails exactly when what remains of the script has a `fail` for it, either with no
-  `while` or `unless` line, or with one that calls for it just before the action. What an action
-  leaves behind comes from the script too.
+  each service that the declaration notifies is then stale, or isn't running. The only other notices
+  are a successful repair's own.
+- If a repair notifies a service that should run, the service is repaired later in that pass, or
+  else fails or is blocked. This leaves out a service that a `leaves` line has set in that pass.
+- An action fails only if the machine has a `fail` for it, and leaves behind just what the script
+  says. Within one declaration's turn, it fails exactly when that `fail`'s count and its `while` and
+  `unless` lines call for it. That each `fail` is carried over correctly from one turn to the next
+  is only tested.
 
 Proved, of a whole run, however it ends:
 
@@ -365,27 +367,35 @@ Proved, of a whole run, however it ends:
   takes one pass, with no actions and no change.
 - The resulting files, settings and services are just what its passes' repairs, stops, `leaves`
   lines and notices made them.
-- A service that was stale, or was notified while it ran, is still stale at the end, unless it was
-  paused or repaired, or a `leaves` line touched it, in that pass or a later one. If it was only
-  paused, it's stopped at the end.
-- Whatever fails elsewhere, a declaration ends up true if no `fail` or `leaves` line names its item,
-  no other declaration disagrees with it, and the same goes for all that it requires. This leaves
-  out a service that should run, and what requires it, if a `leaves` line has a fact that notifies
-  it, since that notice can come after the service's turn. It also leaves out a declaration, and
-  what requires it, if it pauses a service that has a `fail stop`, or that a `leaves` line names.
+- A restart that's due is still due at the end, unless in that pass or a later one the service was
+  repaired, paused or set by a `leaves` line. If it was only paused, it ends up stopped.
+- Whatever fails elsewhere, a declaration ends up true, unless one of these applies to it, or to
+  something that it requires directly or through others:
+  - A `fail` or a `leaves` line names its item.
+  - Another declaration disagrees with it.
+  - It pauses a service that has a `fail stop`, or that a `leaves` line names.
+  - It's a service that should run, and a `leaves` line could make true a declaration that notifies
+    it. That notice can come after the service's turn.
 
-Checked on every run: that each declaration comes after those that it requires and before the
-services that it notifies or pauses, that only services are paused, that no service has retries,
-that no fact has two turns in a pass, and, before a run is called stuck or never settling, that the
-machine really does come back to the same state.
+Checked on every run:
 
-Only tested: reading and printing both formats and the report, that the largest of one declaration's
-`retries` lines counts, that a valid description is accepted and keeps its written order, which
-action a repair takes when it isn't a restart, that an action fails just as many times as its `fail`
-line says, what remains of the script after a run, the order of notices and that none is printed
-twice, the order of a turn's stops and that none is made twice, that the service which is named as
-up is the first, that a loop is always noticed, whether it's called stuck or never settling, who is
-blamed for it, the warnings, `--max-passes`, the exit codes, and that `--out` saves all or nothing.
+- Each declaration comes after those that it requires, and before the services that it notifies or
+  pauses. No fact has two turns in a pass.
+- Only services are paused, and no service has retries.
+- Before a run is called stuck or never settling, the machine really does come back to the same
+  state.
+
+Only tested:
+
+- Reading and printing both formats, and the report.
+- That a valid description is accepted and keeps its written order, and that the largest of one
+  declaration's `retries` lines counts.
+- Which action a repair takes, when it isn't a restart.
+- The script that's left in the resulting machine.
+- The order of notices and of a turn's stops, that neither is repeated, and which service is named
+  as being up.
+- That a loop is always noticed, whether it's called stuck or never settling, and who is blamed.
+- The warnings, `--max-passes`, the exit codes, and that `--out` saves all or nothing.
 
 The tests compare the command with a separate slow model on 30,000 generated stations. The model
 predicts every warning and every line of the report, though not the order of a fight's causes. They
