@@ -49,3 +49,51 @@ Each of these was seen, and could hurt a user. None breaks a rule in README.md o
     bug.
 11. **A machine that's cut short is often accepted.** One that was cut in the middle of a `|` line
     was read as whole, and saved by `--out`. The format has no end mark to tell by.
+
+## 2027-01-08, second review, of 9968d99
+
+**No bug found.** The code is the same as in the review above, so this one looked elsewhere.
+
+### What was tried
+
+- 20,000 generated stations, about half of them fights, for what the first review didn't compare:
+  who is blamed and in what words, the order of turns, which passes are said to repeat, and whether
+  each reported circle is real. All were as documented.
+- Those that had no circle, run a pass at a time from each printed machine, with the machine's
+  entries shuffled, and joined with an unrelated station. Their passes never changed.
+- 50,000 inputs with a word or two damaged. Each was refused with its file and line, or gave a
+  machine that read back the same. Every Unicode character read back too, in a path, a name, a value
+  and a file's text.
+- Odd and repeated options, file names that are 255 bytes long or aren't UTF-8, and `--out` onto a
+  named pipe, a private file, and a description that came by `/dev/stdin`.
+- Size: a circle of 200,000 declarations, 1,000 that each require all the later ones, a chain of
+  3,000 `unless` lines, and many passes over a large machine.
+
+### For the owner to decide
+
+These add to the list above. Each was seen, and could hurt a user, but is as README.md and NOTES.md
+allow.
+
+12. **A pause stops a service whose declared stop should be blocked.** `service db stopped` requires
+    `file /backup = 1`, whose write always fails, and `file /data absent` pauses db. db is stopped
+    and /data is removed, with no backup and no `blocked` line. NOTES.md says that a pause ignores
+    what the service requires, but SPEC.md says that a failure blocks whatever requires it. Should
+    the pause be blocked too?
+13. **A service that can't start can still restart.** With `fail start web always` and
+    `while file /c = bad`, declaring `file /c = bad` with `notifies service web` restarts a running
+    web, and gives "Settled" with no warning. Should a restart with no script use the start's?
+14. **A condition can miss by a final newline.** /c is declared with the one line `| bad`, and web
+    requires it. `fail start web always` with `while file /c = bad` doesn't fire, since the file
+    holds `"bad\n"`, and the run is "Settled". A condition can't be written with `|` lines.
+15. **A `#` can drop text unnoticed.** `setting room = Lab #2` sets `Lab`. An indented `#!/bin/sh`
+    that lacks its `|` is left out of the file. Both give "Settled".
+16. **A stray word after a count is taken as the reason.** `fail start a once always` fails once,
+    and the run is "Settled", though the message for a bad `fail` line asks for a reason in quotes.
+17. **Swapped arguments can cost the description.** A description with no clauses is also a valid
+    machine, and a machine with no script can be a valid description. With two such files,
+    `settle machine wanted --out wanted` put the machine's values into wanted, and the exit code
+    was 0.
+18. **Each pass takes time for files that nothing touches.** With one declared service,
+    `fail start u 10000 times` takes 0.01 s. With 2,000 undeclared files (4 MB) on the machine it
+    takes 111 s. `100 times` takes 1 s, and a real script would hardly count higher, so it isn't
+    counted as a bug.
