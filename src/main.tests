@@ -1207,3 +1207,64 @@ test "nor once it has brought up a service that the change pauses" with scenario
     expect run_command("wanted found") == CommandResult { stdout }
   })
 }
+
+test "a pause waits for what its service's declared stop requires" with scenarios {
+  wanted = """
+    file /data absent
+      pauses service db
+    file /backup = 1
+    service db stopped
+      requires file /backup
+    setting host = base
+    """
+  found = """
+    file /data = x
+    service db running
+    fail write /backup once "disk full"
+    """
+  stdout = """
+    pass 1
+      FAILED to write /backup (line 3): "disk full"
+      blocked: remove /data (line 1) needs file /backup (line 3), which failed
+      blocked: stop db (line 4) needs file /backup (line 3), which failed
+      set host = base (line 6)
+    pass 2
+      write /backup (line 3)
+      stop db, for file /data (line 1)
+      remove /data (line 1)
+    pass 3
+      nothing to do
+
+    Settled in 3 passes.
+
+    # The resulting machine
+    file /backup = 1
+    setting host = base
+    service db stopped
+
+    """
+  with_files(wanted, found, () => {
+    expect run_command("wanted found") == CommandResult { stdout }
+  })
+}
+
+test "a circle through a declared stop is refused" with scenarios {
+  wanted = """
+    file /data absent
+      pauses service db
+    file /backup = 1
+      requires file /data
+    service db stopped
+      requires file /backup
+    """
+  found = "file /data = x\nservice db running\n"
+  stderr = """
+    settle: wanted:1: these wait for each other in a circle, so none can go first
+      line 1: file /data pauses service db, whose stop requires file /backup
+      line 3: file /backup requires file /data
+
+    """
+  with_files(wanted, found, () => {
+    expect run_command("wanted found") == CommandResult { exit_code: 2, stderr }
+  })
+}
