@@ -226,12 +226,19 @@ fn distinct(written: [Wish]) -> List<Wish> {
   })
 }
 
+// A wish's own requirements, and then those of each service that it pauses and that's wished down.
+fn Wish.needs(self, wishes: [Wish]) -> List<Thing> {
+  stops = @pauses.flat_map(service => wishes.filter(it => it.thing == service and it.level == 0))
+  @requires + stops.flat_map(stop => stop.requires)
+}
+
 // Returns false if the wish is part of a circle, or waits for one.
 fn place(wish: Wish, wishes: [Wish], depth: Int, edit order: List<Wish>) -> Bool {
   if order.has(wish) { return true }
   if depth > wishes.size { return false }
+  needs = wish.needs(wishes)
   for other in wishes {
-    is_awaited = wish.requires.has(other.thing) or (other.notifies + other.pauses).has(wish.thing)
+    is_awaited = needs.has(other.thing) or (other.notifies + other.pauses).has(wish.thing)
     if is_awaited and not place(other, wishes, depth + 1, edit order) { return false }
   }
 
@@ -403,7 +410,7 @@ fn Station.act(
 
 // Says what's wrong with the first of the wish's requirements that isn't met.
 fn Station.trouble_for(self, wish: Wish, wishes: [Wish], troubles: Map<Int, Text>) -> Text? {
-  for thing in wish.requires {
+  for thing in wish.needs(wishes) {
     for required in wishes.filter(other => other.thing == thing).sorted_by(other => other.line) {
       if troubles.get(required.line) is some(why) { return why }
       if not @holds(required) { return "{required.name()}, which was undone" }
@@ -597,6 +604,7 @@ test "the command agrees with the model, and its result holds in a second run" w
 
 const pause_phrases: List<Text> = [
   "is paused by",
+  "whose stop requires",
   "  stop s, for",
   "FAILED to stop t, for",
   " is up",

@@ -122,6 +122,16 @@ pub fn run(plan: Plan, edit machine: Machine) -> List<Turn> {
     pauses_only_in_need(plan, result[..at], old machine, plan.steps[at], turn)
   }
 
+  // A pause doesn't get round a declared stop's requirements. Each has had its turn by then, and
+  // hasn't failed or been blocked.
+  claim every at, turn in result {
+    every declared in plan.steps {
+      if declared.fact.state is :stopped and tries_to_pause(turn, declared.fact.item) {
+        every required in declared.requires { required < at and not went_wrong(result[required]) }
+      }
+    }
+  }
+
   // Whatever requires a step that failed or was blocked is blocked.
   claim every at, step in plan.steps {
     every required in step.requires {

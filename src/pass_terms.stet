@@ -51,6 +51,11 @@ pub spec fn was_paused(turns: [Turn], service: Item) -> Bool {
   any turn in turns { replay.stops_pause(turn.stops, service) }
 }
 
+spec fn tries_to_pause(turn: Turn, service: Item) -> Bool {
+  replay.stops_pause(turn.stops, service)
+    or (turn.end is :failed_to_stop(stop, _) and stop.action.item() == service)
+}
+
 // Whether a service that was in the state `before` needs a restart, already or because of these
 // turns.
 pub spec fn needs_restart(plan: Plan, turns: [Turn], service: Item, before: State) -> Bool {
