@@ -24,6 +24,8 @@
 9. A service is paused only for a repair that's needed and isn't blocked.
 10. A change with `retries N` is tried at most N + 1 times in a pass, and not again in that pass
     once it has succeeded.
+11. A service is never paused when something that its `stopped` declaration requires has failed or
+    is blocked.
 
 ## Other rules that a user would notice
 
@@ -40,8 +42,11 @@
 - `requires`, `notifies` and `pauses` cover every declaration of the item that they name. So what
   requires an item whose declarations disagree is always blocked.
 - A service that one declaration pauses twice is gone through once, at its first `pauses` line.
-- A pause doesn't look at what the service itself requires. So it stops a service whose own turn
+- A pause doesn't look at what a `running` declaration requires. So it stops a service whose start
   will be blocked, and that service stays down.
+- What a fact requires by way of its pauses comes after the `requires` lines of all its
+  declarations. A link in a circle is worded by the first of these that makes it.
+- A `stopped` declaration that requires a change that pauses its service is refused as a circle.
 - A pause's failed stop counts against the pausing declaration, and not the service. The next
   declaration that pauses the service tries again, even in the same pass.
 - Before a retry, requirements are judged as before a first try: the declaration's own, and not

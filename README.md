@@ -253,6 +253,13 @@ Nothing starts the service again but its own turn, so several changes share one 
 That start also serves for any restart that was due. It comes even if the change failed, so to keep
 the service down, have it require the change. A service that's declared stopped stays down.
 
+A declaration that pauses a service that's declared stopped also requires all that the `stopped`
+declaration requires, even if the service is already down. It's as if it had those `requires` lines
+after its own, in the order of its `pauses` lines. What a `running` declaration requires doesn't
+hold up a pause. If such a link is part of a circle, it's shown as:
+
+    line 1: file /data pauses service db, whose stop requires file /backup
+
 In a loop, a pause's stop isn't a repair, but the start is. So a stop that always fails is "Stuck",
 while a write that always fails takes its service down in every pass:
 
@@ -332,7 +339,8 @@ Proved, of any description that's accepted:
 
 - No declaration is lost or made up, and every clause names something that's declared.
 - One declaration requires, notifies or pauses another exactly when the description says so, even if
-  its fact is declared several times.
+  its fact is declared several times. Its requirements include those of the `stopped` declaration of
+  each service that it pauses.
 - A fact that's declared several times gets the largest of those declarations' retries.
 
 Proved, of each pass:
@@ -350,6 +358,8 @@ Proved, of each pass:
 - No repair is tried while a service that it pauses is running or stale.
 - A declaration only tries to pause a service that it names and that's up, and only if at that
   moment it needs a repair and isn't blocked.
+- No pause tries to stop a service until all that its `stopped` declaration requires have had their
+  turns, or if one of them failed or was blocked.
 - No service is restarted twice, even counting restarts that fail.
 - When an action makes a declaration true, by its repair, by a pause's stop or by `leaves` lines,
   each service that the declaration notifies is then stale, or isn't running. The only other notices
@@ -381,6 +391,7 @@ Checked on every run:
 
 - Each declaration comes after those that it requires, and before the services that it notifies or
   pauses. No fact has two turns in a pass.
+- A declaration has the requirements of the declared stops of the services that it pauses.
 - Only services are paused, and no service has retries.
 - Before a run is called stuck or never settling, the machine really does come back to the same
   state.

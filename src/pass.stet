@@ -130,6 +130,8 @@ pub fn run(plan: Plan, edit machine: Machine) -> List<Turn> {
         every required in declared.requires { required < at and not went_wrong(result[required]) }
       }
     }
+  } by {
+    pause_awaits_stop(plan, result[..at], old machine, plan.steps[at], turn)
   }
 
   // Whatever requires a step that failed or was blocked is blocked.

@@ -284,6 +284,17 @@ spec fn pauses_only_in_need(
     }
 }
 
+proof fn pause_awaits_stop(plan: Plan, earlier: [Turn], start: Machine, step: Step, turn: Turn) {
+  require plan.steps.has(step), pauses_only_in_need(plan, earlier, start, step, turn)
+  claim every declared in plan.steps {
+    if declared.fact.state is :stopped and tries_to_pause(turn, declared.fact.item) {
+      every required in declared.requires {
+        required < earlier.size and not went_wrong(earlier[required])
+      }
+    }
+  }
+}
+
 spec fn repairs_only_when_down(
   plan: Plan,
   earlier: [Turn],

@@ -22,6 +22,8 @@ pub type Plan { pub readonly steps: List<Step>, pub readonly positions: Map<Fact
   claim every at, step in @steps {
     every service in step.pauses { can_pause(@steps, at, service) }
   }
+  // A step requires all that the declared stop of a service that it pauses does.
+  claim every step in @steps { awaits_stops(@steps, step) }
   // A service's own action is never retried.
   claim every step in @steps { step.retries == 0 or step.fact.item.kind is not :service }
   // No fact has two steps.
@@ -44,6 +46,16 @@ spec fn can_pause(steps: [Step], at: Int, service: Int) -> Bool {
     and every index, other in steps { index >= at or other.fact != Fact { item, state: :stopped } }
 }
 
+spec fn awaits_stops(steps: [Step], step: Step) -> Bool {
+  every service in step.pauses {
+    every stop in steps {
+      if stop.fact.state is :stopped and steps.get(service)?.fact.item == stop.fact.item {
+        every required in stop.requires { step.requires.has(required) }
+      }
+    }
+  }
+}
+
 // The passes' proofs rest on this check, and not on how the steps were sorted.
 fn checked(take steps: List<Step>) -> Plan? {
   claim if result is some(plan) { plan.steps == steps }
@@ -62,7 +74,21 @@ fn checked(take steps: List<Step>) -> Plan? {
     if positions.put(step.fact, at) is not none { return none }
   }
 
+  if not steps.all(step => has_stops_requirements(steps, positions, step)) { return none }
   Plan { steps, positions }
+}
+
+fn has_stops_requirements(steps: [Step], positions: Map<Fact, Size>, step: Step) -> Bool {
+  claim if result and every at, other in steps { positions.get(other.fact) == at } {
+    awaits_stops(steps, step)
+  }
+
+  if step.pauses.is_empty() { return true }
+  requires = Set.of(step.requires)
+  step.pauses.all(service => {
+    stop = positions.get(Fact { item: steps[service].fact.item, state: :stopped }) else return true
+    steps[stop].requires.all(required => requires.has(required))
+  })
 }
 
 spec fn names(references: [Reference], item: Item) -> Bool {
@@ -83,6 +109,15 @@ spec fn says_notifies(declarations: [Declaration], fact: Fact, item: Item) -> Bo
 
 spec fn says_pauses(declarations: [Declaration], fact: Fact, item: Item) -> Bool {
   any declaration in declarations { declaration.fact == fact and names(declaration.pauses, item) }
+}
+
+// Whether the fact requires the item, or pauses a service whose `stopped` declaration does.
+spec fn says_needs(declarations: [Declaration], fact: Fact, item: Item) -> Bool {
+  says_requires(declarations, fact, item) or any stop in declarations {
+    stop.fact.state is :stopped
+      and says_pauses(declarations, fact, stop.fact.item)
+      and names(stop.requires, item)
+  }
 }
 
 spec fn is_most_retries(declarations: [Declaration], fact: Fact, retries: Int) -> Bool {
@@ -109,11 +144,12 @@ pub fn Plan.of(declarations: [Declaration]) -> Plan {
     every step in result.steps { declares(declarations, step.fact, step.line) }
   }
 
-  // One step requires, notifies or pauses another exactly when a declaration says so.
+  // One step requires, notifies or pauses another exactly when a declaration says so. It also
+  // requires what the declared stops of the services that it pauses do.
   claim if succeeds {
     every step in result.steps {
       every at, other in result.steps {
-        step.requires.has(at) == says_requires(declarations, step.fact, other.fact.item)
+        step.requires.has(at) == says_needs(declarations, step.fact, other.fact.item)
           and step.notifies.has(at) == says_notifies(declarations, step.fact, other.fact.item)
           and step.pauses.has(at) == says_pauses(declarations, step.fact, other.fact.item)
       }
@@ -135,8 +171,9 @@ pub fn Plan.of(declarations: [Declaration]) -> Plan {
   }
 
   written = linked(merged(declarations))
-  order = waits(written).reverse_toposort() catch cycle { fail circle(written, cycle.nodes) }
-  plan = checked(reordered(written, order))
+  steps = with_stops_requirements(written)
+  order = waits(steps).reverse_toposort() catch cycle { fail circle(written, cycle.nodes) }
+  plan = checked(reordered(steps, order))
     else panic("the steps are sorted, and those that agree are merged")
 
   // The claims follow by way of the merged declarations, which have one step each.
@@ -145,9 +182,10 @@ pub fn Plan.of(declarations: [Declaration]) -> Plan {
     any step in plan.steps { step.fact == one.fact }
   }
 
+  proof needs_what_is_said(declarations, kept, written)
   prove every at, step in plan.steps {
     every other in 0..plan.steps.size {
-      step.requires.has(other) == names(kept[order[at]].requires, plan.steps[other].fact.item)
+      step.requires.has(other) == says_needs(declarations, step.fact, plan.steps[other].fact.item)
         and step.notifies.has(other) == names(kept[order[at]].notifies, plan.steps[other].fact.item)
         and step.pauses.has(other) == names(kept[order[at]].pauses, plan.steps[other].fact.item)
     }
@@ -379,6 +417,63 @@ fn resolved(references: [Reference], by_item: Map<Item, List<Size>>) -> List<Siz
   indexes.keys()
 }
 
+// Returns the `stopped` declarations of the services that a step pauses, in its `pauses` order.
+fn declared_stops(steps: [Step], step: Step) -> List<Size> {
+  step.pauses.filter(service => steps[service].fact.state is :stopped)
+}
+
+spec fn needs(steps: [Step], step: Step, index: Size) -> Bool {
+  step.requires.has(index) or any service in step.pauses {
+    steps.get(service) is some(stop) and stop.fact.state is :stopped and stop.requires.has(index)
+  }
+}
+
+proof fn needs_what_is_said(declarations: [Declaration], kept: [Declaration], steps: [Step]) {
+  require every declaration in declarations {
+    any one in kept { one.fact == declaration.fact }
+  }
+
+  require steps.size == kept.size and every at, one in kept {
+    is_merger(one, declarations)
+      and steps[at].fact == one.fact
+      and resolves(one.requires, steps[at].requires, kept)
+      and resolves(one.pauses, steps[at].pauses, kept)
+  }
+
+  claim every step in steps {
+    every index, other in steps {
+      needs(steps, step, index) == says_needs(declarations, step.fact, other.fact.item)
+    }
+  }
+}
+
+// A pause makes those stops early, so their requirements follow the step's own.
+fn all_requirements(steps: [Step], step: Step) -> List<Size> {
+  claim every index: Size { result.has(index) == needs(steps, step, index) }
+
+  var requires = Set.of(step.requires)
+  stops = declared_stops(steps, step)
+  for at, stop in stops {
+    invariant every index: Size {
+      requires.has(index)
+        == (step.requires.has(index) or any done in stops[..at] { steps[done].requires.has(index) })
+    }
+
+    requires.extend(steps[stop].requires)
+  }
+
+  requires.keys()
+}
+
+fn with_stops_requirements(steps: [Step]) -> List<Step> {
+  claim result.size == steps.size and every at, step in steps {
+    result[at] == Step { ..step, requires: result[at].requires }
+      and every index: Size { result[at].requires.has(index) == needs(steps, step, index) }
+  }
+
+  steps.map(step => Step { ..step, requires: all_requirements(steps, step) })
+}
+
 // Has an edge from each step to those that it requires, or is notified or paused by, in their
 // written order.
 fn waits(steps: [Step]) -> graph.Graph {
@@ -393,22 +488,27 @@ fn waits(steps: [Step]) -> graph.Graph {
   })
 }
 
+// These steps have only their own requirements, as they're written.
 fn circle(steps: [Step], nodes: [u32]) -> Mistake {
   var message = "these wait for each other in a circle, so none can go first"
   for at, node in nodes {
     step = steps[node]
     next = nodes[(at + 1) % nodes.size]
-    relation = if step.requires.has(next) {
-      "requires"
-    } else if steps[next].notifies.has(node) {
-      "is notified by"
-    } else {
-      "is paused by"
-    }
-
     message.add("\n  line {step.line}: {syntax.item_text(step.fact.item)}")
-    message.add(" {relation} {syntax.item_text(steps[next].fact.item)}")
+    message.add(" {relation(steps, node, next)} {syntax.item_text(steps[next].fact.item)}")
   }
 
   Mistake { line: steps[nodes[0]].line, message }
+}
+
+// Says why the step `node` waits for the step `next`.
+fn relation(steps: [Step], node: Size, next: Size) -> Text {
+  if steps[node].requires.has(next) { return "requires" }
+  for stop in declared_stops(steps, steps[node]) {
+    if steps[stop].requires.has(next) {
+      return "pauses {syntax.item_text(steps[stop].fact.item)}, whose stop requires"
+    }
+  }
+
+  if steps[next].notifies.has(node) { "is notified by" } else { "is paused by" }
 }

@@ -92,6 +92,56 @@ test "a service comes after all that pause it, and has to be declared" {
   expect plan_of("setting a = 1\n  pauses service s") fails Mistake { line: 2, .. }
 }
 
+fn required_by(name: Str, text: Str) -> Text {
+  steps = plan_of(text).steps
+  step = steps.first_where(it => it.fact.item.name == name) else panic("it's declared")
+  step.requires.map(at => steps[at].fact.item.name).join(" ")
+}
+
+const two_stops = """
+  setting a = 1
+    pauses service t
+    pauses service s
+  service s stopped
+    requires setting b
+    requires setting c
+  service t stopped
+    requires setting d
+  service t stopped
+    requires setting c
+  setting b = 1
+  setting c = 1
+  setting d = 1
+  setting e = 1
+  """
+
+test "a pause requires what its declared stops do, after all its own requirements" {
+  expect required_by("a", two_stops) == "d c b"
+  expect required_by("a", "{two_stops}\nsetting a = 1\n  requires setting e") == "e d c b"
+  expect names_in_order(two_stops) == "b c d a s t e"
+}
+
+test "it doesn't require what a running declaration does" {
+  expect required_by("a", "{two_stops}\nservice s running\n  requires setting e") == "d c b"
+}
+
+test "a link in a circle is the step's own requirement, or else that of its first pause" {
+  text = "{two_stops}\nsetting c = 1\n  requires setting a"
+  expect plan_of(text) fails Mistake(by_stop)
+    and by_stop.message.contains("1: setting a pauses service t, whose stop requires setting c\n")
+  expect plan_of("{text}\nsetting a = 1\n  requires setting c") fails Mistake(own)
+    and own.message.contains("1: setting a requires setting c\n")
+}
+
+test "a declared stop can't require a change that pauses it" {
+  text = "setting a = 1\n  pauses service s\nservice s stopped\n  requires setting a"
+  message = """
+    these wait for each other in a circle, so none can go first
+      line 1: setting a pauses service s, whose stop requires setting a
+    """
+  expect plan_of(text) fails Mistake(mistake) and mistake == Mistake { line: 1, message }
+}
+
 test "a fact has the largest of its declarations' retries, and not another fact's" {
   text = """
     setting a = 1
@@ -128,4 +178,12 @@ test "the check refuses a service's retries" {
   [a, s] = plan_of("setting a = 1\nservice s running").steps[..] else panic("two")
   expect checked([Step { ..a, retries: 1 }, s]) is not none
   expect checked([a, Step { ..s, retries: 1 }]) is none
+}
+
+test "the check refuses a pause that lacks a requirement of its declared stop" {
+  [b, a, s] = plan_of(
+    "setting b = 1\nsetting a = 1\nservice s stopped\n  requires setting b"
+  ).steps[..] else panic("three")
+  expect checked([b, Step { ..a, pauses: [2], requires: [0] }, s]) is not none
+  expect checked([b, Step { ..a, pauses: [2] }, s]) is none
 }

@@ -79,3 +79,11 @@ awk 'BEGIN {
 [ "$(grep -c '^  set ' out)" = 100000 ]
 [ "$(grep -c '^  stop ' out)" = 1 ]
 [ "$(grep -c '^pass ' out)" = 2 ]
+
+# 100,000 changes that pause a service whose declared stop requires a backup, which fails once.
+printf 'file /backup = 1\nservice s stopped\n  requires file /backup\n' > stopping
+sed 1d sharing >> stopping
+printf 'service s running\nfail write /backup once\n' > machine
+"$PROGRAM" stopping machine > out
+[ "$(grep -c '^  blocked: set ' out)" = 100000 ]
+[ "$(grep -c '^  stop ' out)" = 1 ]
