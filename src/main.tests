@@ -1268,3 +1268,76 @@ test "a circle through a declared stop is refused" with scenarios {
     expect run_command("wanted found") == CommandResult { exit_code: 2, stderr }
   })
 }
+
+test "a service isn't restarted on a file that it can't start on" with scenarios {
+  wanted = """
+    file /c = bad
+      notifies service web
+    service web running
+    service proxy running
+      requires service web
+    """
+  found = """
+    file /c = good
+    service web running
+    fail start web always "bad config"
+      while file /c = bad
+    """
+  stdout = """
+    pass 1
+      write /c (line 1)
+        notifies service web
+      FAILED to restart web (line 3): "bad config"
+      blocked: start proxy (line 4) needs service web (line 3), which failed
+    pass 2
+      FAILED to restart web (line 3): "bad config"
+      blocked: start proxy (line 4) needs service web (line 3), which failed
+
+    Stuck: pass 2 would repeat forever.
+
+    # The resulting machine
+    file /c = bad
+    service web stale
+    fail start web always "bad config"
+      while file /c = bad
+
+    """
+  with_files(wanted, found, () => {
+    expect run_command("wanted found") == CommandResult { exit_code: 1, stdout }
+  })
+}
+
+test "a restart uses up its own failure, and then has the start's script" with scenarios {
+  wanted = "service web running\n"
+  found = """
+    setting cache = warm
+    service web stale
+    fail start web once "port in use"
+    fail restart web once "busy"
+    after start web
+      leaves setting cache = cold
+    """
+  stdout = """
+    pass 1
+      FAILED to restart web (line 1): "busy"
+    pass 2
+      FAILED to restart web (line 1): "port in use"
+    pass 3
+      restart web (line 1)
+        leaves setting cache = cold
+    pass 4
+      nothing to do
+
+    Settled in 4 passes.
+
+    # The resulting machine
+    setting cache = cold
+    service web running
+    after start web
+      leaves setting cache = cold
+
+    """
+  with_files(wanted, found, () => {
+    expect run_command("wanted found") == CommandResult { stdout }
+  })
+}
