@@ -31,12 +31,12 @@ type Wish {
 // `word` is "while" or "unless".
 type Cause { word: Text, thing: Thing, level: Level }
 
-// `fails_left` counts down to 0, and is -1 for always.
+// `fails_left` counts down to 0, and is -1 for always. With no `after`, `working` is none.
 type Script {
   fails_left: Int = 0,
   causes: List<Cause> = [],
   failing: List<(Thing, Level)> = [],
-  working: List<(Thing, Level)> = [],
+  working: List<(Thing, Level)>? = none,
 }
 
 type Station { levels: Map<Thing, Level>, scripts: Map<Text, Script> }
@@ -146,7 +146,7 @@ fn any_station(edit rng: Rng, wishes: [Wish]) -> Station {
       fails_left: rng.below(5) - 1,
       causes: List.filled_by(rng.below(2) * rng.below(4), _ => any_cause(edit rng)),
       failing: any_effects(edit rng, wishes),
-      working: any_effects(edit rng, wishes),
+      working: if rng.below(4) == 0 { none } else { any_effects(edit rng, wishes) },
     }
   }
 
@@ -183,7 +183,8 @@ fn failure_text(action: Str, script: Script) -> Text {
 }
 
 fn after_text(action: Str, script: Script) -> Text {
-  "after {action}\n{leaves_text(script.working)}"
+  effects = script.working else return ""
+  "after {action}\n{leaves_text(effects)}"
 }
 
 fn Station.items_text(self, things: [Thing]) -> Text {
@@ -255,6 +256,8 @@ fn Wish.accepts(self, level: Level) -> Bool {
 fn Station.holds(self, wish: Wish) -> Bool { wish.accepts(@levels[wish.thing]) }
 
 fn Station.is_up(self, service: Thing) -> Bool { @levels[service] is 1 | 2 }
+
+fn Station.script(self, action: Str) -> Script { @scripts.get(action) else Script {} }
 
 fn Station.fires(self, script: Script) -> Bool {
   active = script.causes.filter(cause => {
@@ -382,18 +385,23 @@ fn Station.act(
     none => (repair, repair.cut(' ').0)
   }
 
-  script = copy (@scripts.get(action) else Script {})
+  // What a restart lacks, it has from the start. Any other action is its own stand-in.
+  stand_in = action.replace("restart ", "start ")
+  own = @script(action)
+  counted = if own.fails_left == 0 { stand_in } else { action }
+  script = @script(counted)
+  working = own.working else @script(stand_in).working else []
   before = copy self
   is_failure = @fires(script)
   if is_failure {
-    if script.fails_left > 0 { @scripts[action].fails_left -= 1 }
+    if script.fails_left > 0 { @scripts[counted].fails_left -= 1 }
     lines += ["  FAILED to {title}"] + @apply(wish, "failed {deed}", script.failing, edit events)
   } else if paused is some(service) {
     @levels[service] = 0
     events.push(Event { author: wish, how: by_pause, thing: service, written: 0, now: 0 })
-    lines += ["  {title}"] + @apply(wish, deed, script.working, edit events)
+    lines += ["  {title}"] + @apply(wish, deed, working, edit events)
   } else {
-    lines += ["  {title}"] + @repair(wish, deed, script.working, edit events)
+    lines += ["  {title}"] + @repair(wish, deed, working, edit events)
   }
 
   made_true = order.filter(other => @holds(other) and not before.holds(other))

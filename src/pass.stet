@@ -149,6 +149,9 @@ pub fn run(plan: Plan, edit machine: Machine) -> List<Turn> {
   claim every turn in result { is_scripted(turn, old machine) }
   claim keeps_script(old machine, machine)
 
+  // A start goes by the service's `fail start`, and so does a restart with no `fail` of its own.
+  claim every at, turn in result { fails_as_a_start(plan, result[..at], old machine, turn) }
+
   // A block names the step where the trouble began.
   claim every at, turn in result {
     names_origin(plan, result[..at], old machine, plan.steps[at], turn)

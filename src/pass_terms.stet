@@ -358,6 +358,16 @@ spec fn fails_as_scripted(
     }
 }
 
+// Whether a start, or a restart with no `fail` of its own, fails exactly if the `fail start` that
+// the pass began with fires at that moment.
+spec fn fails_as_a_start(plan: Plan, earlier: [Turn], start: Machine, turn: Turn) -> Bool {
+  action = tried(turn.end)?.action else return true
+  now = before_end(start, earlier, turn)
+  if action.verb is :start or (action.verb is :restart and not start.failures.has(action)) {
+    went_wrong(turn) == fails_at(plan, now, start.failures, Action { ..action, verb: :start })
+  }
+}
+
 // A step is blocked by what it requires, and by nothing else. One that isn't blocked tries the
 // repair that it needs, unless a stop fails, or leaves a service in its way.
 spec fn is_fair(plan: Plan, earlier: [Turn], start: Machine, step: Step, turn: Turn) -> Bool {
