@@ -26,6 +26,7 @@
     once it has succeeded.
 11. A service is never paused when something that its `stopped` declaration requires has failed or
     is blocked.
+12. A restart with no `fail` of its own fails exactly when a start would at that moment.
 
 ## Other rules that a user would notice
 
@@ -62,7 +63,9 @@
   service up.
 - What a `leaves` line changes sets off no other `after`.
 - A notice never starts a service that's declared stopped.
-- `start` and `restart` are different actions, so a script for one doesn't apply to the other.
+- A `fail restart` whose conditions aren't met is still the restart's own, so the `fail start` isn't
+  used. So is an `after restart` with no lines.
+- A restart judges the conditions of a `fail start` with its service stale, and so still running.
 - `leaves service NAME running` doesn't cancel a restart that's due.
 - In a `while` or an `unless` line, `stale` covers only a stale service.
 - A `fail` that doesn't fire leaves nothing, and the action's `after` applies.

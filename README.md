@@ -203,6 +203,11 @@ after restart dhcp                         # what else an action does when it su
 A failed repair is tried again in the next pass, or sooner if it has `retries`. The resulting
 machine has what remains of the script.
 
+A restart with no `fail` of its own, or whose own is used up, uses the service's `fail start`, with
+its conditions, reason, `leaves` lines and count. A restart with no `after` of its own uses the
+`after start`. It's still printed and blamed as a restart, and stays due if it fails. A start never
+uses a restart's script.
+
 A `fail` may also have `while FACT` and `unless FACT` lines, which are refused anywhere else:
 
 ```
@@ -368,8 +373,10 @@ Proved, of each pass:
   else fails or is blocked. This leaves out a service that a `leaves` line has set in that pass.
 - An action fails only if the machine has a `fail` for it, and leaves behind just what the script
   says. Within one declaration's turn, it fails exactly when that `fail`'s count and its `while` and
-  `unless` lines call for it. That each `fail` is carried over correctly from one turn to the next
-  is only tested.
+  `unless` lines call for it. A restart with no `fail` or `after` of its own has the start's.
+- A start, or a restart with no `fail` of its own, fails exactly when the `fail start` that the pass
+  began with calls for it at that moment. That any other `fail` is carried over correctly from one
+  turn to the next is only tested.
 
 Proved, of a whole run, however it ends:
 
@@ -408,7 +415,7 @@ Only tested:
 - That a loop is always noticed, whether it's called stuck or never settling, and who is blamed.
 - The warnings, `--max-passes`, the exit codes, and that `--out` saves all or nothing.
 
-The tests compare the command with a separate slow model on 30,000 generated stations. The model
+The tests compare the command with a separate slow model on 35,000 generated stations. The model
 predicts every warning and every line of the report, though not the order of a fight's causes. They
 also read back generated machines with odd names, values and scripts, try every short layout of
 comments and blank lines, and run the command on 100,000 declarations.

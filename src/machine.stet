@@ -67,6 +67,31 @@ pub fn Machine.leave(edit self, facts: [Fact]) {
   }
 }
 
+// Returns the `fail` or the `after` for an action. A restart that has none uses the start's.
+pub spec fn script_for<T: Copy>(scripts: Map<Action, T>, action: Action) -> T? {
+  if scripts.get(action) is some(own) { return own }
+  if action.verb is :restart {
+    scripts.get(Action { verb: :start, name: action.name })
+  } else {
+    none
+  }
+}
+
+// Returns the action under which this one's `fail` or `after` is listed, if it has one.
+fn scripted_as<T>(scripts: Map<Action, T>, action: Action) -> Action {
+  if action.verb is :restart and not scripts.has(action) {
+    Action { ..action, verb: :start }
+  } else {
+    action
+  }
+}
+
+pub fn Machine.side_effects_of(self, action: Action) -> List<Fact> {
+  claim result == (script_for(@side_effects, action) else [])
+
+  @side_effects.get(scripted_as(@side_effects, action)) else []
+}
+
 // Whether the condition causes its failure, when its item is in the state `found`.
 pub spec fn is_cause(condition: Condition, found: State) -> Bool {
   condition.is_while == match condition.fact.state {
@@ -77,7 +102,7 @@ pub spec fn is_cause(condition: Condition, found: State) -> Bool {
 }
 
 pub spec fn would_fail(machine: Machine, action: Action) -> Bool {
-  failure = machine.failures.get(action) else return false
+  failure = script_for(machine.failures, action) else return false
   failure.conditions.is_empty() or any condition in failure.conditions {
     is_cause(condition, machine.state_of(condition.fact.item))
   }
@@ -90,12 +115,21 @@ fn Machine.meets(self, condition: Condition) -> Bool {
 
 // Returns the failure that's scripted for this action, if it fires now, and counts it off.
 pub fn Machine.use_failure(edit self, action: Action) -> Failure? {
-  claim result == if would_fail(old self, action) { (old @failures).get(action) } else { none }
-  claim every other: Action {
-    other == action or @failures.get(other) == (old @failures).get(other)
+  claim result
+    == if would_fail(old self, action) { script_for(old @failures, action) } else { none }
+
+  // Only the `fail` that fires is counted off.
+  spec counted = if (old @failures).has(action) {
+    action
+  } else {
+    Action { ..action, verb: :start }
   }
 
-  claim match (result, @failures.get(action)) {
+  claim every other: Action {
+    other == counted or @failures.get(other) == (old @failures).get(other)
+  }
+
+  claim match (result, @failures.get(counted)) {
     (none, _) => identical(self, old self)
     (some(used), none) => used.times == 1
     (some(used), some(left)) => {
@@ -108,14 +142,15 @@ pub fn Machine.use_failure(edit self, action: Action) -> Failure? {
     }
   }
 
-  failure = try @failures.get(action)
+  listed = scripted_as(@failures, action)
+  failure = try @failures.get(listed)
   fires = failure.conditions.is_empty() or failure.conditions.any(condition => @meets(condition))
   if not fires { return none }
 
   match failure.times {
     none => {}
-    some(1) => _ = @failures.swap_remove(action)
-    some(times) => @failures[action] = Failure { ..failure, times: times - 1 }
+    some(1) => _ = @failures.swap_remove(listed)
+    some(times) => @failures[listed] = Failure { ..failure, times: times - 1 }
   }
 
   failure

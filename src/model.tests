@@ -85,11 +85,13 @@ fn any_cause(edit rng: Rng) -> Cause {
   Cause { word, thing: any_thing(edit rng), level: any_level(edit rng) }
 }
 
-// Few effects would make a wish true by chance, so some are copied from the wishes.
+// Few effects would make a wish true by chance, so some are copied from the wishes. Services that
+// notify are rare, so theirs are copied more often.
 fn any_effects(edit rng: Rng, wishes: [Wish]) -> List<(Thing, Level)> {
   var effects = List.filled_by(rng.below(3), _ => (any_thing(edit rng), any_level(edit rng)))
   for wish in wishes {
-    if rng.below(6) == 0 {
+    odds = if is_service(wish.thing) and not wish.notifies.is_empty() { 2 } else { 6 }
+    if rng.below(odds) == 0 {
       effects.insert(rng.below(effects.size + 1), (wish.thing, wish.level))
     }
   }
@@ -531,9 +533,13 @@ fn check_one_station(edit rng: Rng, has_pauses: Bool, has_retries: Bool = false)
   wishes = any_wishes(edit rng, has_pauses, has_retries)
   var station = any_station(edit rng, wishes)
 
-  // A stop is only blamed for failing if it always does, which is rare by chance.
+  // A stop is only blamed for failing if it always does, and undoes a wish. That's rare by chance.
   if has_pauses and rng.below(5) == 0 {
-    station.scripts["stop s"] = Script { fails_left: -1, failing: any_effects(edit rng, wishes) }
+    for stop in ["stop s", "stop t"].first_items(1 + rng.below(2)) {
+      failing =
+        any_effects(edit rng, wishes) + any_effects(edit rng, []) + [(any_thing(edit rng), 0)]
+      station.scripts[stop] = Script { fails_left: -1, failing }
+    }
   }
 
   limit: Int? = if rng.below(4) == 0 { 1 + rng.below(4) } else { none }
@@ -604,7 +610,7 @@ const phrases: List<Text> = [
 test "the command agrees with the model, and its result holds in a second run" with scenarios {
   var rng = random.new(each(0..25)), printed = ""
   scenarios.run(main.main, autostart: false, () => {
-    for _ in 0..400 { printed.add(check_one_station(edit rng, has_pauses: false)) }
+    for _ in 0..600 { printed.add(check_one_station(edit rng, has_pauses: false)) }
   })
 
   expect phrases.filter(phrase => not printed.contains(phrase)) == []

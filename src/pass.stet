@@ -4,8 +4,8 @@ part pass_terms
 
 import ./items { Action, Fact, Item, State }
 import ./machine {
-  Failure, Machine, after_leaving, is_cause, is_counted_off, keeps_script, may_leave, spares,
-  stops_cleanly, would_fail,
+  Failure, Machine, after_leaving, is_cause, is_counted_off, keeps_script, may_leave, script_for,
+  spares, stops_cleanly, would_fail,
 }
 import ./plan { Plan, Step }
 import ./replay
@@ -219,8 +219,15 @@ pub fn run(plan: Plan, edit machine: Machine) -> List<Turn> {
       lists_what_came_true(plan, turns[..at], old machine, plan.steps[at], turn)
     }
 
+    invariant every at, turn in turns { fails_as_a_start(plan, turns[..at], old machine, turn) }
     invariant every turn in turns { is_scripted(turn, old machine) }
     invariant keeps_script(old machine, machine)
+    invariant every action: Action {
+      if action.verb is :start | :restart
+          and not (plan.positions.get(running(action.name)) is some(at) and at < turns.size) {
+        machine.failures.get(action) == (old machine).failures.get(action)
+      }
+    }
 
     invariant every at, turn in turns {
       if is_unaffected(plan, old machine, at) {
@@ -259,6 +266,7 @@ fn take_turn(
   claim lists_what_came_true(plan, earlier, start, step, result)
   claim is_scripted(result, old machine)
   claim keeps_script(old machine, machine)
+  claim keeps_other_starts(step, old machine, machine)
   claim if does_nothing(result) { identical(machine, old machine) and machine.has(step.fact) }
   claim if is_settled(plan, old machine) and every turn in earlier { does_nothing(turn) } {
     does_nothing(result)
@@ -426,6 +434,7 @@ fn finish_turn(
   claim is_scripted_end(result.end, old machine)
   claim every failed in result.retried { is_scripted_end(failed, old machine) }
   claim keeps_script(old machine, machine)
+  claim keeps_other_starts(step, old machine, machine)
   claim if (old machine).has(step.fact) { result.retried.is_empty() }
   claim if tried(result.end) is none { identical(machine, old machine) }
   claim every item: Item {
@@ -436,6 +445,7 @@ fn finish_turn(
   var retried = List<FailedTry>()
   loop {
     invariant retried.size <= step.retries
+    invariant keeps_other_starts(step, old machine, machine)
     invariant keeps_script(old machine, machine)
     invariant every item: Item {
       machine.state_of(item)
@@ -539,6 +549,7 @@ fn try_repair(plan: Plan, step: Step, earlier: [Turn], edit machine: Machine) ->
 
   claim is_scripted_end(result, old machine)
   claim keeps_script(old machine, machine)
+  claim keeps_other_starts(step, old machine, machine)
   claim if tried(result) is none { identical(machine, old machine) }
 
   claim every at, other in plan.steps {
@@ -565,7 +576,7 @@ fn try_repair(plan: Plan, step: Step, earlier: [Turn], edit machine: Machine) ->
   }
 
   // The repair sends this step's notices, so a `leaves` line for its own fact doesn't.
-  leaves = copy (machine.side_effects.get(action) else [])
+  leaves = machine.side_effects_of(action)
   unmet = unmet_steps(plan, leaves, machine).filter(other => plan.steps[other].fact != step.fact)
   machine.put(step.fact.item, step.fact.state)
   made_true = leave_and_notify(plan, leaves, unmet, edit machine)

@@ -95,6 +95,30 @@ test "a restart that fails or is blocked stays due" {
     == ("set a, can't set b, s waits for b", "setting a = 1, service s stale")
 }
 
+fn restart_under(script: Str) -> (Text, Text) {
+  one_pass("service s running", "service s stale\n{script}")
+}
+
+test "a restart with no failure of its own counts off the start's, and stays due" {
+  expect restart_under("fail start s 2 times")
+    == ("can't restart s", "service s stale, fail start s once")
+  expect restart_under("fail start s once\n  leaves setting a = 1\n  leaves service s running")
+    == ("can't restart s", "setting a = 1, service s stale")
+}
+
+test "a restart's own script comes first, even if it doesn't fire or leaves nothing" {
+  expect restart_under("fail start s always\nfail restart s once\n  while setting a = 1").0
+    == "restart s"
+  expect restart_under("after start s\n  leaves setting a = 1\nafter restart s").1
+    .starts_with("service s running")
+}
+
+test "a start never uses a restart's script" {
+  script = "fail restart s once\nafter restart s\n  leaves setting a = 1"
+  expect one_pass("service s running", script)
+    == ("start s", "service s running, {script.lines().join(", ")}")
+}
+
 test "a requirement that has been undone since its turn blocks too" {
   wanted = "setting a = 1\nsetting a = 2\nsetting b = 1\n  requires setting a"
   expect one_pass(wanted, "").0 == "set a, set a, b waits for a"

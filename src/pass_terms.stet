@@ -71,9 +71,10 @@ pub spec fn needs_restart(plan: Plan, turns: [Turn], service: Item, before: Stat
 // Whether a failure, and whatever an action leaves behind, come from the machine's script.
 spec fn is_scripted_end(end: TurnEnd, machine: Machine) -> Bool {
   match end {
-    :repaired(attempt) => attempt.leaves == (machine.side_effects.get(attempt.action) else [])
+    :repaired(attempt) =>
+      attempt.leaves == (script_for(machine.side_effects, attempt.action) else [])
     :failed(attempt, _) | :failed_to_stop(attempt, _) =>
-      machine.failures.get(attempt.action)?.leaves == attempt.leaves
+      script_for(machine.failures, attempt.action)?.leaves == attempt.leaves
     :matched | :blocked(_, _) | :still_up(_, _) => true
   }
 }
@@ -84,6 +85,15 @@ spec fn is_scripted(turn: Turn, machine: Machine) -> Bool {
     and every stop in turn.stops {
       stop.leaves == (machine.side_effects.get(stop.action) else [])
     }
+}
+
+// Whether each `fail start` and `fail restart` is as it was, unless this step runs that service.
+spec fn keeps_other_starts(step: Step, before: Machine, after: Machine) -> Bool {
+  every action: Action {
+    if action.verb is :start | :restart and step.fact != running(action.name) {
+      after.failures.get(action) == before.failures.get(action)
+    }
+  }
 }
 
 // A point in a pass over the machine `start`: after the turns `earlier`, and these stops and
@@ -114,7 +124,7 @@ spec fn state_at(plan: Plan, now: Point, item: Item) -> State {
 // Whether one of the failures that the turn began with fires, if the action is tried at this point.
 // Each of the turn's failed tries has used it once.
 spec fn fails_at(plan: Plan, now: Point, failures: Map<Action, Failure>, action: Action) -> Bool {
-  failure = failures.get(action) else return false
+  failure = script_for(failures, action) else return false
   if failure.times is some(times) and times <= now.tries.size { return false }
   failure.conditions.is_empty() or any condition in failure.conditions {
     is_cause(condition, state_at(plan, now, condition.fact.item))
