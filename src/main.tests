@@ -1341,3 +1341,35 @@ test "a restart uses up its own failure, and then has the start's script" with s
     expect run_command("wanted found") == CommandResult { stdout }
   })
 }
+
+test "a misspelled condition gets a warning, and an item that's listed as absent doesn't"
+    with scenarios {
+  wanted = "file /c = 1\nservice db running\n"
+  found = """
+    service db running
+    fail write /c always "locked"
+      while service bd running
+      while file /lock = 1
+    file /lock absent
+    """
+  stdout = """
+    pass 1
+      write /c (line 1)
+    pass 2
+      nothing to do
+
+    Settled in 2 passes.
+
+    # The resulting machine
+    file /c = 1
+    service db running
+    fail write /c always "locked"
+      while service bd running
+      while file /lock = 1
+
+    """
+  stderr = "settle: found:3: warning: service bd is neither declared nor on the machine\n"
+  with_files(wanted, found, () => {
+    expect run_command("wanted found") == CommandResult { stdout, stderr }
+  })
+}
