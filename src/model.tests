@@ -194,11 +194,12 @@ fn Station.items_text(self, things: [Thing]) -> Text {
   listed.map(thing => "{fact_line(thing, @levels[thing])}\n").join("")
 }
 
-// The machine as a person might write it, out of order and with its absent items.
-fn Station.input_text(self) -> Text {
+// The machine as a person might write it, out of order and with some of its absent items.
+fn Station.input_text(self, edit rng: Rng) -> Text {
   scripts =
     @scripts.map((action, script) => failure_text(action, script) + after_text(action, script))
-  scripts.join("") + @items_text(Thing.all.reversed())
+  written = Thing.all.filter(it => is_service(it) or @levels[it] != 0 or rng.below(2) == 0)
+  scripts.join("") + @items_text(written.reversed())
 }
 
 const verbs: List<Text> = ["write", "remove", "set", "unset", "start", "stop", "restart"]
@@ -515,14 +516,24 @@ fn Prediction.verdict(self) -> Text {
 }
 
 // A `fail` or an `after` gets a warning unless it names an action on something that's wished for.
+// So does a line under one, unless its thing is wished for, is listed, or is both left and tested.
 fn warnings(file: Str, machine: Str, wishes: [Wish]) -> Text {
   var text = ""
   for index, line in machine.lines() {
-    ["fail" | "after", verb, id, ..] = line.words().list()[..] else continue
+    [word, _, id, ..] = line.words().list()[..] else panic("each line has three words")
+    if word is "file" | "setting" | "service" { continue }
     thing = Thing.all.first_where(it => it.id == id) else panic("only things are scripted")
     if wishes.any(wish => wish.thing == thing) { continue }
-    text.add("settle: {file}:{index + 1}: warning: ")
-    text.add("{thing.kind} {id} isn't declared, so this never fires\n")
+
+    name = "{thing.kind} {id}"
+    is_tested = machine.contains("while {name}") or machine.contains("unless {name}")
+    is_listed = machine.contains("\n{name}")
+    start = "settle: {file}:{index + 1}: warning: {name}"
+    if word is "fail" | "after" {
+      text.add("{start} isn't declared, so this never fires\n")
+    } else if not is_listed and not (is_tested and machine.contains("leaves {name}")) {
+      text.add("{start} is neither declared nor on the machine\n")
+    }
   }
 
   text
@@ -545,7 +556,7 @@ fn check_one_station(edit rng: Rng, has_pauses: Bool, has_retries: Bool = false)
   limit: Int? = if rng.below(4) == 0 { 1 + rng.below(4) } else { none }
   option = if limit is some(count) { " --max-passes {count}" } else { "" }
   scenarios.write_file("wanted", description_text(wishes))
-  found = station.input_text()
+  found = station.input_text(edit rng)
   scenarios.write_file("found", found)
   result = run_command("wanted found --out after{option}")
   predicted = station.settle(distinct(wishes), limit)
@@ -605,6 +616,9 @@ const phrases: List<Text> = [
   ", for setting",
   ", for service",
   "never fires",
+  "file /f is neither",
+  "setting a is neither",
+  "service s is neither",
 ]
 
 test "the command agrees with the model, and its result holds in a second run" with scenarios {
