@@ -78,9 +78,10 @@
 - There's no limit on passes unless `--max-passes` gives one. `fail … N times` takes N tries.
 - Only one mistake in the inputs is reported, with its file and line, and nothing is run. It's the
   first that's found, which needn't be the first in its file.
-- A script's warning goes by its action's item alone. There's none for an item in a `leaves`,
-  `while` or `unless` line, or for a declared item's action that's never tried.
-- The resulting machine is sorted, and loses its comments and absent items.
+- There's no warning for a declared item's action that's never tried. The lines under a script that
+  never fires still get their own warnings.
+- The resulting machine is sorted, and loses its comments and absent items. So a run on it can warn
+  of an item that the first machine listed as `absent`.
 - Only `--out` changes the model's file, which then loses its comments even if nothing was repaired.
 - `--out` saves after the last pass, whether or not the machine settled, and refuses to replace the
   description. If the passes can't be printed, as with a closed pipe or a full disk, the run stops

@@ -226,6 +226,14 @@ the first pass. Nothing else changes, since one machine may serve several descri
 
     settle: station.machine:1: warning: service uplnk isn't declared, so this never fires
 
+So does each `while`, `unless` or `leaves` line whose item isn't declared, and has no entry of its
+own anywhere in the machine. The warnings all come in the order of their lines.
+
+    settle: station.machine:3: warning: service bd is neither declared nor on the machine
+
+An item that's listed as `absent` doesn't get that one. Nor does an item that's in both a `leaves`
+line and a `while` or `unless` line, under any actions.
+
 `leaves` lines make a declaration true if it didn't hold just before the action, and holds after all
 of them, before any notice is sent. It then sends its notices, even if it's blocked or the action
 failed. They're printed last under the action, in the order of the declarations' lines:

@@ -2,29 +2,32 @@
 
 import ./items { Action, Fact, Item, Verb }
 import ./machine { Condition, Failure, Machine, Times }
-import ./syntax { Entry, Line, Reference }
+import ./syntax { Entry, Line }
+import ./warnings { Mention, Role }
 import ./words
 
-// `scripted` has the item of each `fail` and `after`, in the order of their lines. It isn't part of
-// the machine, which is the same however its text is laid out.
-pub data Parsed { machine: Machine, scripted: List<Reference> }
+// `listed` has each item with an entry, even as absent, and `mentions` has those that the script
+// names, in the order of their lines. They aren't part of the machine, which is the same however
+// its text is laid out.
+pub data Parsed { machine: Machine, listed: Set<Item>, mentions: List<Mention> }
 
 pub fn parse(text: Str) -> Parsed {
-  var machine = Machine {}, scripted = List<Reference>()
+  var machine = Machine {}, mentions = List<Mention>()
   for entry in syntax.entries(text) {
     match entry.head.words[0] {
-      "fail" => scripted.push(reference_to(read_failure(entry, edit machine), entry.head))
-      "after" => scripted.push(reference_to(read_side_effects(entry, edit machine), entry.head))
+      "fail" => read_failure(entry, edit machine, edit mentions)
+      "after" => read_side_effects(entry, edit machine, edit mentions)
       else => read_item(entry, edit machine)
     }
   }
 
+  listed = Set.of(machine.states.keys())
   machine.states.retain((_, state) => state is not :absent)
-  Parsed { machine, scripted }
+  Parsed { machine, listed, mentions }
 }
 
-fn reference_to(action: Action, line: Line) -> Reference {
-  Reference { line: line.number, item: action.item() }
+fn mention(line: Line, item: Item, role: Role) -> Mention {
+  Mention { line: line.number, item, role }
 }
 
 fn read_item(entry: Entry, edit machine: Machine) {
@@ -49,10 +52,11 @@ const failure_form =
 const failure_clause_form =
   "expected `while`, `unless` or `leaves`, and then a file, a setting or a service"
 
-fn read_failure(entry: Entry, edit machine: Machine) -> Action {
+fn read_failure(entry: Entry, edit machine: Machine, edit mentions: List<Mention>) {
   head = entry.head
   [_, verb, _, ..] = head.words[..] else fail head.mistake(failure_form)
   action = read_action(head, verb)
+  mentions.push(mention(head, action.item(), :action))
   (times, rest): (Times?, [Text]) = match head.words[3..] {
     ["always", ..] => (none, head.words[4..])
     ["once", ..] => (1, head.words[4..])
@@ -69,28 +73,33 @@ fn read_failure(entry: Entry, edit machine: Machine) -> Action {
   var failure = Failure { times, reason, conditions: [], leaves: [] }
   refuse_block(entry, "`while`, `unless` and `leaves`")
   for clause in entry.clauses {
-    match (clause.words[0], clause.fact(1)) {
-      ("while", some(fact)) => failure.conditions.push(Condition { is_while: true, fact })
-      ("unless", some(fact)) => failure.conditions.push(Condition { is_while: false, fact })
-      ("leaves", some(fact)) => failure.leaves.push(fact)
+    fact = clause.fact(1) else fail clause.mistake(failure_clause_form)
+    match clause.words[0] {
+      "while" | "unless" => {
+        failure.conditions.push(Condition { is_while: clause.words[0] == "while", fact })
+        mentions.push(mention(clause, fact.item, :condition))
+      }
+      "leaves" => {
+        failure.leaves.push(fact)
+        mentions.push(mention(clause, fact.item, :effect))
+      }
       else => fail clause.mistake(failure_clause_form)
     }
   }
 
   machine.failures[action] = failure
-  action
 }
 
-fn read_side_effects(entry: Entry, edit machine: Machine) -> Action {
+fn read_side_effects(entry: Entry, edit machine: Machine, edit mentions: List<Mention>) {
   head = entry.head
   [_, verb, _] = head.words[..] else fail head.mistake("expected `after ACTION NAME`")
   action = read_action(head, verb)
+  mentions.push(mention(head, action.item(), :action))
   if machine.side_effects.has(action) {
     fail head.mistake("`after {syntax.action_text(action)}` is listed twice")
   }
 
-  machine.side_effects[action] = read_leaves(entry)
-  action
+  machine.side_effects[action] = read_leaves(entry, edit mentions)
 }
 
 fn refuse_block(entry: Entry, allowed: Str) {
@@ -99,10 +108,14 @@ fn refuse_block(entry: Entry, allowed: Str) {
   }
 }
 
-fn read_leaves(entry: Entry) -> List<Fact> {
+fn read_leaves(entry: Entry, edit mentions: List<Mention>) -> List<Fact> {
   refuse_block(entry, "`leaves`")
   entry.clauses.map(clause => {
-    if clause.words[0] == "leaves" and clause.fact(1) is some(fact) { return fact }
+    if clause.words[0] == "leaves" and clause.fact(1) is some(fact) {
+      mentions.push(mention(clause, fact.item, :effect))
+      return fact
+    }
+
     fail clause.mistake("expected `leaves`, and then a file, a setting or a service")
   })
 }

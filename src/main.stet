@@ -9,7 +9,8 @@ import ./machine_text
 import ./passes { Ending }
 import ./plan { Plan }
 import ./report
-import ./syntax { Mistake, Reference }
+import ./syntax { Mistake }
+import ./warnings
 
 // Repairs a model of a machine until it matches its description.
 data Options {
@@ -49,7 +50,10 @@ fn load<T: Owned>(file: cli.File, parse: fn(Str) -> T fails Mistake) -> T {
 fn settle(options: Options) -> u8 {
   plan = load(options.description, text => Plan.of(description.parse(text)))
   found = load(options.machine, text => machine_text.parse(text))
-  for script in plan.undeclared(found.scripted) { warn_never_fires(options.machine, script) }
+  for warning in warnings.find(found.mentions, plan.declared_items(), found.listed) {
+    io.print_error("settle: {options.machine}:{warning.line}: warning: {warning.message}")
+  }
+
   if options.out is some(out) { check_out(out, options.description) }
 
   var machine = take found.machine
@@ -63,11 +67,6 @@ fn settle(options: Options) -> u8 {
   print("\n{report.outcome_text(plan, outcome)}")
   print("\n# The resulting machine\n{model}")
   exit_code(outcome.ending)
-}
-
-fn warn_never_fires(file: cli.File, script: Reference) {
-  warning = "{syntax.item_text(script.item)} isn't declared, so this never fires"
-  io.print_error("settle: {file}:{script.line}: warning: {warning}")
 }
 
 fn check_out(out: cli.File, wanted: cli.File) {

@@ -154,8 +154,9 @@ test "a failure that lasts leaves the machine stuck, with its effects" with scen
       leaves setting dish = jammed
 
     """
+  stderr = "settle: found:3: warning: setting dish is neither declared nor on the machine\n"
   with_files(wanted, found, () => {
-    expect run_command("wanted found") == CommandResult { exit_code: 1, stdout }
+    expect run_command("wanted found") == CommandResult { exit_code: 1, stdout, stderr }
   })
 }
 
@@ -495,6 +496,7 @@ test "a warning goes by kind as well as name, and quotes a name as a mistake doe
   found = "after start a\n  leaves setting b = 1\nfail unset a once\nfail set \"a\\n\" once"
   stderr = """
     settle: found:1: warning: service a isn't declared, so this never fires
+    settle: found:2: warning: setting b is neither declared nor on the machine
     settle: found:4: warning: setting "a\\n" isn't declared, so this never fires
 
     """
@@ -606,8 +608,9 @@ test "a failure can depend on the machine's state" with scenarios {
       leaves file /var/app.crash = core
 
     """
+  stderr = "settle: found:8: warning: file /var/app.crash is neither declared nor on the machine\n"
   with_files(wanted, found, () => {
-    expect run_command("wanted found") == CommandResult { exit_code: 1, stdout }
+    expect run_command("wanted found") == CommandResult { exit_code: 1, stdout, stderr }
   })
 }
 

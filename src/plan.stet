@@ -283,11 +283,7 @@ pub fn Plan.paused_by(self, step: Step) -> Set<Item> {
   Set.of(step.pauses.map(service => @steps[service].fact.item))
 }
 
-// Returns those of the references whose item no declaration names.
-pub fn Plan.undeclared(self, references: [Reference]) -> List<Reference> {
-  declared = Set.of(@steps.map(step => step.fact.item))
-  references.filter(reference => not declared.has(reference.item))
-}
+pub fn Plan.declared_items(self) -> Set<Item> { Set.of(@steps.map(step => step.fact.item)) }
 
 // Whether `kept` has the clauses of all the declarations of its fact, and no others.
 spec fn is_merger(kept: Declaration, declarations: [Declaration]) -> Bool {

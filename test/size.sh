@@ -87,3 +87,13 @@ printf 'service s running\nfail write /backup once\n' > machine
 "$PROGRAM" stopping machine > out
 [ "$(grep -c '^  blocked: set ' out)" = 100000 ]
 [ "$(grep -c '^  stop ' out)" = 1 ]
+
+# 100,000 conditions on unknown items, of which a side effect leaves every other one.
+awk 'BEGIN {
+  print "fail start s always"
+  for (n = 0; n < 100000; n++) print "  while file /f" n " = 1"
+  print "after start s"
+  for (n = 0; n < 100000; n += 2) print "  leaves file /f" n " = 2"
+}' > machine
+"$PROGRAM" sharing machine > out 2> err
+[ "$(grep -c 'neither declared nor on the machine$' err)" = 50000 ]
