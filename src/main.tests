@@ -1376,3 +1376,46 @@ test "a misspelled condition gets a warning, and an item that's listed as absent
     expect run_command("wanted found") == CommandResult { stdout, stderr }
   })
 }
+
+test "a condition covers a file of that one line" with scenarios {
+  wanted = """
+    file /c
+      | bad
+    service web running
+      requires file /c
+    service app running
+    """
+  found = """
+    file /licence
+      | valid
+    fail start app always
+      unless file /licence = valid
+    fail start web always
+      while file /c = bad
+    """
+  stdout = """
+    pass 1
+      write /c (line 1)
+      FAILED to start web (line 3)
+      start app (line 5)
+    pass 2
+      FAILED to start web (line 3)
+
+    Stuck: pass 2 would repeat forever.
+
+    # The resulting machine
+    file /c
+      | bad
+    file /licence
+      | valid
+    service app running
+    fail start app always
+      unless file /licence = valid
+    fail start web always
+      while file /c = bad
+
+    """
+  with_files(wanted, found, () => {
+    expect run_command("wanted found") == CommandResult { exit_code: 1, stdout }
+  })
+}
