@@ -97,6 +97,8 @@ pub spec fn is_cause(condition: Condition, found: State) -> Bool {
   condition.is_while == match condition.fact.state {
     :running => found is :running | :stale
     :stopped => found is :stopped | :absent
+    :text(text) if condition.fact.item.kind is :file =>
+      found is :text(held) and (held == text or held.bytes == text.bytes + ['\n'])
     else => found == condition.fact.state
   }
 }

@@ -4,13 +4,14 @@ import random { Rng }
 import server/scenarios { run_command }
 import ./main
 
-// With so few things, declarations and scripts often meet on one.
-table Thing | kind: Str | id: Str {
-  f         | "file"    | "/f"
-  a         | "setting" | "a"
-  b         | "setting" | "b"
-  s         | "service" | "s"
-  t         | "service" | "t"
+// With so few things, declarations and scripts often meet on one. A file's or a setting's first
+// value is 1, and two have a second that differs only by a final newline.
+table Thing | kind: Str | id: Str | second_value: Str {
+  f         | "file"    | "/f"    | `"1\n"`
+  a         | "setting" | "a"     | "2"
+  b         | "setting" | "b"     | `"1\n"`
+  s         | "service" | "s"     | ""
+  t         | "service" | "t"     | ""
 }
 
 // For a service, these are stopped, running, stale and `unlisted`. For the others, they're absent
@@ -54,14 +55,13 @@ type Prediction {
 
 fn is_service(thing: Thing) -> Bool { thing.kind == "service" }
 
-fn fact_line(thing: Thing, level: Level) -> Text {
-  states = if is_service(thing) {
-    ["stopped", "running", "stale"]
-  } else {
-    ["absent", "= 1", "= 2"]
-  }
+fn state_text(thing: Thing, level: Level) -> Text {
+  if is_service(thing) { return ["stopped", "running", "stale"][level] }
+  if level == 2 { "= {thing.second_value}" } else { ["absent", "= 1"][level] }
+}
 
-  "{thing.kind} {thing.id} {states[level]}"
+fn fact_line(thing: Thing, level: Level) -> Text {
+  "{thing.kind} {thing.id} {state_text(thing, level)}"
 }
 
 fn action_for(thing: Thing, found: Level, wanted: Level) -> Text {
@@ -191,7 +191,8 @@ fn after_text(action: Str, script: Script) -> Text {
 
 fn Station.items_text(self, things: [Thing]) -> Text {
   listed = things.filter(thing => @levels[thing] != unlisted)
-  listed.map(thing => "{fact_line(thing, @levels[thing])}\n").join("")
+  text = listed.map(thing => "{fact_line(thing, @levels[thing])}\n").join("")
+  text.replace(fact_line(:f, 2), "file /f\n  | 1")
 }
 
 // The machine as a person might write it, out of order and with some of its absent items.
@@ -262,10 +263,11 @@ fn Station.is_up(self, service: Thing) -> Bool { @levels[service] is 1 | 2 }
 
 fn Station.script(self, action: Str) -> Script { @scripts.get(action) else Script {} }
 
+// Running covers stale, stopped covers unlisted, and a file's text covers it with a newline.
 fn Station.fires(self, script: Script) -> Bool {
   active = script.causes.filter(cause => {
     now = @levels[cause.thing]
-    is_covered = is_service(cause.thing) and (cause.level, now) is (1, 2) | (0, 3)
+    is_covered = cause.thing.kind != "setting" and (cause.level, now) is (1, 2) | (0, 3)
     (now == cause.level or is_covered) == (cause.word == "while")
   })
 
@@ -337,7 +339,7 @@ fn Station.turn(
   var lines = List<Text>(), waiting = copy wish.pauses
   loop {
     action = action_for(wish.thing, @levels[wish.thing], wish.level)
-    value = if action.starts_with("set ") { " = {wish.level}" } else { "" }
+    value = if action.starts_with("set ") { " {state_text(wish.thing, wish.level)}" } else { "" }
     title = "{action}{value} (line {wish.line})"
     if @trouble_for(wish, order, troubles) is some(why) {
       troubles[wish.line] = why
@@ -520,8 +522,9 @@ fn Prediction.verdict(self) -> Text {
 fn warnings(file: Str, machine: Str, wishes: [Wish]) -> Text {
   var text = ""
   for index, line in machine.lines() {
-    [word, _, id, ..] = line.words().list()[..] else panic("each line has three words")
-    if word is "file" | "setting" | "service" { continue }
+    words = line.words().list()
+    if words[0] is "file" | "setting" | "service" | "|" { continue }
+    id = words[2]
     thing = Thing.all.first_where(it => it.id == id) else panic("only things are scripted")
     if wishes.any(wish => wish.thing == thing) { continue }
 
@@ -529,7 +532,7 @@ fn warnings(file: Str, machine: Str, wishes: [Wish]) -> Text {
     is_tested = machine.contains("while {name}") or machine.contains("unless {name}")
     is_listed = machine.contains("\n{name}")
     start = "settle: {file}:{index + 1}: warning: {name}"
-    if word is "fail" | "after" {
+    if words[0] is "fail" | "after" {
       text.add("{start} isn't declared, so this never fires\n")
     } else if not is_listed and not (is_tested and machine.contains("leaves {name}")) {
       text.add("{start} is neither declared nor on the machine\n")

@@ -189,6 +189,25 @@ test "in a condition, running covers stale, and stopped covers absent" {
   expect fires("unless service s {state}", found) != holding.contains(state)
 }
 
+test "a file's text also covers that text and one newline, but a setting's doesn't" {
+  (named, held, is_covered) = each(
+    (`a`, `a\n`, true),
+    ("", `\n`, true),
+    (`a\n`, `a\n\n`, true),
+    (`a\nb`, `a\nb\n`, true),
+    (`a\n`, `a`, false),
+    (`a`, `a\n\n`, false),
+    (`a`, `a\r\n`, false),
+    (`a`, `\na`, false),
+    (`a`, `ab`, false),
+    (`a`, `b\n`, false),
+  )
+
+  expect fires("while file /c = \"{named}\"", "file /c = \"{held}\"") == is_covered
+  expect fires("unless file /c = \"{named}\"", "file /c = \"{held}\"") != is_covered
+  expect not fires("while setting c = \"{named}\"", "setting c = \"{held}\"")
+}
+
 test "each condition is a cause of its own" {
   conditions = "while setting b = 1\n  unless setting c = 1"
   expect fires(conditions, each("", "setting b = 1", "setting b = 1\nsetting c = 1"))
