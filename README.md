@@ -218,8 +218,9 @@ fail start app always "can't start"
 
 Each is a cause of its own. Such a failure fires only if, just before the action, some `while` fact
 holds or some `unless` fact doesn't. Otherwise the action succeeds, and the count isn't used. Here
-`running` covers a stale service too, and `stopped` an absent one. The items needn't be declared.
-The resulting machine keeps these lines in their order, ahead of the `leaves` lines.
+`running` covers a stale service too, `stopped` an absent one, and `file PATH = TEXT` a file that
+holds TEXT and then one newline, as a `|` line gives it. The items needn't be declared. The
+resulting machine keeps these lines in their order, ahead of the `leaves` lines.
 
 A `fail` or an `after` whose action's item isn't declared gets a warning on standard error, before
 the first pass. Nothing else changes, since one machine may serve several descriptions.

@@ -112,7 +112,13 @@ pub spec fn would_fail(machine: Machine, action: Action) -> Bool {
 
 fn Machine.meets(self, condition: Condition) -> Bool {
   fact = condition.fact
-  condition.is_while == if fact.state is :running { @is_up(fact.item) } else { @has(fact) }
+  condition.is_while == match fact.state {
+    :running => @is_up(fact.item)
+    // A file that's written with `|` lines ends in a newline.
+    :text(text) if fact.item.kind is :file => @states.get(fact.item) is some(:text(held))
+      and (held == text or held.trim_suffix("\n") == text)
+    else => @has(fact)
+  }
 }
 
 // Returns the failure that's scripted for this action, if it fires now, and counts it off.
