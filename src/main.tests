@@ -1419,3 +1419,35 @@ test "a condition covers a file of that one line" with scenarios {
     expect run_command("wanted found") == CommandResult { exit_code: 1, stdout }
   })
 }
+
+const tight_comment =
+  "put a space after the `#` of a comment, or put the text in quotes or after `|`"
+
+test "a # doesn't drop the end of a value" with scenarios {
+  wanted = """
+    #Rooms
+    setting hut = Hut#1 # the old one
+    setting store = "Store #3" #
+    setting room = Lab #2
+    """
+  found = ""
+  stderr = "settle: wanted:4: {tight_comment}\n"
+  with_files(wanted, found, () => {
+    expect run_command("wanted found") == CommandResult { exit_code: 2, stderr }
+  })
+}
+
+test "nor a line of a file that lacks its |" with scenarios {
+  wanted = "setting host = base\n"
+  found = """
+    file /bin/a
+      | #!/bin/sh
+    file /bin/b
+      #!/bin/sh
+      | echo hello
+    """
+  stderr = "settle: found:4: {tight_comment}\n"
+  with_files(wanted, found, () => {
+    expect run_command("wanted found") == CommandResult { exit_code: 2, stderr }
+  })
+}
