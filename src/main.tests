@@ -84,7 +84,14 @@ test "so does a character that isn't UTF-8" with scenarios {
 // Lines that are wrong in either file, for each stage of reading: bytes, lines, words and facts.
 fn wrong_lines() -> List<List<u8>> {
   not_utf8: List<List<u8>> = [[0xb0], [0xe2, 0x9d], [0xed, 0xa0, 0x80], [0xc0, 0x8a]]
-  texts: List<Text> = ["# a\rb", `setting a = "b`, `setting a = "\q"`, "user a", "file a absent"]
+  texts: List<Text> = [
+    "# a\rb",
+    `setting a = "b`,
+    `setting a = "\q"`,
+    "setting a = b #2",
+    "user a",
+    "file a absent",
+  ]
   not_utf8.map(bytes => concat(["# ", bytes])) + texts.map(text => copy text.bytes)
 }
 

@@ -15,6 +15,37 @@ test "a broken word is refused" {
   ) fails :bad_escape
 }
 
+fn words_of(pieces: [Text]) -> List<Text>? {
+  found = split(pieces.join("")) catch _ { return none }
+  found.words
+}
+
+fn check_comment(line: [Text]) {
+  for at, piece in line {
+    if piece != "#" or (at > 0 and line[at - 1] is not " " | "\t" | "=") { continue }
+    is_plain = at == 0 or at == line.size - 1 or line[at + 1] is " " | "\t"
+    expect (line, words_of(line)) == (line, if is_plain { words_of(line[..at]) } else { none })
+    return
+  }
+
+  // With no comment, nothing but blanks and quotes is dropped, and only a quote can be wrong.
+  text = line.join("")
+  if words_of(line) is some(words) {
+    expect words.join("").replace(" ", "") == text.split_in(ascii_set(" \t\"")).list().join("")
+  } else {
+    expect split(text) fails :touching and text.has('"')
+  }
+}
+
+test "a line loses no text, but for a comment that's at the margin or plainly one" {
+  pieces: List<Text> = ["a", "#", " ", "\t", "=", "\u{a0}", `" #q"`]
+  var lines: List<List<Text>> = [[]]
+  for _ in 0..5 {
+    lines = lines.flat_map(line => pieces.map(piece => line + [piece]))
+    for line in lines { check_comment(line) }
+  }
+}
+
 test "a word is quoted only if it has to be" {
   expect word("/etc/größe") == "/etc/größe"
   expect word("two words") == `"two words"`
