@@ -168,6 +168,9 @@ A `#` where a word would begin starts a comment, except after `|`. A word that's
 space, `=`, `"` or a leading `#`, goes in double quotes, where the escapes are `\n`, `\t`, `\r`,
 `\"`, `\\` and `\u{HEX}`. An `=` without quotes is refused as a name, a value or a reason.
 
+A comment that isn't at the margin needs a space, a tab or the line's end just after its first `#`.
+So `setting room = Lab #2` is refused, and so is an indented `#!/bin/sh` that lacks its `|`.
+
 A comment at the margin ends the entry above it, so a clause or a `|` line is refused from there to
 the next entry. Indent a comment that's inside an entry. A blank line anywhere between two `|` lines
 of one entry is refused too, since an empty line is written as `|` alone.

@@ -1427,8 +1427,7 @@ test "a condition covers a file of that one line" with scenarios {
   })
 }
 
-const tight_comment =
-  "put a space after the `#` of a comment, or put the text in quotes or after `|`"
+const tight_comment = "put a space after the `#`, or put the text in quotes or after `|`"
 
 test "a # doesn't drop the end of a value" with scenarios {
   wanted = """

@@ -6,6 +6,7 @@ pub table WordError | message: Str {
   open_quote        | "this quote is never closed"
   bad_escape        | `the only escapes are \n, \t, \r, \", \\ and \u{HEX}`
   touching          | "put quotes around the whole word, and a space between words"
+  tight_comment     | "put a space after the `#`, or put the text in quotes or after `|`"
 }
 
 const blanks = ascii_set(" \t")
@@ -15,12 +16,21 @@ const quote_or_backslash = ascii_set("\"\\")
 // `signs` has the position in `words` of each `=` that wasn't in quotes.
 pub data Split { words: List<Text>, signs: List<Size> }
 
-// An `=` is a word by itself, and a `#` where a word would begin starts a comment.
+// An `=` is a word by itself, and a `#` where a word would begin starts a comment. Away from the
+// margin, one that touches more text is refused, since that may have been meant as text.
 pub fn split(line: Str) -> Split {
   var scanner = scan.new(line), words = List<Text>(), signs = List<Size>()
   loop {
     scanner.skip_while(blanks)
-    if scanner.is_at_end() or scanner.eat("#") { return Split { words, signs } }
+    is_at_margin = scanner.offset() == 0
+    if scanner.is_at_end() or scanner.eat("#") {
+      if not is_at_margin and scanner.peek() is some(next) and next is not ' ' | '\t' {
+        fail WordError.tight_comment
+      }
+
+      return Split { words, signs }
+    }
+
     if scanner.eat("=") {
       signs.push(words.size)
       words.push("=")
