@@ -2,9 +2,9 @@
 
 ## Open questions
 
-- Should a retry stop a paused service again, if the failed try's `leaves` lines brought it up? The
-  ticket for `retries` doesn't list that among the things that end the tries, but trying again with
-  the service up would break rule 8. For now the tries end there, and the change counts as failed.
+- Should the resulting machine keep an `absent` line for an item that its script names? That line
+  quiets the item's warning, but the ticket's own case drops it from the result. For now it's
+  dropped, so a run on the saved machine warns of the item.
 
 ## Rules that must always hold
 
@@ -80,8 +80,7 @@
   first that's found, which needn't be the first in its file.
 - There's no warning for a declared item's action that's never tried. The lines under a script that
   never fires still get their own warnings.
-- The resulting machine is sorted, and loses its comments and absent items. So a run on it can warn
-  of an item that the first machine listed as `absent`.
+- The resulting machine is sorted, and loses its comments and absent items.
 - Only `--out` changes the model's file, which then loses its comments even if nothing was repaired.
 - `--out` saves after the last pass, whether or not the machine settled, and refuses to replace the
   description. If the passes can't be printed, as with a closed pipe or a full disk, the run stops

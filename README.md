@@ -328,7 +328,7 @@ apply before the next. The tries end early when one succeeds, or when a failed o
 
 - the declaration true,
 - something that it requires no longer true, or
-- a service that it pauses up again.
+- a service that it pauses up again, since a retry doesn't stop it a second time.
 
 The last try decides whether the declaration counts as repaired or as failed. All the tries share
 the turn's pauses, and a pause's failed stop isn't retried.
