@@ -62,6 +62,12 @@ fn checked(take steps: List<Step>) -> Plan? {
 
   var positions = Map<Fact, Size>()
   for at, step in steps {
+    // Without this, the proof is only found now and then.
+    invariant every done in 0..at {
+      positions.get(steps[done].fact) == done
+        and every service in steps[done].pauses { can_pause(steps, done, service) }
+    }
+
     if step.requires.any(required => required >= at) { return none }
     if not step.notifies.all(service => at < service < steps.size) { return none }
     if not step.pauses.all(service => at < service < steps.size) { return none }
@@ -74,21 +80,30 @@ fn checked(take steps: List<Step>) -> Plan? {
     if positions.put(step.fact, at) is not none { return none }
   }
 
-  if not steps.all(step => has_stops_requirements(steps, positions, step)) { return none }
+  if not has_stops_requirements(steps, positions) { return none }
   Plan { steps, positions }
 }
 
-fn has_stops_requirements(steps: [Step], positions: Map<Fact, Size>, step: Step) -> Bool {
-  claim if result and every at, other in steps { positions.get(other.fact) == at } {
-    awaits_stops(steps, step)
+fn has_stops_requirements(steps: [Step], positions: Map<Fact, Size>) -> Bool {
+  proved require every at, step in steps { positions.get(step.fact) == at }
+  claim if result {
+    every step in steps { awaits_stops(steps, step) }
   }
 
-  if step.pauses.is_empty() { return true }
-  requires = Set.of(step.requires)
-  step.pauses.all(service => {
-    stop = positions.get(Fact { item: steps[service].fact.item, state: :stopped }) else return true
-    steps[stop].requires.all(required => requires.has(required))
-  })
+  for at, step in steps {
+    invariant every done in steps[..at] { awaits_stops(steps, done) }
+
+    if step.pauses.is_empty() { continue }
+    requires = Set.of(step.requires)
+    has_all = step.pauses.all(service => {
+      stop = positions.get(Fact { ..steps[service].fact, state: :stopped }) else return true
+      steps[stop].requires.all(required => requires.has(required))
+    })
+
+    if not has_all { return false }
+  }
+
+  true
 }
 
 spec fn names(references: [Reference], item: Item) -> Bool {
