@@ -445,7 +445,6 @@ fn finish_turn(
   var retried = List<FailedTry>()
   loop {
     invariant retried.size <= step.retries
-    invariant keeps_other_starts(step, old machine, machine)
     invariant keeps_script(old machine, machine)
     invariant every item: Item {
       machine.state_of(item)

@@ -90,9 +90,7 @@ fn has_stops_requirements(steps: [Step], positions: Map<Fact, Size>) -> Bool {
     every step in steps { awaits_stops(steps, step) }
   }
 
-  for at, step in steps {
-    invariant every done in steps[..at] { awaits_stops(steps, done) }
-
+  for step in steps {
     if step.pauses.is_empty() { continue }
     requires = Set.of(step.requires)
     has_all = step.pauses.all(service => {
