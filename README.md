@@ -344,7 +344,9 @@ together, which can take 500,000 passes for 65 settings. `--max-passes` limits t
 the blame.
 
 A declaration's requirements are looked at again for each of its stops, so one that has 10,000 of
-each takes about 2 seconds.
+each takes about 2 seconds. Those that it has from declared stops cost as much as if they were
+written out. If 10,000 changes pause a service whose stop has 10,000 requirements, the run takes
+about 13 seconds and 2 GB.
 
 ## What's proved and what's tested
 
@@ -375,8 +377,8 @@ Proved, of each pass:
 - No repair is tried while a service that it pauses is running or stale.
 - A declaration only tries to pause a service that it names and that's up, and only if at that
   moment it needs a repair and isn't blocked.
-- No pause tries to stop a service until all that its `stopped` declaration requires have had their
-  turns, or if one of them failed or was blocked.
+- A pause only tries to stop a service that's declared stopped once all that the `stopped`
+  declaration requires have had their turns, and none has failed or been blocked.
 - No service is restarted twice, even counting restarts that fail.
 - When an action makes a declaration true, by its repair, by a pause's stop or by `leaves` lines,
   each service that the declaration notifies is then stale, or isn't running. The only other notices
