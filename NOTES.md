@@ -64,7 +64,7 @@
 - What a `leaves` line changes sets off no other `after`.
 - A notice never starts a service that's declared stopped.
 - A `fail restart` whose conditions aren't met is still the restart's own, so the `fail start` isn't
-  used. So is an `after restart` with no lines.
+  used. Likewise, an `after restart` with no lines keeps the `after start` from applying.
 - A restart judges the conditions of a `fail start` with its service stale, and so still running.
 - `leaves service NAME running` doesn't cancel a restart that's due.
 - In a `while` or an `unless` line, `stale` covers only a stale service.
