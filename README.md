@@ -9,8 +9,13 @@ Build it with `stet build`, which writes tmp/main.
 
     tmp/main DESCRIPTION MACHINE [--out FILE] [--max-passes N]
 
-`--out` saves the resulting machine, and may name MACHINE itself. Without it, no file changes.
-`--max-passes` stops early, to show the machine partway.
+`--out` saves the resulting machine after the last pass, whether or not it settled. It may name
+MACHINE itself, but not DESCRIPTION. Without it, no file changes. `--max-passes` stops early, to show
+the machine partway. Without it, there's no limit on passes.
+
+The resulting machine is sorted, and loses its comments and its `absent` lines, even if nothing was
+repaired. If such a line kept an item from getting a warning, a run on the saved machine may then
+warn of that item.
 
 | Exit code | Meaning |
 |-|-|
@@ -273,7 +278,8 @@ the service down, have it require the change. A service that's declared stopped 
 A declaration that pauses a service that's declared stopped also requires all that the `stopped`
 declaration requires, even if the service is already down. It's as if it had those `requires` lines
 after its own, in the order of its `pauses` lines. What a `running` declaration requires doesn't
-hold up a pause. If such a link is part of a circle, it's shown as:
+hold up a pause, so a service whose start is then blocked stays down. If an inherited requirement is
+part of a circle, it's shown as:
 
     line 1: file /data pauses service db, whose stop requires file /backup
 
@@ -324,7 +330,8 @@ N is a whole number from 1 to 10. If one fact has several `retries` lines, in on
 several, the largest counts. Each pass allows N retries afresh.
 
 Each try is an ordinary action. It uses the machine's script, and its `leaves` lines and notices
-apply before the next. The tries end early when one succeeds, or when a failed one leaves:
+apply before the next. The tries end when one succeeds. They also end, with no line to say why, when
+a failed one leaves:
 
 - the declaration true,
 - something that it requires no longer true, or
@@ -334,6 +341,11 @@ The last try decides whether the declaration counts as repaired or as failed. Al
 the turn's pauses, and a pause's failed stop isn't retried.
 
 ## Limits
+
+There are no folders, so `/etc` and `/etc/a` can both be files. There are no owners or modes either,
+and a setting isn't part of any file.
+
+If several runs save to one file, the last wins.
 
 A loop in which no repair succeeds is "Stuck" and names nobody, even if its pauses' stops undo each
 other.
