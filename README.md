@@ -345,7 +345,12 @@ the turn's pauses, and a pause's failed stop isn't retried.
 There are no folders, so `/etc` and `/etc/a` can both be files. There are no owners or modes either,
 and a setting isn't part of any file.
 
-If several runs save to one file, the last wins.
+The format has no end mark, so a machine file that's cut short can be read as whole.
+
+`--out` overwrites an edit that's made to its file during the run. If several runs save to one file,
+the last wins.
+
+Each pass takes time for the whole machine, even the items that nothing touches.
 
 A loop in which no repair succeeds is "Stuck" and names nobody, even if its pauses' stops undo each
 other.
