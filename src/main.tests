@@ -2,11 +2,7 @@
 import server/scenarios {
   CommandResult, check_all_or_nothing, check_concurrent, read_file, run_command, write_file,
 }
-
-fn with_files(wanted: Str, found: Str, scene: fn()) {
-  files: [(Str, [u8])] = [("wanted", wanted), ("found", found)]
-  scenarios.run(main, autostart: false, files: files, scene)
-}
+import ./cases/helpers { run_on, with_files }
 
 test "it prints the repairs in order, and then the machine" with scenarios {
   wanted = """
@@ -50,9 +46,7 @@ test "it prints the repairs in order, and then the machine" with scenarios {
     service ntpd running
 
     """
-  with_files(wanted, found, () => {
-    expect run_command("wanted found") == CommandResult { stdout }
-  })
+  expect run_on(wanted, found) == CommandResult { stdout }
 }
 
 test "a mistake names its file and line, and nothing is run" with scenarios {
@@ -67,9 +61,7 @@ test "a mistake names its file and line, and nothing is run" with scenarios {
 
 test "so does a mistake in the machine" with scenarios {
   stderr = "settle: found:3: expected `service NAME running` or `service NAME stopped`\n"
-  with_files("", "\n\nservice a", () => {
-    expect run_command("wanted found") == CommandResult { exit_code: 2, stderr }
-  })
+  expect run_on("", "\n\nservice a") == CommandResult { exit_code: 2, stderr }
 }
 
 test "so does a character that isn't UTF-8" with scenarios {
@@ -113,9 +105,8 @@ test "any mistake is reported with its file and line, and nothing is saved" with
 
 test "a description whose lines end in CR isn't taken for one comment" with scenarios {
   stderr = "settle: wanted:1: a line ends in LF or CR LF, and any other CR is `\\r` in quotes\n"
-  with_files("# The server\rservice mail running\r", "", () => {
-    expect run_command("wanted found") == CommandResult { exit_code: 2, stderr }
-  })
+  expect run_on("# The server\rservice mail running\r", "")
+    == CommandResult { exit_code: 2, stderr }
 }
 
 test "a failure that lasts leaves the machine stuck, with its effects" with scenarios {
@@ -162,9 +153,7 @@ test "a failure that lasts leaves the machine stuck, with its effects" with scen
 
     """
   stderr = "settle: found:3: warning: setting dish is neither declared nor on the machine\n"
-  with_files(wanted, found, () => {
-    expect run_command("wanted found") == CommandResult { exit_code: 1, stdout, stderr }
-  })
+  expect run_on(wanted, found) == CommandResult { exit_code: 1, stdout, stderr }
 }
 
 test "declarations that keep undoing each other are exposed" with scenarios {
@@ -212,9 +201,7 @@ test "declarations that keep undoing each other are exposed" with scenarios {
       leaves file /etc/resolv.conf = remote
 
     """
-  with_files(wanted, found, () => {
-    expect run_command("wanted found") == CommandResult { exit_code: 3, stdout }
-  })
+  expect run_on(wanted, found) == CommandResult { exit_code: 3, stdout }
 }
 
 const notifying = "setting a = 1\n  notifies service s\nservice s running"
@@ -318,9 +305,7 @@ test "a failed write that leaves the wanted text calls for its restart" with sce
     service ntpd running
 
     """
-  with_files(wanted, found, () => {
-    expect run_command("wanted found") == CommandResult { stdout }
-  })
+  expect run_on(wanted, found) == CommandResult { stdout }
 }
 
 test "so does a side effect, after the repair's own notices" with scenarios {
@@ -375,9 +360,7 @@ test "so does a side effect, after the repair's own notices" with scenarios {
       leaves file /etc/ntp.conf = new
 
     """
-  with_files(wanted, found, () => {
-    expect run_command("wanted found") == CommandResult { stdout }
-  })
+  expect run_on(wanted, found) == CommandResult { stdout }
 }
 
 test "a service that's notified after its turn restarts in the next pass" with scenarios {
@@ -422,25 +405,21 @@ test "a service that's notified after its turn restarts in the next pass" with s
       leaves file /etc/ntp.conf = new
 
     """
-  with_files(wanted, found, () => {
-    expect run_command("wanted found") == CommandResult { stdout }
-  })
+  expect run_on(wanted, found) == CommandResult { stdout }
 }
 
 test "the lines of a file that's commented out don't go into the one above" with scenarios {
   stderr = "settle: wanted:4: a comment at the margin ends the entry above it, "
     + "so indent the comment, or comment this line out too\n"
-  with_files("file /etc/hosts\n  | 10.0.0.1 gps\n#file /etc/motd\n  | Welcome\n", "", () => {
-    expect run_command("wanted found") == CommandResult { exit_code: 2, stderr }
-  })
+  expect run_on("file /etc/hosts\n  | 10.0.0.1 gps\n#file /etc/motd\n  | Welcome\n", "")
+    == CommandResult { exit_code: 2, stderr }
 }
 
 test "a blank line in a file's contents isn't dropped" with scenarios {
   stderr = "settle: found:4: a blank line can't come between two `|` lines, "
     + "and an empty line is written as `|` alone\n"
-  with_files("service ntpd running\n", "file /etc/hosts\n  | a\n\n  | b\n", () => {
-    expect run_command("wanted found") == CommandResult { exit_code: 2, stderr }
-  })
+  expect run_on("service ntpd running\n", "file /etc/hosts\n  | a\n\n  | b\n")
+    == CommandResult { exit_code: 2, stderr }
 }
 
 test "indented comments, other blank lines and an = in quotes are allowed" with scenarios {
@@ -474,9 +453,7 @@ test "indented comments, other blank lines and an = in quotes are allowed" with 
     setting sign = "="
 
     """
-  with_files(wanted, "", () => {
-    expect run_command("wanted found") == CommandResult { stdout }
-  })
+  expect run_on(wanted, "") == CommandResult { stdout }
 }
 
 test "a misspelled failure gets a warning, and the run goes on" with scenarios {
@@ -494,9 +471,8 @@ test "a misspelled failure gets a warning, and the run goes on" with scenarios {
     fail start uplnk always
 
     """
-  with_files("service uplink running\n", "fail start uplnk always\n", () => {
-    expect run_command("wanted found") == CommandResult { stdout, stderr }
-  })
+  expect run_on("service uplink running\n", "fail start uplnk always\n")
+    == CommandResult { stdout, stderr }
 }
 
 test "a warning goes by kind as well as name, and quotes a name as a mistake does" with scenarios {
@@ -520,9 +496,7 @@ const bare_sign = "an `=` can't be a name, a value or a reason, unless it's in q
 
 test "a service isn't named by a stray =" with scenarios {
   stderr = "settle: wanted:1: {bare_sign}\n"
-  with_files("service = running\n", "", () => {
-    expect run_command("wanted found") == CommandResult { exit_code: 2, stderr }
-  })
+  expect run_on("service = running\n", "") == CommandResult { exit_code: 2, stderr }
 }
 
 // These have every form that takes a name, a value or a reason, with "=" for each.
@@ -616,18 +590,14 @@ test "a failure can depend on the machine's state" with scenarios {
 
     """
   stderr = "settle: found:8: warning: file /var/app.crash is neither declared nor on the machine\n"
-  with_files(wanted, found, () => {
-    expect run_command("wanted found") == CommandResult { exit_code: 1, stdout, stderr }
-  })
+  expect run_on(wanted, found) == CommandResult { exit_code: 1, stdout, stderr }
 }
 
 test "a side effect can't" with scenarios {
   found =
     "fail stop db once\n  while service app running\nafter stop db\n  while service app running"
   stderr = "settle: found:4: expected `leaves`, and then a file, a setting or a service\n"
-  with_files("service db running", found, () => {
-    expect run_command("wanted found") == CommandResult { exit_code: 2, stderr }
-  })
+  expect run_on("service db running", found) == CommandResult { exit_code: 2, stderr }
 }
 
 test "nothing can both require a service and pause it" with scenarios {
@@ -638,9 +608,7 @@ test "nothing can both require a service and pause it" with scenarios {
       line 4: service db is paused by file /etc/db.conf
 
     """
-  with_files(wanted, "service db running", () => {
-    expect run_command("wanted found") == CommandResult { exit_code: 2, stderr }
-  })
+  expect run_on(wanted, "service db running") == CommandResult { exit_code: 2, stderr }
 }
 
 test "several changes share one stop and one start" with scenarios {
@@ -689,9 +657,7 @@ test "several changes share one stop and one start" with scenarios {
       while service db running
 
     """
-  with_files(wanted, found, () => {
-    expect run_command("wanted found") == CommandResult { stdout }
-  })
+  expect run_on(wanted, found) == CommandResult { stdout }
 }
 
 test "a failed stop fails the change, and blocks what requires it" with scenarios {
@@ -741,9 +707,7 @@ test "a failed stop fails the change, and blocks what requires it" with scenario
     service db running
 
     """
-  with_files(wanted, found, () => {
-    expect run_command("wanted found") == CommandResult { stdout }
-  })
+  expect run_on(wanted, found) == CommandResult { stdout }
 }
 
 test "what a stop makes true sends its notices, and needs no more stops" with scenarios {
@@ -785,9 +749,7 @@ test "what a stop makes true sends its notices, and needs no more stops" with sc
       leaves file /run/db.lock absent
 
     """
-  with_files(wanted, found, () => {
-    expect run_command("wanted found") == CommandResult { stdout }
-  })
+  expect run_on(wanted, found) == CommandResult { stdout }
 }
 
 test "a change isn't tried if a stop blocks it, or leaves the service up" with scenarios {
@@ -848,9 +810,7 @@ test "a change isn't tried if a stop blocks it, or leaves the service up" with s
       leaves service logger running
 
     """
-  with_files(wanted, found, () => {
-    expect run_command("wanted found") == CommandResult { exit_code: 1, stdout }
-  })
+  expect run_on(wanted, found) == CommandResult { exit_code: 1, stdout }
 }
 
 test "a change that takes a service down in every pass is blamed" with scenarios {
@@ -891,9 +851,7 @@ test "a change that takes a service down in every pass is blamed" with scenarios
       leaves setting mode = safe
 
     """
-  with_files(wanted, found, () => {
-    expect run_command("wanted found") == CommandResult { exit_code: 3, stdout }
-  })
+  expect run_on(wanted, found) == CommandResult { exit_code: 3, stdout }
 }
 
 test "so is its failed stop, and a paused service's name is quoted as any other" with scenarios {
@@ -923,9 +881,7 @@ test "so is its failed stop, and a paused service's name is quoted as any other"
     {found}
 
     """
-  with_files(wanted, found, () => {
-    expect run_command("wanted found") == CommandResult { exit_code: 3, stdout }
-  })
+  expect run_on(wanted, found) == CommandResult { exit_code: 3, stdout }
 }
 
 test "retries are refused under a service, and above 10" with scenarios {
@@ -940,19 +896,15 @@ test "retries are refused under a service, and above 10" with scenarios {
     ),
   )
 
-  with_files(wanted, "", () => {
-    expect run_command("wanted found")
-      == CommandResult { exit_code: 2, stderr: "settle: wanted:4: {message}\n" }
-  })
+  expect run_on(wanted, "")
+    == CommandResult { exit_code: 2, stderr: "settle: wanted:4: {message}\n" }
 }
 
 test "retries are refused anywhere in a machine" with scenarios {
   above = each("setting a = 1\n  ", "fail set a once\n  ", "after set a\n  ", "\n")
-  with_files("setting a = 1", "{above}retries 2", () => {
-    result = run_command("wanted found")
-    expect result.exit_code == 2 and result.stdout == ""
-    expect result.stderr.starts_with("settle: found:2: ")
-  })
+  result = run_on("setting a = 1", "{above}retries 2")
+  expect result.exit_code == 2 and result.stdout == ""
+  expect result.stderr.starts_with("settle: found:2: ")
 }
 
 test "a change that's retried shares its restart with the others" with scenarios {
@@ -989,9 +941,7 @@ test "a change that's retried shares its restart with the others" with scenarios
     service web running
 
     """
-  with_files(wanted, found, () => {
-    expect run_command("wanted found") == CommandResult { stdout }
-  })
+  expect run_on(wanted, found) == CommandResult { stdout }
 }
 
 test "a change's retries share one pause, and a failed stop isn't retried" with scenarios {
@@ -1027,9 +977,7 @@ test "a change's retries share one pause, and a failed stop isn't retried" with 
     service db running
 
     """
-  with_files(wanted, found, () => {
-    expect run_command("wanted found") == CommandResult { stdout }
-  })
+  expect run_on(wanted, found) == CommandResult { stdout }
 }
 
 test "each pass allows the largest number of retries afresh" with scenarios {
@@ -1068,9 +1016,7 @@ test "each pass allows the largest number of retries afresh" with scenarios {
     service mail running
 
     """
-  with_files(wanted, found, () => {
-    expect run_command("wanted found") == CommandResult { stdout }
-  })
+  expect run_on(wanted, found) == CommandResult { stdout }
 }
 
 test "a failed try's leaves lines apply before the next" with scenarios {
@@ -1110,9 +1056,7 @@ test "a failed try's leaves lines apply before the next" with scenarios {
       leaves file /run/schema.lock absent
 
     """
-  with_files(wanted, found, () => {
-    expect run_command("wanted found") == CommandResult { exit_code: 1, stdout }
-  })
+  expect run_on(wanted, found) == CommandResult { exit_code: 1, stdout }
 }
 
 test "a change isn't retried once a failed try has left it true" with scenarios {
@@ -1152,9 +1096,7 @@ test "a change isn't retried once a failed try has left it true" with scenarios 
       leaves file /etc/ntp.conf = new
 
     """
-  with_files(wanted, found, () => {
-    expect run_command("wanted found") == CommandResult { stdout }
-  })
+  expect run_on(wanted, found) == CommandResult { stdout }
 }
 
 test "nor once a failed try has undone what it requires" with scenarios {
@@ -1186,9 +1128,7 @@ test "nor once a failed try has undone what it requires" with scenarios {
     setting disk = writable
 
     """
-  with_files(wanted, found, () => {
-    expect run_command("wanted found") == CommandResult { stdout }
-  })
+  expect run_on(wanted, found) == CommandResult { stdout }
 }
 
 test "nor once it has brought up a service that the change pauses" with scenarios {
@@ -1213,9 +1153,7 @@ test "nor once it has brought up a service that the change pauses" with scenario
     service db running
 
     """
-  with_files(wanted, found, () => {
-    expect run_command("wanted found") == CommandResult { stdout }
-  })
+  expect run_on(wanted, found) == CommandResult { stdout }
 }
 
 test "a pause waits for what its service's declared stop requires" with scenarios {
@@ -1253,9 +1191,7 @@ test "a pause waits for what its service's declared stop requires" with scenario
     service db stopped
 
     """
-  with_files(wanted, found, () => {
-    expect run_command("wanted found") == CommandResult { stdout }
-  })
+  expect run_on(wanted, found) == CommandResult { stdout }
 }
 
 test "a circle through a declared stop is refused" with scenarios {
@@ -1274,9 +1210,7 @@ test "a circle through a declared stop is refused" with scenarios {
       line 3: file /backup requires file /data
 
     """
-  with_files(wanted, found, () => {
-    expect run_command("wanted found") == CommandResult { exit_code: 2, stderr }
-  })
+  expect run_on(wanted, found) == CommandResult { exit_code: 2, stderr }
 }
 
 test "a service isn't restarted on a file that it can't start on" with scenarios {
@@ -1312,9 +1246,7 @@ test "a service isn't restarted on a file that it can't start on" with scenarios
       while file /c = bad
 
     """
-  with_files(wanted, found, () => {
-    expect run_command("wanted found") == CommandResult { exit_code: 1, stdout }
-  })
+  expect run_on(wanted, found) == CommandResult { exit_code: 1, stdout }
 }
 
 test "a restart uses up its own failure, and then has the start's script" with scenarios {
@@ -1347,9 +1279,7 @@ test "a restart uses up its own failure, and then has the start's script" with s
       leaves setting cache = cold
 
     """
-  with_files(wanted, found, () => {
-    expect run_command("wanted found") == CommandResult { stdout }
-  })
+  expect run_on(wanted, found) == CommandResult { stdout }
 }
 
 test "a misspelled condition gets a warning, and an item that's listed as absent doesn't"
@@ -1379,9 +1309,7 @@ test "a misspelled condition gets a warning, and an item that's listed as absent
 
     """
   stderr = "settle: found:3: warning: service bd is neither declared nor on the machine\n"
-  with_files(wanted, found, () => {
-    expect run_command("wanted found") == CommandResult { stdout, stderr }
-  })
+  expect run_on(wanted, found) == CommandResult { stdout, stderr }
 }
 
 test "a condition covers a file of that one line" with scenarios {
@@ -1422,9 +1350,7 @@ test "a condition covers a file of that one line" with scenarios {
       while file /c = bad
 
     """
-  with_files(wanted, found, () => {
-    expect run_command("wanted found") == CommandResult { exit_code: 1, stdout }
-  })
+  expect run_on(wanted, found) == CommandResult { exit_code: 1, stdout }
 }
 
 const tight_comment = "put a space after the `#`, or put the text in quotes or after `|`"
@@ -1438,9 +1364,7 @@ test "a # doesn't drop the end of a value" with scenarios {
     """
   found = ""
   stderr = "settle: wanted:4: {tight_comment}\n"
-  with_files(wanted, found, () => {
-    expect run_command("wanted found") == CommandResult { exit_code: 2, stderr }
-  })
+  expect run_on(wanted, found) == CommandResult { exit_code: 2, stderr }
 }
 
 test "nor a line of a file that lacks its |" with scenarios {
@@ -1453,7 +1377,5 @@ test "nor a line of a file that lacks its |" with scenarios {
       | echo hello
     """
   stderr = "settle: found:4: {tight_comment}\n"
-  with_files(wanted, found, () => {
-    expect run_command("wanted found") == CommandResult { exit_code: 2, stderr }
-  })
+  expect run_on(wanted, found) == CommandResult { exit_code: 2, stderr }
 }
