@@ -4,7 +4,7 @@ import server/scenarios {
 }
 import ./cases/helpers { run_on, with_files }
 
-test "it prints the repairs in order, and then the machine" with scenarios {
+test "a run prints the repairs in order, and then the machine" with scenarios {
   wanted = """
     service ntpd running
       requires file /etc/ntp.conf
@@ -59,12 +59,12 @@ test "a mistake names its file and line, and nothing is run" with scenarios {
   })
 }
 
-test "so does a mistake in the machine" with scenarios {
+test "a mistake in the machine names its file and line" with scenarios {
   stderr = "settle: found:3: expected `service NAME running` or `service NAME stopped`\n"
   expect run_on("", "\n\nservice a") == CommandResult { exit_code: 2, stderr }
 }
 
-test "so does a character that isn't UTF-8" with scenarios {
+test "a character that isn't UTF-8 is refused with its file and line" with scenarios {
   stderr = "settle: wanted:2: this line isn't UTF-8\n"
   with_files("", "", () => {
     latin1_degree: [u8] = [0xb0]
@@ -308,7 +308,7 @@ test "a failed write that leaves the wanted text calls for its restart" with sce
   expect run_on(wanted, found) == CommandResult { stdout }
 }
 
-test "so does a side effect, after the repair's own notices" with scenarios {
+test "what a side effect makes true sends its notices, after the repair's own" with scenarios {
   wanted = """
     service dhcp running
       notifies service syslog
@@ -593,7 +593,7 @@ test "a failure can depend on the machine's state" with scenarios {
   expect run_on(wanted, found) == CommandResult { exit_code: 1, stdout, stderr }
 }
 
-test "a side effect can't" with scenarios {
+test "a side effect can't have a condition" with scenarios {
   found =
     "fail stop db once\n  while service app running\nafter stop db\n  while service app running"
   stderr = "settle: found:4: expected `leaves`, and then a file, a setting or a service\n"
@@ -611,7 +611,7 @@ test "nothing can both require a service and pause it" with scenarios {
   expect run_on(wanted, "service db running") == CommandResult { exit_code: 2, stderr }
 }
 
-test "several changes share one stop and one start" with scenarios {
+test "several changes that pause a service share one stop and one start" with scenarios {
   wanted = """
     service db running
     setting timezone = UTC
@@ -854,7 +854,8 @@ test "a change that takes a service down in every pass is blamed" with scenarios
   expect run_on(wanted, found) == CommandResult { exit_code: 3, stdout }
 }
 
-test "so is its failed stop, and a paused service's name is quoted as any other" with scenarios {
+test "a pause's failed stop is blamed for what it undoes, with an odd name in quotes"
+    with scenarios {
   wanted = """
     setting a = 1
       pauses service "my db"
@@ -1099,7 +1100,7 @@ test "a change isn't retried once a failed try has left it true" with scenarios 
   expect run_on(wanted, found) == CommandResult { stdout }
 }
 
-test "nor once a failed try has undone what it requires" with scenarios {
+test "a change isn't retried once a failed try has undone what it requires" with scenarios {
   wanted = """
     setting disk = writable
     file /etc/hosts = new
@@ -1131,7 +1132,7 @@ test "nor once a failed try has undone what it requires" with scenarios {
   expect run_on(wanted, found) == CommandResult { stdout }
 }
 
-test "nor once it has brought up a service that the change pauses" with scenarios {
+test "a change isn't retried once a failed try has brought up a service it pauses" with scenarios {
   wanted = "file /etc/db.conf = new\n  pauses service db\n  retries 2\nservice db running"
   found = "service db running\nfail write /etc/db.conf once\n  leaves service db running"
   stdout = """
@@ -1312,7 +1313,7 @@ test "a misspelled condition gets a warning, and an item that's listed as absent
   expect run_on(wanted, found) == CommandResult { stdout, stderr }
 }
 
-test "a condition covers a file of that one line" with scenarios {
+test "a condition on a file's text covers a file that has it as its one line" with scenarios {
   wanted = """
     file /c
       | bad
@@ -1367,7 +1368,7 @@ test "a # doesn't drop the end of a value" with scenarios {
   expect run_on(wanted, found) == CommandResult { exit_code: 2, stderr }
 }
 
-test "nor a line of a file that lacks its |" with scenarios {
+test "a # doesn't drop a line of a file that lacks its |" with scenarios {
   wanted = "setting host = base\n"
   found = """
     file /bin/a

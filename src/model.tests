@@ -644,7 +644,7 @@ const pause_phrases: List<Text> = [
   "whose failed stop of",
 ]
 
-test "so it does when changes pause services" with scenarios {
+test "the command agrees with the model when changes pause services" with scenarios {
   var rng = random.new(each(0..10)), printed = ""
   scenarios.run(main.main, autostart: false, () => {
     for _ in 0..1000 { printed.add(check_one_station(edit rng, has_pauses: true)) }
@@ -665,7 +665,7 @@ fn retries_in(printed: Str) -> List<Text> {
   retries
 }
 
-test "and when they're retried" with scenarios {
+test "the command agrees with the model when changes are retried" with scenarios {
   var rng = random.new(each(0..10)), printed = ""
   scenarios.run(main.main, autostart: false, () => {
     for at in 0..1000 {

@@ -36,7 +36,7 @@ test "several changes cause one restart, after all of them" {
     == ("set a, set b, restart s", "setting a = 1, setting b = 1, service s running")
 }
 
-test "only a change notifies" {
+test "a declaration that already holds sends no notice" {
   expect one_pass(two_changes, "service s running\nsetting a = 1\nsetting b = 1").0 == ""
 }
 
@@ -124,7 +124,7 @@ test "a requirement that has been undone since its turn blocks too" {
   expect one_pass(wanted, "").0 == "set a, set a, b waits for a"
 }
 
-test "a failure leaves its own effects, and a success leaves the others" {
+test "an action that fails leaves what its fail says, and one that succeeds what its after says" {
   script = "fail set a once\n  leaves setting a = half\nafter set a\n  leaves setting b = 1"
   expect one_pass("setting a = 1", script).1.starts_with("setting a = half, after")
   expect one_pass("setting a = 1", "after set a\n  leaves setting b = 1").1
@@ -148,7 +148,7 @@ fn lines_made_true(wanted: Str, found: Str) -> List<Int> {
   })
 }
 
-test "a step is judged before the action, and after its last leaves line" {
+test "a step is made true if it didn't hold before the action, and does after its last leaves line" {
   wanted = "setting a = 2\nsetting a = 1"
   script = "after set a\n  leaves setting a = 1\n  leaves setting a = 1"
   expect lines_made_true(wanted, script) == [2]
@@ -189,7 +189,7 @@ test "in a condition, running covers stale, and stopped covers absent" {
   expect fires("unless service s {state}", found) != holding.contains(state)
 }
 
-test "a file's text also covers that text and one newline, but a setting's doesn't" {
+test "in a condition, a file's text also covers that text and a newline, but a setting's doesn't" {
   (named, held, is_covered) = each(
     (`a`, `a\n`, true),
     ("", `\n`, true),
@@ -208,7 +208,7 @@ test "a file's text also covers that text and one newline, but a setting's doesn
   expect not fires("while setting c = \"{named}\"", "setting c = \"{held}\"")
 }
 
-test "each condition is a cause of its own" {
+test "any one of a failure's conditions is enough to make it fire" {
   conditions = "while setting b = 1\n  unless setting c = 1"
   expect fires(conditions, each("", "setting b = 1", "setting b = 1\nsetting c = 1"))
   expect not fires(conditions, "setting c = 1")
@@ -316,13 +316,13 @@ test "the tries end if a failed one's notice makes a required service stale" {
   expect one_pass(wanted, "service s running\n{found}").0 == "can't set b, can't set a"
 }
 
-test "they go on if it only undoes what a requirement requires" {
+test "the tries go on if a failed one only undoes what a requirement requires" {
   wanted = "setting a = 1\nsetting b = 1\n  requires setting a\nsetting c = 1\n  requires setting b"
   found = "fail set c once\n  leaves setting a = 0"
   expect one_pass("{wanted}\n  retries 1", found).0 == "set a, set b, retry, set c"
 }
 
-test "they end if a failed one brings up a service that the change pauses" {
+test "the tries end if a failed one brings up a service that the change pauses" {
   wanted = "{two_pauses}\nsetting a = 1\n  retries 5"
   found = "{both_up}\nfail set a once\n  leaves service s {each("running", "stale")}"
   expect one_pass(wanted, found).0.starts_with("pause t, pause s, can't set a, ")

@@ -121,7 +121,7 @@ test "a pause requires what its declared stops do, after all its own requirement
   expect names_in_order(two_stops) == "b c d a s t e"
 }
 
-test "it doesn't require what a running declaration does" {
+test "a pause doesn't require what its service's running declaration does" {
   expect required_by("a", "{two_stops}\nservice s running\n  requires setting e") == "d c b"
 }
 
@@ -156,7 +156,7 @@ test "a fact has the largest of its declarations' retries, and not another fact'
   expect plan_of(text).steps.map(step => step.retries) == [3, 5, 0]
 }
 
-test "the check refuses steps that are out of order or repeated" {
+test "the plan's check refuses steps that are out of order or repeated" {
   [first, second] = plan_of("service a running\nservice b running").steps[..] else panic("two")
   expect checked([Step { ..first, notifies: [1] }, Step { ..second, requires: [0] }]) is not none
   expect checked([Step { ..first, requires: [each(0, 1)] }, second]) is none
@@ -165,7 +165,7 @@ test "the check refuses steps that are out of order or repeated" {
   expect checked([first, first]) is none
 }
 
-test "the check refuses a pause of a setting, or of a service whose turn to stop has passed" {
+test "the plan's check refuses a pause of a setting, or of a service whose turn to stop has passed" {
   [a, b, up, down] = plan_of(
     "setting a = 1\nsetting b = 1\nservice s running\nservice s stopped"
   ).steps[..] else panic("four")
@@ -174,13 +174,13 @@ test "the check refuses a pause of a setting, or of a service whose turn to stop
   expect checked([down, Step { ..a, pauses: [2] }, up]) is none
 }
 
-test "the check refuses a service's retries" {
+test "the plan's check refuses a service's retries" {
   [a, s] = plan_of("setting a = 1\nservice s running").steps[..] else panic("two")
   expect checked([Step { ..a, retries: 1 }, s]) is not none
   expect checked([a, Step { ..s, retries: 1 }]) is none
 }
 
-test "the check refuses a pause that lacks a requirement of its declared stop" {
+test "the plan's check refuses a pause that lacks a requirement of its declared stop" {
   [b, a, s] = plan_of(
     "setting b = 1\nsetting a = 1\nservice s stopped\n  requires setting b"
   ).steps[..] else panic("three")
