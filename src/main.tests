@@ -76,3 +76,73 @@ test "--max-passes shows the machine partway" with scenarios {
     expect run_command("wanted found --max-passes 0").exit_code == 2
   })
 }
+
+test "a run goes on from a machine that was saved partway, which has lost its absent lines"
+    with scenarios {
+  wanted = """
+    file /etc/ntp.conf = new
+      notifies service ntpd
+    service ntpd running
+    """
+  found = """
+    # As found on Tuesday
+    service ntpd running
+    file /run/lock absent
+    fail restart ntpd 2 times "busy"
+    fail write /etc/ntp.conf always
+      while file /run/lock = 1
+    """
+  partway = """
+    pass 1
+      write /etc/ntp.conf (line 1)
+        notifies service ntpd
+      FAILED to restart ntpd (line 3): "busy"
+
+    Stopped after 1 pass, by --max-passes.
+
+    # The resulting machine
+    file /etc/ntp.conf = new
+    service ntpd stale
+    fail write /etc/ntp.conf always
+      while file /run/lock = 1
+    fail restart ntpd once "busy"
+
+    """
+  resumed = """
+    pass 1
+      FAILED to restart ntpd (line 3): "busy"
+    pass 2
+      restart ntpd (line 3)
+    pass 3
+      nothing to do
+
+    Settled in 3 passes.
+
+    # The resulting machine
+    file /etc/ntp.conf = new
+    service ntpd running
+    fail write /etc/ntp.conf always
+      while file /run/lock = 1
+
+    """
+  settled = """
+    pass 1
+      nothing to do
+
+    Settled in 1 pass.
+
+    # The resulting machine
+    file /etc/ntp.conf = new
+    service ntpd running
+    fail write /etc/ntp.conf always
+      while file /run/lock = 1
+
+    """
+  stderr = "settle: found:4: warning: file /run/lock is neither declared nor on the machine\n"
+  with_files(wanted, found, () => {
+    expect run_command("wanted found --max-passes 1 --out found")
+      == CommandResult { exit_code: 4, stdout: partway }
+    expect run_command("wanted found --out found") == CommandResult { stdout: resumed, stderr }
+    expect run_command("wanted found") == CommandResult { stdout: settled, stderr }
+  })
+}

@@ -50,6 +50,78 @@ test "declarations that keep undoing each other are exposed" with scenarios {
   expect run_on(wanted, found) == CommandResult { exit_code: 3, stdout }
 }
 
+test "a disagreement that calls for a restart in every pass is blamed for it" with scenarios {
+  wanted = """
+    setting heat = on
+      notifies service boiler
+    setting heat = off
+    service boiler running
+    service fan running
+      requires setting heat
+    """
+  found = """
+    setting heat = off
+    service boiler running
+    """
+  stdout = """
+    pass 1
+      set heat = on (line 1)
+        notifies service boiler
+      set heat = off (line 3)
+      restart boiler (line 4)
+      blocked: start fan (line 5) needs setting heat (line 1), which was undone
+
+    Never settles: pass 1 would repeat forever.
+      setting heat (line 1) keeps being undone
+        by setting heat (line 3), which wants setting heat = off
+      setting heat (line 3) keeps being undone
+        by setting heat (line 1), which wants setting heat = on
+      service boiler (line 4) keeps being undone
+        by setting heat (line 1), which calls for another restart
+
+    # The resulting machine
+    setting heat = off
+    service boiler running
+
+    """
+  expect run_on(wanted, found) == CommandResult { exit_code: 3, stdout }
+}
+
+test "a restart that uses the start's script is blamed as a restart" with scenarios {
+  wanted = """
+    file /etc/resolv.conf = local
+      notifies service dhcp
+    service dhcp running
+    """
+  found = """
+    file /etc/resolv.conf = remote
+    service dhcp running
+    after start dhcp
+      leaves file /etc/resolv.conf = remote
+    """
+  stdout = """
+    pass 1
+      write /etc/resolv.conf (line 1)
+        notifies service dhcp
+      restart dhcp (line 3)
+        leaves file /etc/resolv.conf = remote
+
+    Never settles: pass 1 would repeat forever.
+      file /etc/resolv.conf (line 1) keeps being undone
+        by service dhcp (line 3), whose restart leaves file /etc/resolv.conf = remote
+      service dhcp (line 3) keeps being undone
+        by file /etc/resolv.conf (line 1), which calls for another restart
+
+    # The resulting machine
+    file /etc/resolv.conf = remote
+    service dhcp running
+    after start dhcp
+      leaves file /etc/resolv.conf = remote
+
+    """
+  expect run_on(wanted, found) == CommandResult { exit_code: 3, stdout }
+}
+
 test "a change that takes a service down in every pass is blamed" with scenarios {
   wanted = """
     file /etc/db.conf = new

@@ -241,3 +241,36 @@ test "a pause waits for what its service's declared stop requires" with scenario
     """
   expect run_on(wanted, found) == CommandResult { stdout }
 }
+
+test "a pause stops a service whose start is then blocked, and it stays down" with scenarios {
+  wanted = """
+    file /etc/db.conf = new
+      pauses service db
+    service disk running
+    service db running
+      requires service disk
+    """
+  found = """
+    service db running
+    fail start disk always "no power"
+    """
+  stdout = """
+    pass 1
+      stop db, for file /etc/db.conf (line 1)
+      write /etc/db.conf (line 1)
+      FAILED to start disk (line 3): "no power"
+      blocked: start db (line 4) needs service disk (line 3), which failed
+    pass 2
+      FAILED to start disk (line 3): "no power"
+      blocked: start db (line 4) needs service disk (line 3), which failed
+
+    Stuck: pass 2 would repeat forever.
+
+    # The resulting machine
+    file /etc/db.conf = new
+    service db stopped
+    fail start disk always "no power"
+
+    """
+  expect run_on(wanted, found) == CommandResult { exit_code: 1, stdout }
+}

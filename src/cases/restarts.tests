@@ -201,3 +201,38 @@ test "a restart uses up its own failure, and then has the start's script" with s
     """
   expect run_on(wanted, found) == CommandResult { stdout }
 }
+
+test "a restart's own script is used instead of the start's, even if it does nothing"
+    with scenarios {
+  wanted = "service web running"
+  found = """
+    setting cache = warm
+    service web stale
+    fail start web always "port in use"
+    fail restart web once
+      while setting cache = cold
+    after start web
+      leaves setting cache = cold
+    after restart web
+    """
+  stdout = """
+    pass 1
+      restart web (line 1)
+    pass 2
+      nothing to do
+
+    Settled in 2 passes.
+
+    # The resulting machine
+    setting cache = warm
+    service web running
+    fail start web always "port in use"
+    fail restart web once
+      while setting cache = cold
+    after start web
+      leaves setting cache = cold
+    after restart web
+
+    """
+  expect run_on(wanted, found) == CommandResult { stdout }
+}
