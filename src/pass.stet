@@ -1,6 +1,6 @@
 // One pass over a plan, in which each declaration has one turn.
 
-part pass_terms
+part turn, attempt, pass_terms
 
 import ./items { Action, Fact, Item, State }
 import ./machine {
@@ -9,35 +9,6 @@ import ./machine {
 }
 import ./plan { Plan, Step }
 import ./replay
-
-// An action that was tried, and what the machine's script made it leave behind. `made_true` has the
-// steps that came true by those `leaves` lines, or by a pause's stop, in the order of their lines.
-pub data Attempt { action: Action, leaves: List<Fact>, made_true: List<Size> }
-
-pub type TurnEnd =
-  | matched
-  | repaired(Attempt)
-  | failed(Attempt, reason: Text)
-  // `by` is the step where the trouble began. A step that needs no repair is blocked too, so that
-  // it passes the block on.
-  | blocked(by: Size, needed: Action?)
-  | failed_to_stop(Attempt, reason: Text)
-  // The repair wasn't tried, because a service that it pauses was up after all the stops.
-  | still_up(service: Item, needed: Action)
-
-// A try of a repair that would have ended the turn, but for the step's `retries`.
-pub type FailedTry = TurnEnd where it is :failed(_, _)
-
-// `stops` has the stops that succeeded, of the services that the step pauses. After them come the
-// tries that were `retried`, and so the last try is the `end`.
-pub data Turn { stops: List<Attempt>, retried: List<FailedTry>, end: TurnEnd }
-
-// A turn can end as matched because its stops made the step true.
-pub fn Turn.is_idle(self) -> Bool { @stops.is_empty() and @end is :matched }
-
-pub fn Turn.has_failed(self) -> Bool {
-  @end is :failed(_, _) | :failed_to_stop(_, _) | :still_up(_, _)
-}
 
 // Returns each step's turn, in the plan's order.
 pub fn run(plan: Plan, edit machine: Machine) -> List<Turn> {
@@ -242,427 +213,4 @@ pub fn run(plan: Plan, edit machine: Machine) -> List<Turn> {
   }
 
   turns
-}
-
-// `start` is the machine as it was before the pass.
-fn take_turn(
-  plan: Plan,
-  step: Step,
-  earlier: [Turn],
-  edit machine: Machine,
-  start: ProofOnly<Machine>,
-) -> Turn {
-  proved require plan.steps.get(earlier.size) == step
-  proved require every item: Item {
-    machine.state_of(item) == replay.after_turns(plan, earlier, item, start.state_of(item))
-  }
-
-  claim repairs_only_when_down(plan, earlier, start, step, result)
-  claim pauses_only_in_need(plan, earlier, start, step, result)
-  claim result.retried.size <= step.retries
-  claim retries_when_due(plan, earlier, start, step, result)
-  claim is_fair(plan, earlier, start, step, result)
-  claim names_origin(plan, earlier, start, step, result)
-  claim lists_what_came_true(plan, earlier, start, step, result)
-  claim is_scripted(result, old machine)
-  claim keeps_script(old machine, machine)
-  claim keeps_other_starts(step, old machine, machine)
-  claim if does_nothing(result) { identical(machine, old machine) and machine.has(step.fact) }
-  claim if is_settled(plan, old machine) and every turn in earlier { does_nothing(turn) } {
-    does_nothing(result)
-  }
-
-  // Each stop, and each try, fails exactly if the script says so of the machine just before it.
-  claim every at, stop in result.stops {
-    now = Point { start, earlier, stops: result.stops[..at] }
-    not fails_at(plan, now, (old machine).failures, stop.action)
-  }
-
-  claim fails_as_scripted(plan, earlier, start, result, (old machine).failures)
-
-  // The turn accounts for every change to an item.
-  claim every item: Item {
-    machine.state_of(item)
-      == replay.after_turn(plan, step, result, item, (old machine).state_of(item))
-  }
-
-  // Most steps neither pause nor retry, and a long run is faster if they skip both loops.
-  if step.pauses.is_empty() and step.retries == 0 {
-    return Turn { stops: [], retried: [], end: try_repair(plan, step, earlier, edit machine) }
-  }
-
-  var stops = List<Attempt>()
-  services = plan.paused_by(step)
-  for service in services {
-    invariant if stops.is_empty() {
-      identical(machine, old machine)
-    } else {
-      not (old machine).has(step.fact)
-    }
-
-    invariant identical(machine.failures, (old machine).failures)
-    invariant identical(machine.side_effects, (old machine).side_effects)
-    invariant every item: Item {
-      machine.state_of(item) == replay.after_stops(plan, stops, item, (old machine).state_of(item))
-    }
-
-    invariant every stop in stops {
-      stop.leaves == (machine.side_effects.get(stop.action) else [])
-    }
-
-    invariant every at, stop in stops {
-      is_needed_stop(plan, Point { start, earlier, stops: stops[..at] }, step, stop.action)
-    }
-
-    invariant every at, stop in stops {
-      stop_lists_what_came_true(plan, Point { start, earlier, stops: stops[..at] }, stop)
-    }
-
-    invariant every at, stop in stops {
-      not fails_at(
-        plan,
-        Point { start, earlier, stops: stops[..at] },
-        machine.failures,
-        stop.action,
-      )
-    }
-
-    invariant every done: Item {
-      if pauses(plan, step, done) and not _rest.has(done) and machine.is_up(done) {
-        replay.stops_disturb(stops, done)
-      }
-    }
-
-    if not machine.is_up(service) { continue }
-
-    // The step is judged before each stop, since the last one may have made it true or blocked it.
-    if machine.has(step.fact) or obstacle(plan, step, earlier, machine) is not none { break }
-
-    action = Action { verb: :stop, name: service.name }
-    spec now = Point { start, earlier, stops }
-    prove every item: Item { machine.state_of(item) == state_at(plan, now, item) }
-    prove is_needed_stop(plan, now, step, action)
-    if machine.use_failure(action) is some(failure) {
-      attempt = leave_behind(plan, action, failure.leaves, edit machine)
-      return Turn { stops, retried: [], end: :failed_to_stop(attempt, failure.reason) }
-    }
-
-    stops.push(pause(plan, action, edit machine))
-  }
-
-  prove every item: Item {
-    machine.state_of(item) == state_at(plan, Point { start, earlier, stops }, item)
-  }
-
-  finish_turn(plan, step, earlier, stops, edit machine, start)
-}
-
-// Makes a stop that succeeds.
-fn pause(plan: Plan, action: Action, edit machine: Machine) -> Attempt {
-  claim result.action == action and result.leaves == (machine.side_effects.get(action) else [])
-  claim every at, other in plan.steps {
-    result.made_true.has(at)
-      == stop_makes_true(result, other.fact, (old machine).state_of(other.fact.item))
-  }
-
-  claim every item: Item {
-    machine.state_of(item) == replay.after_stop(plan, result, item, (old machine).state_of(item))
-  }
-
-  leaves = copy (machine.side_effects.get(action) else [])
-  unmet = unmet_steps(plan, leaves + [Fact { item: action.item(), state: :stopped }], machine)
-  machine.put(action.item(), :stopped)
-  Attempt { action, leaves, made_true: leave_and_notify(plan, leaves, unmet, edit machine) }
-}
-
-// Does what an action that fails does.
-fn leave_behind(plan: Plan, action: Action, leaves: [Fact], edit machine: Machine) -> Attempt {
-  claim result.action == action and result.leaves == leaves
-  claim every at, other in plan.steps {
-    before = (old machine).state_of(other.fact.item)
-    result.made_true.has(at)
-      == (leaves.has(other.fact)
-        and not items.satisfies(before, other.fact.state)
-        and items.satisfies(after_leaving(leaves, other.fact.item, before), other.fact.state))
-  }
-
-  claim every item: Item {
-    state = after_leaving(leaves, item, (old machine).state_of(item))
-    machine.state_of(item)
-      == if state is :running and replay.any_notifies(plan, result.made_true, item) {
-        :stale
-      } else {
-        state
-      }
-  }
-
-  unmet = unmet_steps(plan, leaves, machine)
-  Attempt { action, leaves, made_true: leave_and_notify(plan, leaves, unmet, edit machine) }
-}
-
-// Takes the part of a turn that comes after any stops.
-fn finish_turn(
-  plan: Plan,
-  step: Step,
-  earlier: [Turn],
-  take stops: List<Attempt>,
-  edit machine: Machine,
-  start: ProofOnly<Machine>,
-) -> Turn {
-  proved require plan.steps.get(earlier.size) == step
-  proved require every item: Item {
-    machine.state_of(item) == state_at(plan, Point { start, earlier, stops }, item)
-  }
-
-  proved require every service: Item {
-    if pauses(plan, step, service)
-        and machine.is_up(service)
-        and not machine.has(step.fact)
-        and not is_blocked(plan, Point { start, earlier, stops }, step) {
-      replay.stops_disturb(stops, service)
-    }
-  }
-
-  claim result.stops == stops and result.end is not :failed_to_stop(_, _)
-  claim repairs_only_when_down(plan, earlier, start, step, result)
-  claim result.retried.size <= step.retries
-  claim retries_when_due(plan, earlier, start, step, result)
-  claim is_fair(plan, earlier, start, step, result)
-  claim names_origin(plan, earlier, start, step, result)
-  claim tries_list_what_came_true(plan, earlier, start, step, result)
-  claim fails_as_scripted(plan, earlier, start, result, (old machine).failures)
-  claim is_scripted_end(result.end, old machine)
-  claim every failed in result.retried { is_scripted_end(failed, old machine) }
-  claim keeps_script(old machine, machine)
-  claim keeps_other_starts(step, old machine, machine)
-  claim if (old machine).has(step.fact) { result.retried.is_empty() }
-  claim if tried(result.end) is none { identical(machine, old machine) }
-  claim every item: Item {
-    before = state_at(plan, before_end(start, earlier, result), item)
-    machine.state_of(item) == replay.after_end(plan, step, result.end, item, before)
-  }
-
-  var retried = List<FailedTry>()
-  loop {
-    invariant retried.size <= step.retries
-    invariant keeps_script(old machine, machine)
-    invariant every item: Item {
-      machine.state_of(item)
-        == state_at(plan, Point { start, earlier, stops, tries: retried }, item)
-    }
-
-    invariant if retried.is_empty() {
-      identical(machine, old machine)
-    } else {
-      may_try(plan, Point { start, earlier, stops, tries: retried }, step)
-        and step.fact.repair(machine.state_of(step.fact.item)) is some(action)
-        and is_counted_off(
-          (old machine).failures.get(action),
-          machine.failures.get(action),
-          retried.size,
-        )
-    }
-
-    invariant every failed in retried { is_scripted_end(failed, old machine) }
-    invariant every at, failed in retried {
-      now = Point { start, earlier, stops, tries: retried[..at] }
-      failed is :failed(attempt, _)
-        and is_due(plan, now, step, attempt.action)
-        and fails_at(plan, now, (old machine).failures, attempt.action)
-        and end_lists_what_came_true(plan, now, step, failed)
-    }
-
-    invariant every at in 0..retried.size {
-      is_clear(plan, Point { start, earlier, stops, tries: retried[..at] }, step)
-    }
-
-    end = try_repair(plan, step, earlier, edit machine)
-    if end is not :failed(_, _) or retried.size == step.retries {
-      return Turn { stops, retried, end }
-    }
-
-    spec after = Point { start, earlier, stops, tries: retried + [end] }
-    prove every item: Item { machine.state_of(item) == state_at(plan, after, item) }
-    if not can_retry(plan, step, earlier, machine) { return Turn { stops, retried, end } }
-    prove may_try(plan, after, step)
-    retried.push(end)
-  }
-}
-
-// A failed try's effects can make the step true, block it, or bring up a service that it paused.
-fn can_retry(plan: Plan, step: Step, earlier: [Turn], machine: Machine) -> Bool {
-  not machine.has(step.fact)
-    and obstacle(plan, step, earlier, machine) is none
-    and not step.pauses.any(service => machine.is_up(plan.steps[service].fact.item))
-}
-
-// Tries the step's repair once, if it needs one and nothing is in the way.
-fn try_repair(plan: Plan, step: Step, earlier: [Turn], edit machine: Machine) -> TurnEnd {
-  proved require every required in step.requires { required < earlier.size <= plan.steps.size }
-
-  // A step is blocked by what it requires, and by nothing else.
-  claim (result is :blocked(_, _)) == any required in step.requires {
-    went_wrong(earlier[required]) or not (old machine).has(plan.steps[required].fact)
-  }
-
-  claim if result is :blocked(by, _) {
-    any required in step.requires {
-      if earlier[required].end is :blocked(first, _) {
-        first == by
-      } else {
-        required == by
-          and (went_wrong(earlier[required]) or not (old machine).has(plan.steps[required].fact))
-      }
-    }
-  }
-
-  // One that isn't blocked tries the repair that it needs, exactly if no service is in its way.
-  spec repair = step.fact.repair((old machine).state_of(step.fact.item))
-  claim match result {
-    :blocked(_, _) => true
-    :matched | :repaired(_) | :failed(_, _) => tried(result)?.action == repair
-    :failed_to_stop(_, _) => false
-    :still_up(service, action) => {
-      repair == action and pauses(plan, step, service) and (old machine).is_up(service)
-    }
-  }
-
-  claim if tried(result) is not none {
-    every service: Item {
-      not (pauses(plan, step, service) and (old machine).is_up(service))
-    }
-  }
-
-  // The repair fails only if the script says so.
-  claim if tried(result) is some(attempt) {
-    (result is :failed(_, _)) == would_fail(old machine, attempt.action)
-  }
-
-  claim if result is :failed(attempt, _) {
-    is_counted_off(
-      (old machine).failures.get(attempt.action),
-      machine.failures.get(attempt.action),
-      1,
-    )
-  }
-
-  claim is_scripted_end(result, old machine)
-  claim keeps_script(old machine, machine)
-  claim keeps_other_starts(step, old machine, machine)
-  claim if tried(result) is none { identical(machine, old machine) }
-
-  claim every at, other in plan.steps {
-    lists_made_true(result, at)
-      == makes_true(step, result, other.fact, (old machine).state_of(other.fact.item))
-  }
-
-  // The turn accounts for every change to an item.
-  claim every item: Item {
-    machine.state_of(item)
-      == replay.after_end(plan, step, result, item, (old machine).state_of(item))
-  }
-
-  needed = step.fact.repair(machine.state_of(step.fact.item))
-  if obstacle(plan, step, earlier, machine) is some(by) { return :blocked(by, needed) }
-  action = needed else return :matched
-  for paused in step.pauses {
-    service = plan.steps[paused].fact.item
-    if machine.is_up(service) { return :still_up(service, action) }
-  }
-
-  if machine.use_failure(action) is some(failure) {
-    return :failed(leave_behind(plan, action, failure.leaves, edit machine), failure.reason)
-  }
-
-  // The repair sends this step's notices, so a `leaves` line for its own fact doesn't.
-  leaves = machine.side_effects_of(action)
-  unmet = unmet_steps(plan, leaves, machine).filter(other => plan.steps[other].fact != step.fact)
-  machine.put(step.fact.item, step.fact.state)
-  made_true = leave_and_notify(plan, leaves, unmet, edit machine)
-  send_notices(plan, step, edit machine)
-  :repaired(Attempt { action, leaves, made_true })
-}
-
-// Returns the steps that declare one of these facts and don't hold, in the order of their lines.
-fn unmet_steps(plan: Plan, facts: [Fact], machine: Machine) -> List<Size> {
-  claim every at: Size {
-    result.has(at)
-      == (plan.steps.get(at) is some(step) and facts.has(step.fact) and not machine.has(step.fact))
-  }
-
-  var unmet = Set<Size>()
-  for fact in facts {
-    if plan.positions.get(fact) is some(at) and not machine.has(fact) { unmet.add(at) }
-  }
-
-  unmet.keys().sorted_by(at => plan.steps[at].line)
-}
-
-// Applies an action's `leaves` lines, and returns those of the steps `unmet` that then hold. All
-// are judged before any sends its notices, since a notice can undo a service's step.
-fn leave_and_notify(
-  plan: Plan,
-  leaves: [Fact],
-  unmet: [Size],
-  edit machine: Machine,
-) -> List<Size> {
-  claim every at: Size {
-    result.has(at)
-      == (unmet.has(at)
-        and plan.steps.get(at) is some(step)
-        and items.satisfies(
-          after_leaving(leaves, step.fact.item, (old machine).state_of(step.fact.item)),
-          step.fact.state,
-        ))
-  }
-
-  claim every item: Item {
-    state = after_leaving(leaves, item, (old machine).state_of(item))
-    machine.state_of(item)
-      == if state is :running and replay.any_notifies(plan, result, item) { :stale } else { state }
-  }
-
-  machine.leave(leaves)
-  made_true = unmet.filter(at => machine.has(plan.steps[at].fact))
-  for at in made_true { send_notices(plan, plan.steps[at], edit machine) }
-  made_true
-}
-
-fn send_notices(plan: Plan, step: Step, edit machine: Machine) {
-  claim every item: Item {
-    state = (old machine).state_of(item)
-    machine.state_of(item)
-      == if state is :running and replay.notifies(plan, step, item) { :stale } else { state }
-  }
-
-  for at, service in step.notifies {
-    invariant every item: Item {
-      state = (old machine).state_of(item)
-      is_notified = any done in step.notifies[..at] { plan.steps.get(done)?.fact.item == item }
-      machine.state_of(item) == if state is :running and is_notified { :stale } else { state }
-    }
-
-    machine.notify(plan.steps[service].fact.item)
-  }
-}
-
-// Returns the step that keeps this one from going ahead: one that it requires and that has failed,
-// or that has been undone since its turn.
-fn obstacle(plan: Plan, step: Step, earlier: [Turn], machine: Machine) -> Size? {
-  claim (result is none) == (every required in step.requires {
-    earlier.get(required) is some(turn)
-      and not went_wrong(turn)
-      and plan.steps.get(required) is some(other)
-      and machine.has(other.fact)
-  })
-
-  for required in step.requires {
-    match earlier[required].end {
-      :blocked(by, _) => return by
-      :failed(_, _) | :failed_to_stop(_, _) | :still_up(_, _) => return required
-      :matched | :repaired(_) => if not machine.has(plan.steps[required].fact) { return required }
-    }
-  }
-
-  none
 }
