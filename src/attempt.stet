@@ -6,47 +6,84 @@ part of pass
 // steps that came true by those `leaves` lines, or by a pause's stop, in the order of their lines.
 pub data Attempt { action: Action, leaves: List<Fact>, made_true: List<Size> }
 
-// Makes a stop that succeeds.
-fn pause(plan: Plan, action: Action, edit machine: Machine) -> Attempt {
-  claim result.action == action and result.leaves == (machine.side_effects.get(action) else [])
-  claim every at, other in plan.steps {
-    result.made_true.has(at)
-      == stop_makes_true(result, other.fact, (old machine).state_of(other.fact.item))
+type Purpose = repair | pause
+
+// Tries an action that's meant to make `goal` true. Returns the attempt, and the reason if it
+// failed. A repair that succeeds has its own step's notices still to send.
+fn try_action(
+  plan: Plan,
+  action: Action,
+  goal: Fact,
+  purpose: Purpose,
+  edit machine: Machine,
+) -> (Attempt, Text?) {
+  spec has_failed = would_fail(old machine, action)
+  claim result.0.action == action and (result.1 is not none) == has_failed
+
+  // The script says what's left behind.
+  claim if has_failed {
+    script_for((old machine).failures, action)?.leaves == result.0.leaves
+  } else {
+    result.0.leaves == (script_for((old machine).side_effects, action) else [])
   }
 
-  claim every item: Item {
-    machine.state_of(item) == replay.after_stop(plan, result, item, (old machine).state_of(item))
+  // The script changes only by a failure that's counted off.
+  claim has_failed or identical(machine.failures, (old machine).failures)
+  claim keeps_script(old machine, machine)
+  claim every other: Action {
+    other == action
+      or (action.verb is :restart and other == Action { ..action, verb: :start })
+      or machine.failures.get(other) == (old machine).failures.get(other)
   }
 
-  leaves = copy (machine.side_effects.get(action) else [])
-  unmet = unmet_steps(plan, leaves + [Fact { item: action.item(), state: :stopped }], machine)
-  machine.put(action.item(), :stopped)
-  Attempt { action, leaves, made_true: leave_and_notify(plan, leaves, unmet, edit machine) }
-}
-
-// Does what an action that fails does.
-fn leave_behind(plan: Plan, action: Action, leaves: [Fact], edit machine: Machine) -> Attempt {
-  claim result.action == action and result.leaves == leaves
+  // It lists the steps that came true, but for the one that it repaired.
   claim every at, other in plan.steps {
     before = (old machine).state_of(other.fact.item)
-    result.made_true.has(at)
-      == (leaves.has(other.fact)
+    acted = if not has_failed and other.fact.item == goal.item { goal.state } else { before }
+    is_named = if not has_failed and other.fact == goal {
+      purpose is :pause
+    } else {
+      result.0.leaves.has(other.fact)
+    }
+
+    result.0.made_true.has(at)
+      == (is_named
         and not items.satisfies(before, other.fact.state)
-        and items.satisfies(after_leaving(leaves, other.fact.item, before), other.fact.state))
+        and items.satisfies(
+          after_leaving(result.0.leaves, other.fact.item, acted),
+          other.fact.state,
+        ))
   }
 
+  // The action's own change comes first, then its `leaves` lines, and then the notices.
   claim every item: Item {
-    state = after_leaving(leaves, item, (old machine).state_of(item))
-    machine.state_of(item)
-      == if state is :running and replay.any_notifies(plan, result.made_true, item) {
-        :stale
-      } else {
-        state
-      }
+    acted = if not has_failed and item == goal.item {
+      goal.state
+    } else {
+      (old machine).state_of(item)
+    }
+
+    state = after_leaving(result.0.leaves, item, acted)
+    is_notified = replay.any_notifies(plan, result.0.made_true, item)
+    machine.state_of(item) == if state is :running and is_notified { :stale } else { state }
   }
 
-  unmet = unmet_steps(plan, leaves, machine)
-  Attempt { action, leaves, made_true: leave_and_notify(plan, leaves, unmet, edit machine) }
+  (leaves, reason): (List<Fact>, Text?) = match machine.use_failure(action) {
+    some(failure) => (failure.leaves, failure.reason)
+    none => (machine.side_effects_of(action), none)
+  }
+
+  // These steps may come true. A pause can meet a `stopped` declaration, and a repair's own step is
+  // left out so that its notices aren't sent twice.
+  unmet = match (reason, purpose) {
+    (some(_), _) => unmet_steps(plan, leaves, machine)
+    (none, :pause) => unmet_steps(plan, leaves + [goal], machine)
+    (none, :repair) => unmet_steps(plan, leaves, machine).filter(at => plan.steps[at].fact != goal)
+  }
+
+  if reason is none { machine.put(goal.item, goal.state) }
+  made_true = leave_and_notify(plan, leaves, unmet, edit machine)
+  (Attempt { action, leaves, made_true }, reason)
 }
 
 // Returns the steps that declare one of these facts and don't hold, in the order of their lines.

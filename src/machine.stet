@@ -57,10 +57,6 @@ pub fn Machine.leave(edit self, facts: [Fact]) {
     @state_of(item) == after_leaving(facts, item, (old self).state_of(item))
   }
 
-  claim every item: Item {
-    if every fact in facts { fact.item != item } { @state_of(item) == (old self).state_of(item) }
-  }
-
   for fact in facts {
     if fact.state is :running and @state_of(fact.item) is :stale { continue }
     @put(fact.item, fact.state)
@@ -126,11 +122,11 @@ pub fn Machine.use_failure(edit self, action: Action) -> Failure? {
   claim result
     == if would_fail(old self, action) { script_for(old @failures, action) } else { none }
 
-  // Only the `fail` that fires is counted off.
-  spec counted = if (old @failures).has(action) {
-    action
-  } else {
+  // Only the `fail` that fires is counted off. A restart with none of its own uses up the start's.
+  spec counted = if action.verb is :restart and not (old @failures).has(action) {
     Action { ..action, verb: :start }
+  } else {
+    action
   }
 
   claim every other: Action {

@@ -125,12 +125,18 @@ fn take_turn(
     spec now = Point { start, earlier, stops }
     prove every item: Item { machine.state_of(item) == state_at(plan, now, item) }
     prove is_needed_stop(plan, now, step, action)
-    if machine.use_failure(action) is some(failure) {
-      attempt = leave_behind(plan, action, failure.leaves, edit machine)
-      return Turn { stops, retried: [], end: :failed_to_stop(attempt, failure.reason) }
+    stopped = Fact { item: service, state: :stopped }
+    (stop, failure) = try_action(plan, action, stopped, :pause, edit machine)
+    if failure is some(reason) {
+      return Turn { stops, retried: [], end: :failed_to_stop(stop, reason) }
     }
 
-    stops.push(pause(plan, action, edit machine))
+    // Without this step, the proof needs a long search.
+    prove every item: Item {
+      machine.state_of(item) == replay.after_stop(plan, stop, item, state_at(plan, now, item))
+    }
+
+    stops.push(stop)
   }
 
   prove every item: Item {
@@ -303,17 +309,10 @@ fn try_repair(plan: Plan, step: Step, earlier: [Turn], edit machine: Machine) ->
     if machine.is_up(service) { return :still_up(service, action) }
   }
 
-  if machine.use_failure(action) is some(failure) {
-    return :failed(leave_behind(plan, action, failure.leaves, edit machine), failure.reason)
-  }
-
-  // The repair sends this step's notices, so a `leaves` line for its own fact doesn't.
-  leaves = machine.side_effects_of(action)
-  unmet = unmet_steps(plan, leaves, machine).filter(other => plan.steps[other].fact != step.fact)
-  machine.put(step.fact.item, step.fact.state)
-  made_true = leave_and_notify(plan, leaves, unmet, edit machine)
+  (attempt, failure) = try_action(plan, action, step.fact, :repair, edit machine)
+  if failure is some(reason) { return :failed(attempt, reason) }
   send_notices(plan, step, edit machine)
-  :repaired(Attempt { action, leaves, made_true })
+  :repaired(attempt)
 }
 
 // A failed try's effects can make the step true, block it, or bring up a service that it paused.
