@@ -12,27 +12,33 @@ type Purpose = repair | pause
 // failed. A repair that succeeds has its own step's notices still to send.
 fn try_action(
   plan: Plan,
-  action: Action,
+  take action: Action,
   goal: Fact,
   purpose: Purpose,
   edit machine: Machine,
 ) -> (Attempt, Text?) {
-  spec has_failed = would_fail(old machine, action)
-  claim result.0.action == action and (result.1 is not none) == has_failed
+  spec asked = old action
+  spec has_failed = would_fail(old machine, asked)
+  claim result.0.action == asked and (result.1 is not none) == has_failed
 
   // The script says what's left behind.
   claim if has_failed {
-    script_for((old machine).failures, action)?.leaves == result.0.leaves
+    script_for((old machine).failures, asked)?.leaves == result.0.leaves
   } else {
-    result.0.leaves == (script_for((old machine).side_effects, action) else [])
+    result.0.leaves == (script_for((old machine).side_effects, asked) else [])
   }
 
   // The script changes only by a failure that's counted off.
-  claim has_failed or identical(machine.failures, (old machine).failures)
   claim keeps_script(old machine, machine)
+  claim if has_failed {
+    is_counted_off((old machine).failures.get(asked), machine.failures.get(asked), 1)
+  } else {
+    identical(machine.failures, (old machine).failures)
+  }
+
   claim every other: Action {
-    other == action
-      or (action.verb is :restart and other == Action { ..action, verb: :start })
+    other == asked
+      or (asked.verb is :restart and other == Action { ..asked, verb: :start })
       or machine.failures.get(other) == (old machine).failures.get(other)
   }
 

@@ -12,6 +12,15 @@ spec fn does_nothing(turn: Turn) -> Bool {
 
 spec fn went_wrong(turn: Turn) -> Bool { turn.end is not :matched | :repaired(_) }
 
+spec fn has_requirements_met(plan: Plan, step: Step, earlier: [Turn], machine: Machine) -> Bool {
+  every required in step.requires {
+    earlier.get(required) is some(turn)
+      and not went_wrong(turn)
+      and plan.steps.get(required) is some(other)
+      and machine.has(other.fact)
+  }
+}
+
 spec fn tried(end: TurnEnd) -> Attempt? {
   match end {
     :repaired(attempt) | :failed(attempt, _) | :failed_to_stop(attempt, _) => attempt

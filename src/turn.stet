@@ -118,8 +118,8 @@ fn take_turn(
 
     if not machine.is_up(service) { continue }
 
-    // The step is judged before each stop, since the last one may have made it true or blocked it.
-    if machine.has(step.fact) or obstacle(plan, step, earlier, machine) is not none { break }
+    // Unlike a try, a stop doesn't wait for any service to be down.
+    if judge(plan, step, earlier, machine, must_be_down: []) is :end_turn(_) { break }
 
     action = Action { verb: :stop, name: service.name }
     spec now = Point { start, earlier, stops }
@@ -229,7 +229,12 @@ fn finish_turn(
 
     spec after = Point { start, earlier, stops, tries: retried + [end] }
     prove every item: Item { machine.state_of(item) == state_at(plan, after, item) }
-    if not can_retry(plan, step, earlier, machine) { return Turn { stops, retried, end } }
+
+    // If the failed try has ruled out another, the turn ends with that failure.
+    if judge(plan, step, earlier, machine, must_be_down: step.pauses) is :end_turn(_) {
+      return Turn { stops, retried, end }
+    }
+
     prove may_try(plan, after, step)
     retried.push(end)
   }
@@ -301,12 +306,9 @@ fn try_repair(plan: Plan, step: Step, earlier: [Turn], edit machine: Machine) ->
       == replay.after_end(plan, step, result, item, (old machine).state_of(item))
   }
 
-  needed = step.fact.repair(machine.state_of(step.fact.item))
-  if obstacle(plan, step, earlier, machine) is some(by) { return :blocked(by, needed) }
-  action = needed else return :matched
-  for paused in step.pauses {
-    service = plan.steps[paused].fact.item
-    if machine.is_up(service) { return :still_up(service, action) }
+  action = match judge(plan, step, earlier, machine, must_be_down: step.pauses) {
+    :go_ahead(needed) => needed
+    :end_turn(end) => return end
   }
 
   (attempt, failure) = try_action(plan, action, step.fact, :repair, edit machine)
@@ -315,29 +317,44 @@ fn try_repair(plan: Plan, step: Step, earlier: [Turn], edit machine: Machine) ->
   :repaired(attempt)
 }
 
-// A failed try's effects can make the step true, block it, or bring up a service that it paused.
-fn can_retry(plan: Plan, step: Step, earlier: [Turn], machine: Machine) -> Bool {
-  not machine.has(step.fact)
-    and obstacle(plan, step, earlier, machine) is none
-    and not step.pauses.any(service => machine.is_up(plan.steps[service].fact.item))
+type Judgment = go_ahead(repair: Action) | end_turn(TurnEnd)
+
+// A step may go ahead if it needs a repair, isn't blocked, and has none of the services
+// `must_be_down` in its way. Any action can change that, so it's judged before each stop and try.
+fn judge(
+  plan: Plan,
+  step: Step,
+  earlier: [Turn],
+  machine: Machine,
+  must_be_down: [Size],
+) -> Judgment {
+  claim (result is :go_ahead(_))
+    == (not machine.has(step.fact)
+      and has_requirements_met(plan, step, earlier, machine)
+      and every paused in must_be_down {
+        plan.steps.get(paused) is some(service) and not machine.is_up(service.fact.item)
+      })
+
+  needed = step.fact.repair(machine.state_of(step.fact.item))
+  if obstacle(plan, step, earlier, machine) is some(by) { return :end_turn(:blocked(by, needed)) }
+  action = needed else return :end_turn(:matched)
+  for paused in must_be_down {
+    service = plan.steps[paused].fact.item
+    if machine.is_up(service) { return :end_turn(:still_up(service, action)) }
+  }
+
+  :go_ahead(action)
 }
 
 // Returns the step that keeps this one from going ahead: one that it requires and that has failed,
 // or that has been undone since its turn.
 fn obstacle(plan: Plan, step: Step, earlier: [Turn], machine: Machine) -> Size? {
-  claim (result is none) == (every required in step.requires {
-    earlier.get(required) is some(turn)
-      and not went_wrong(turn)
-      and plan.steps.get(required) is some(other)
-      and machine.has(other.fact)
-  })
+  claim (result is none) == has_requirements_met(plan, step, earlier, machine)
 
   for required in step.requires {
-    match earlier[required].end {
-      :blocked(by, _) => return by
-      :failed(_, _) | :failed_to_stop(_, _) | :still_up(_, _) => return required
-      :matched | :repaired(_) => if not machine.has(plan.steps[required].fact) { return required }
-    }
+    turn = earlier[required]
+    if turn.end is :blocked(by, _) { return by }
+    if turn.has_failed() or not machine.has(plan.steps[required].fact) { return required }
   }
 
   none
