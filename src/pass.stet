@@ -46,14 +46,14 @@ pub fn run(plan: Plan, edit machine: Machine) -> List<Turn> {
 
   // However a declaration comes true, no service that it notifies is left running as it was.
   claim every at, turn in result {
-    loses_no_restart(plan, result[..at], old machine, plan.steps[at], turn)
+    loses_no_restart(context_at(plan, old machine, result, at), turn)
   } by {
-    listing_loses_no_restart(plan, result[..at], old machine, plan.steps[at], turn)
+    listing_loses_no_restart(context_at(plan, old machine, result, at), turn)
   }
 
   // A turn sends notices for just the declarations that its stops and `leaves` lines made true.
   claim every at, turn in result {
-    lists_what_came_true(plan, result[..at], old machine, plan.steps[at], turn)
+    lists_what_came_true(context_at(plan, old machine, result, at), turn)
   }
 
   // A restart stays due until the service is repaired or paused, or the script says otherwise. Only
@@ -72,7 +72,7 @@ pub fn run(plan: Plan, edit machine: Machine) -> List<Turn> {
 
   // A repair is never tried while a service that it pauses is up.
   claim every at, turn in result {
-    repairs_only_when_down(plan, result[..at], old machine, plan.steps[at], turn)
+    repairs_only_when_down(context_at(plan, old machine, result, at), turn)
   }
 
   // A change is tried at most once more than its `retries`, and only its last try can succeed.
@@ -85,12 +85,12 @@ pub fn run(plan: Plan, edit machine: Machine) -> List<Turn> {
   // Within that limit, a failed try is retried exactly if the repair is still needed, isn't
   // blocked, and has no service in its way.
   claim every at, turn in result {
-    retries_when_due(plan, result[..at], old machine, plan.steps[at], turn)
+    retries_whenever_allowed(context_at(plan, old machine, result, at), turn)
   }
 
   // A service is paused only for a repair that's needed and isn't blocked.
   claim every at, turn in result {
-    pauses_only_in_need(plan, result[..at], old machine, plan.steps[at], turn)
+    pauses_only_in_need(context_at(plan, old machine, result, at), turn)
   }
 
   // A pause doesn't get round a declared stop's requirements. Each has had its turn by then, and
@@ -102,7 +102,7 @@ pub fn run(plan: Plan, edit machine: Machine) -> List<Turn> {
       }
     }
   } by {
-    pause_awaits_stop(plan, result[..at], old machine, plan.steps[at], turn)
+    pause_awaits_stop(context_at(plan, old machine, result, at), turn)
   }
 
   // Whatever requires a step that failed or was blocked is blocked.
@@ -114,18 +114,20 @@ pub fn run(plan: Plan, edit machine: Machine) -> List<Turn> {
 
   // Nothing else is held up, and nothing goes wrong unless the script says so.
   claim every at, turn in result {
-    is_fair(plan, result[..at], old machine, plan.steps[at], turn)
+    ends_for_good_reason(context_at(plan, old machine, result, at), turn)
   }
 
   claim every turn in result { is_scripted(turn, old machine) }
   claim keeps_script(old machine, machine)
 
   // A start goes by the service's `fail start`, and so does a restart with no `fail` of its own.
-  claim every at, turn in result { fails_as_a_start(plan, result[..at], old machine, turn) }
+  claim every at, turn in result {
+    fails_as_a_start(context_at(plan, old machine, result, at), turn)
+  }
 
   // A block names the step where the trouble began.
   claim every at, turn in result {
-    names_origin(plan, result[..at], old machine, plan.steps[at], turn)
+    names_origin(context_at(plan, old machine, result, at), turn)
   }
 
   // Whatever fails elsewhere, one pass makes an unaffected declaration true.
@@ -183,14 +185,17 @@ pub fn run(plan: Plan, edit machine: Machine) -> List<Turn> {
     }
 
     invariant every at, turn in turns {
-      is_fair(plan, turns[..at], old machine, plan.steps[at], turn)
+      ends_for_good_reason(context_at(plan, old machine, turns, at), turn)
     }
 
     invariant every at, turn in turns {
-      lists_what_came_true(plan, turns[..at], old machine, plan.steps[at], turn)
+      lists_what_came_true(context_at(plan, old machine, turns, at), turn)
     }
 
-    invariant every at, turn in turns { fails_as_a_start(plan, turns[..at], old machine, turn) }
+    invariant every at, turn in turns {
+      fails_as_a_start(context_at(plan, old machine, turns, at), turn)
+    }
+
     invariant every turn in turns { is_scripted(turn, old machine) }
     invariant keeps_script(old machine, machine)
     invariant every action: Action {
@@ -207,8 +212,9 @@ pub fn run(plan: Plan, edit machine: Machine) -> List<Turn> {
     }
 
     turn = take_turn(plan, step, turns, edit machine, proof_only(start))
-    proof unaffected_is_left_alone(plan, turns, old machine, step, turn)
-    proof clean_stops_go_through(plan, turns, old machine, step, turn)
+    spec context = Context { plan, start, earlier: turns, step }
+    proof unaffected_is_left_alone(context, turn)
+    proof clean_stops_go_through(context, turn)
     turns.push(turn)
   }
 

@@ -40,13 +40,14 @@ fn take_turn(
     machine.state_of(item) == replay.after_turns(plan, earlier, item, start.state_of(item))
   }
 
-  claim repairs_only_when_down(plan, earlier, start, step, result)
-  claim pauses_only_in_need(plan, earlier, start, step, result)
+  spec context = Context { plan, start, earlier, step }
+  claim repairs_only_when_down(context, result)
+  claim pauses_only_in_need(context, result)
   claim result.retried.size <= step.retries
-  claim retries_when_due(plan, earlier, start, step, result)
-  claim is_fair(plan, earlier, start, step, result)
-  claim names_origin(plan, earlier, start, step, result)
-  claim lists_what_came_true(plan, earlier, start, step, result)
+  claim retries_whenever_allowed(context, result)
+  claim ends_for_good_reason(context, result)
+  claim names_origin(context, result)
+  claim lists_what_came_true(context, result)
   claim is_scripted(result, old machine)
   claim keeps_script(old machine, machine)
   claim keeps_other_starts(step, old machine, machine)
@@ -57,11 +58,11 @@ fn take_turn(
 
   // Each stop, and each try, fails exactly if the script says so of the machine just before it.
   claim every at, stop in result.stops {
-    now = Point { start, earlier, stops: result.stops[..at] }
-    not fails_at(plan, now, (old machine).failures, stop.action)
+    now = context.before_stop(result.stops, at)
+    not fails_at(now, (old machine).failures, stop.action)
   }
 
-  claim fails_as_scripted(plan, earlier, start, result, (old machine).failures)
+  claim fails_as_scripted(context, result, (old machine).failures)
 
   // The turn accounts for every change to an item.
   claim every item: Item {
@@ -94,20 +95,15 @@ fn take_turn(
     }
 
     invariant every at, stop in stops {
-      is_needed_stop(plan, Point { start, earlier, stops: stops[..at] }, step, stop.action)
+      is_needed_stop(context.before_stop(stops, at), stop.action)
     }
 
     invariant every at, stop in stops {
-      stop_lists_what_came_true(plan, Point { start, earlier, stops: stops[..at] }, stop)
+      stop_lists_what_came_true(context.before_stop(stops, at), stop)
     }
 
     invariant every at, stop in stops {
-      not fails_at(
-        plan,
-        Point { start, earlier, stops: stops[..at] },
-        machine.failures,
-        stop.action,
-      )
+      not fails_at(context.before_stop(stops, at), machine.failures, stop.action)
     }
 
     invariant every done: Item {
@@ -122,9 +118,9 @@ fn take_turn(
     if judge(plan, step, earlier, machine, must_be_down: []) is :end_turn(_) { break }
 
     action = Action { verb: :stop, name: service.name }
-    spec now = Point { start, earlier, stops }
-    prove every item: Item { machine.state_of(item) == state_at(plan, now, item) }
-    prove is_needed_stop(plan, now, step, action)
+    spec now = Point { context, stops }
+    prove every item: Item { machine.state_of(item) == state_at(now, item) }
+    prove is_needed_stop(now, action)
     stopped = Fact { item: service, state: :stopped }
     (stop, failure) = try_action(plan, action, stopped, :pause, edit machine)
     if failure is some(reason) {
@@ -133,14 +129,14 @@ fn take_turn(
 
     // Without this step, the proof needs a long search.
     prove every item: Item {
-      machine.state_of(item) == replay.after_stop(plan, stop, item, state_at(plan, now, item))
+      machine.state_of(item) == replay.after_stop(plan, stop, item, state_at(now, item))
     }
 
     stops.push(stop)
   }
 
   prove every item: Item {
-    machine.state_of(item) == state_at(plan, Point { start, earlier, stops }, item)
+    machine.state_of(item) == state_at(Point { context, stops }, item)
   }
 
   finish_turn(plan, step, earlier, stops, edit machine, start)
@@ -155,28 +151,29 @@ fn finish_turn(
   edit machine: Machine,
   start: ProofOnly<Machine>,
 ) -> Turn {
+  spec context = Context { plan, start, earlier, step }
   proved require plan.steps.get(earlier.size) == step
   proved require every item: Item {
-    machine.state_of(item) == state_at(plan, Point { start, earlier, stops }, item)
+    machine.state_of(item) == state_at(Point { context, stops }, item)
   }
 
   proved require every service: Item {
     if pauses(plan, step, service)
         and machine.is_up(service)
         and not machine.has(step.fact)
-        and not is_blocked(plan, Point { start, earlier, stops }, step) {
+        and not is_blocked(Point { context, stops }) {
       replay.stops_disturb(stops, service)
     }
   }
 
   claim result.stops == stops and result.end is not :failed_to_stop(_, _)
-  claim repairs_only_when_down(plan, earlier, start, step, result)
+  claim repairs_only_when_down(context, result)
   claim result.retried.size <= step.retries
-  claim retries_when_due(plan, earlier, start, step, result)
-  claim is_fair(plan, earlier, start, step, result)
-  claim names_origin(plan, earlier, start, step, result)
-  claim tries_list_what_came_true(plan, earlier, start, step, result)
-  claim fails_as_scripted(plan, earlier, start, result, (old machine).failures)
+  claim retries_whenever_allowed(context, result)
+  claim ends_for_good_reason(context, result)
+  claim names_origin(context, result)
+  claim tries_list_what_came_true(context, result)
+  claim fails_as_scripted(context, result, (old machine).failures)
   claim is_scripted_end(result.end, old machine)
   claim every failed in result.retried { is_scripted_end(failed, old machine) }
   claim keeps_script(old machine, machine)
@@ -184,7 +181,7 @@ fn finish_turn(
   claim if (old machine).has(step.fact) { result.retried.is_empty() }
   claim if tried(result.end) is none { identical(machine, old machine) }
   claim every item: Item {
-    before = state_at(plan, before_end(start, earlier, result), item)
+    before = state_at(context.before_end(result), item)
     machine.state_of(item) == replay.after_end(plan, step, result.end, item, before)
   }
 
@@ -193,14 +190,13 @@ fn finish_turn(
     invariant retried.size <= step.retries
     invariant keeps_script(old machine, machine)
     invariant every item: Item {
-      machine.state_of(item)
-        == state_at(plan, Point { start, earlier, stops, tries: retried }, item)
+      machine.state_of(item) == state_at(Point { context, stops, tries: retried }, item)
     }
 
     invariant if retried.is_empty() {
       identical(machine, old machine)
     } else {
-      may_try(plan, Point { start, earlier, stops, tries: retried }, step)
+      may_try(Point { context, stops, tries: retried })
         and step.fact.repair(machine.state_of(step.fact.item)) is some(action)
         and is_counted_off(
           (old machine).failures.get(action),
@@ -211,15 +207,15 @@ fn finish_turn(
 
     invariant every failed in retried { is_scripted_end(failed, old machine) }
     invariant every at, failed in retried {
-      now = Point { start, earlier, stops, tries: retried[..at] }
+      now = Point { context, stops, tries: retried[..at] }
       failed is :failed(attempt, _)
-        and is_due(plan, now, step, attempt.action)
-        and fails_at(plan, now, (old machine).failures, attempt.action)
-        and end_lists_what_came_true(plan, now, step, failed)
+        and is_allowed_try(now, attempt.action)
+        and fails_at(now, (old machine).failures, attempt.action)
+        and end_lists_what_came_true(now, failed)
     }
 
     invariant every at in 0..retried.size {
-      is_clear(plan, Point { start, earlier, stops, tries: retried[..at] }, step)
+      is_clear(Point { context, stops, tries: retried[..at] })
     }
 
     end = try_repair(plan, step, earlier, edit machine)
@@ -227,15 +223,15 @@ fn finish_turn(
       return Turn { stops, retried, end }
     }
 
-    spec after = Point { start, earlier, stops, tries: retried + [end] }
-    prove every item: Item { machine.state_of(item) == state_at(plan, after, item) }
+    spec after = Point { context, stops, tries: retried + [end] }
+    prove every item: Item { machine.state_of(item) == state_at(after, item) }
 
     // If the failed try has ruled out another, the turn ends with that failure.
     if judge(plan, step, earlier, machine, must_be_down: step.pauses) is :end_turn(_) {
       return Turn { stops, retried, end }
     }
 
-    prove may_try(plan, after, step)
+    prove may_try(after)
     retried.push(end)
   }
 }
