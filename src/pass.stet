@@ -1,6 +1,6 @@
 // One pass over a plan, in which each declaration has one turn.
 
-part turn, attempt, pass_terms
+part turn, attempt, pass_terms, turn_terms, pass_lemmas
 
 import ./items { Action, Fact, Item, State }
 import ./machine {
