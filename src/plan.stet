@@ -1,5 +1,7 @@
 // Puts a description's declarations in the order in which each pass takes them.
 
+part plan_terms
+
 import graph
 import ./description { Declaration, Retries }
 import ./items { Fact, Item }
@@ -34,115 +36,21 @@ pub type Plan { pub readonly steps: List<Step>, pub readonly positions: Map<Fact
   claim every at, step in @steps { @positions.get(step.fact) == at }
   claim every fact, at in @positions { @steps.get(at)?.fact == fact }
 
-spec fn is_in_order(step: Step, at: Int, step_count: Int) -> Bool {
-  (every required in step.requires { required < at })
-    and (every service in step.notifies { at < service < step_count })
-    and every service in step.pauses { at < service < step_count }
+// Names each service once, even one that has two declarations.
+pub fn Plan.notified_by(self, step: Step) -> Set<Item> {
+  Set.of(step.notifies.map(service => @steps[service].fact.item))
 }
 
-spec fn can_pause(steps: [Step], at: Int, service: Int) -> Bool {
-  item = steps.get(service)?.fact.item else return false
-  item.kind is :service
-    and every index, other in steps { index >= at or other.fact != Fact { item, state: :stopped } }
-}
-
-spec fn awaits_stops(steps: [Step], step: Step) -> Bool {
-  every service in step.pauses {
-    every stop in steps {
-      if stop.fact.state is :stopped and steps.get(service)?.fact.item == stop.fact.item {
-        every required in stop.requires { step.requires.has(required) }
-      }
-    }
-  }
-}
-
-// The passes' proofs rest on this check, and not on how the steps were sorted.
-fn checked(take steps: List<Step>) -> Plan? {
-  claim if result is some(plan) { plan.steps == steps }
-
-  var positions = Map<Fact, Size>()
-  for at, step in steps {
-    // Without this, the proof is only found now and then.
-    invariant every done in 0..at {
-      positions.get(steps[done].fact) == done
-        and every service in steps[done].pauses { can_pause(steps, done, service) }
-    }
-
-    if step.requires.any(required => required >= at) { return none }
-    if not step.notifies.all(service => at < service < steps.size) { return none }
-    if not step.pauses.all(service => at < service < steps.size) { return none }
-    for service in step.pauses {
-      item = steps[service].fact.item
-      if item.kind is not :service or positions.has(Fact { item, state: :stopped }) { return none }
-    }
-
-    if step.retries > 0 and step.fact.item.kind is :service { return none }
-    if positions.put(step.fact, at) is not none { return none }
+// Names each service once, in the order of the `pauses` lines.
+pub fn Plan.paused_by(self, step: Step) -> Set<Item> {
+  claim every item: Item {
+    result.has(item) == any service in step.pauses { @steps.get(service)?.fact.item == item }
   }
 
-  if not has_stops_requirements(steps, positions) { return none }
-  Plan { steps, positions }
+  Set.of(step.pauses.map(service => @steps[service].fact.item))
 }
 
-fn has_stops_requirements(steps: [Step], positions: Map<Fact, Size>) -> Bool {
-  proved require every at, step in steps { positions.get(step.fact) == at }
-  claim if result {
-    every step in steps { awaits_stops(steps, step) }
-  }
-
-  for step in steps {
-    if step.pauses.is_empty() { continue }
-    requires = Set.of(step.requires)
-    has_all = step.pauses.all(service => {
-      stop = positions.get(Fact { ..steps[service].fact, state: :stopped }) else return true
-      steps[stop].requires.all(required => requires.has(required))
-    })
-
-    if not has_all { return false }
-  }
-
-  true
-}
-
-spec fn names(references: [Reference], item: Item) -> Bool {
-  any reference in references { reference.item == item }
-}
-
-spec fn says_requires(declarations: [Declaration], fact: Fact, item: Item) -> Bool {
-  any declaration in declarations {
-    declaration.fact == fact and names(declaration.requires, item)
-  }
-}
-
-spec fn says_notifies(declarations: [Declaration], fact: Fact, item: Item) -> Bool {
-  any declaration in declarations {
-    declaration.fact == fact and names(declaration.notifies, item)
-  }
-}
-
-spec fn says_pauses(declarations: [Declaration], fact: Fact, item: Item) -> Bool {
-  any declaration in declarations { declaration.fact == fact and names(declaration.pauses, item) }
-}
-
-// Whether the fact requires the item, or pauses a service whose `stopped` declaration does.
-spec fn says_needs(declarations: [Declaration], fact: Fact, item: Item) -> Bool {
-  says_requires(declarations, fact, item) or any stop in declarations {
-    stop.fact.state is :stopped
-      and says_pauses(declarations, fact, stop.fact.item)
-      and names(stop.requires, item)
-  }
-}
-
-spec fn is_most_retries(declarations: [Declaration], fact: Fact, retries: Int) -> Bool {
-  (any declaration in declarations { declaration.fact == fact and declaration.retries == retries })
-    and every declaration in declarations {
-      declaration.fact != fact or declaration.retries <= retries
-    }
-}
-
-spec fn declares(declarations: [Declaration], fact: Fact, line: Int) -> Bool {
-  any declaration in declarations { declaration.fact == fact and declaration.line == line }
-}
+pub fn Plan.declared_items(self) -> Set<Item> { Set.of(@steps.map(step => step.fact.item)) }
 
 // Keeps the written order, except that what a declaration waits for is moved ahead of it.
 pub fn Plan.of(declarations: [Declaration]) -> Plan {
@@ -225,90 +133,6 @@ pub fn Plan.of(declarations: [Declaration]) -> Plan {
   plan
 }
 
-// Whether `order` has each number below `count`, and none twice.
-spec fn is_ordering(order: [u32], count: Int) -> Bool {
-  (every index in 0..count {
-    any at in 0..order.size { Int(order[at]) == index }
-  })
-    and every at, index in order {
-      every other in 0..at { order[other] != index }
-    }
-}
-
-fn reordered(steps: [Step], order: [u32]) -> List<Step> {
-  claim result.size == order.size
-  claim every at, index in order {
-    index < steps.size
-      and result[at].fact == steps[index].fact
-      and result[at].line == steps[index].line
-      and result[at].retries == steps[index].retries
-  }
-
-  claim if is_ordering(order, steps.size) {
-    every at, index in order {
-      every other in 0..order.size {
-        result[at].requires.has(other) == steps[index].requires.has(order[other])
-          and result[at].notifies.has(other) == steps[index].notifies.has(order[other])
-          and result[at].pauses.has(other) == steps[index].pauses.has(order[other])
-      }
-    }
-  }
-
-  var positions = List.filled(steps.size, Size(0))
-  for position, index in order {
-    invariant every done in 0..position {
-      order[done] < steps.size
-        and positions[order[done]] < position
-        and order[positions[order[done]]] == order[done]
-    }
-
-    positions[index] = position
-  }
-
-  prove if is_ordering(order, steps.size) {
-    every index in 0..steps.size {
-      every at in 0..order.size { (positions[index] == at) == (Int(order[at]) == index) }
-    }
-  }
-
-  order.map(index => {
-    step = steps[index]
-    Step {
-      ..step,
-      requires: step.requires.map(other => positions[other]),
-      notifies: step.notifies.map(other => positions[other]),
-      pauses: step.pauses.map(other => positions[other]),
-    }
-  })
-}
-
-// Names each service once, even one that has two declarations.
-pub fn Plan.notified_by(self, step: Step) -> Set<Item> {
-  Set.of(step.notifies.map(service => @steps[service].fact.item))
-}
-
-// Names each service once, in the order of the `pauses` lines.
-pub fn Plan.paused_by(self, step: Step) -> Set<Item> {
-  claim every item: Item {
-    result.has(item) == any service in step.pauses { @steps.get(service)?.fact.item == item }
-  }
-
-  Set.of(step.pauses.map(service => @steps[service].fact.item))
-}
-
-pub fn Plan.declared_items(self) -> Set<Item> { Set.of(@steps.map(step => step.fact.item)) }
-
-// Whether `kept` has the clauses of all the declarations of its fact, and no others.
-spec fn is_merger(kept: Declaration, declarations: [Declaration]) -> Bool {
-  declares(declarations, kept.fact, kept.line)
-    and is_most_retries(declarations, kept.fact, kept.retries)
-    and every item: Item {
-      names(kept.requires, item) == says_requires(declarations, kept.fact, item)
-        and names(kept.notifies, item) == says_notifies(declarations, kept.fact, item)
-        and names(kept.pauses, item) == says_pauses(declarations, kept.fact, item)
-    }
-}
-
 // Declarations of the same fact become one, or a failing repair would be tried once for each.
 fn merged(declarations: [Declaration]) -> List<Declaration> {
   claim every declaration in declarations {
@@ -335,18 +159,6 @@ fn merged(declarations: [Declaration]) -> List<Declaration> {
   }
 
   by_fact.values()
-}
-
-// Whether each reference names something that's declared, and `indexes` has just those
-// declarations.
-spec fn resolves(references: [Reference], indexes: [Size], declarations: [Declaration]) -> Bool {
-  (every index in indexes { index < declarations.size })
-    and (every index, other in declarations {
-      indexes.has(index) == names(references, other.fact.item)
-    })
-    and every reference in references {
-      any other in declarations { other.fact.item == reference.item }
-    }
 }
 
 fn linked(declarations: [Declaration]) -> List<Step> {
@@ -426,34 +238,13 @@ fn resolved(references: [Reference], by_item: Map<Item, List<Size>>) -> List<Siz
   indexes.keys()
 }
 
-// Returns the `stopped` declarations of the services that a step pauses, in its `pauses` order.
-fn declared_stops(steps: [Step], step: Step) -> List<Size> {
-  step.pauses.filter(service => steps[service].fact.state is :stopped)
-}
-
-spec fn needs(steps: [Step], step: Step, index: Size) -> Bool {
-  step.requires.has(index) or any service in step.pauses {
-    steps.get(service) is some(stop) and stop.fact.state is :stopped and stop.requires.has(index)
-  }
-}
-
-proof fn needs_what_is_said(declarations: [Declaration], kept: [Declaration], steps: [Step]) {
-  require every declaration in declarations {
-    any one in kept { one.fact == declaration.fact }
+fn with_stops_requirements(steps: [Step]) -> List<Step> {
+  claim result.size == steps.size and every at, step in steps {
+    result[at] == Step { ..step, requires: result[at].requires }
+      and every index: Size { result[at].requires.has(index) == needs(steps, step, index) }
   }
 
-  require steps.size == kept.size and every at, one in kept {
-    is_merger(one, declarations)
-      and steps[at].fact == one.fact
-      and resolves(one.requires, steps[at].requires, kept)
-      and resolves(one.pauses, steps[at].pauses, kept)
-  }
-
-  claim every step in steps {
-    every index, other in steps {
-      needs(steps, step, index) == says_needs(declarations, step.fact, other.fact.item)
-    }
-  }
+  steps.map(step => Step { ..step, requires: all_requirements(steps, step) })
 }
 
 // A pause makes those stops early, so their requirements follow the step's own.
@@ -474,13 +265,9 @@ fn all_requirements(steps: [Step], step: Step) -> List<Size> {
   requires.keys()
 }
 
-fn with_stops_requirements(steps: [Step]) -> List<Step> {
-  claim result.size == steps.size and every at, step in steps {
-    result[at] == Step { ..step, requires: result[at].requires }
-      and every index: Size { result[at].requires.has(index) == needs(steps, step, index) }
-  }
-
-  steps.map(step => Step { ..step, requires: all_requirements(steps, step) })
+// Returns the `stopped` declarations of the services that a step pauses, in its `pauses` order.
+fn declared_stops(steps: [Step], step: Step) -> List<Size> {
+  step.pauses.filter(service => steps[service].fact.state is :stopped)
 }
 
 // Has an edge from each step to those that it requires, or is notified or paused by, in their
@@ -520,4 +307,99 @@ fn relation(steps: [Step], node: Size, next: Size) -> Text {
   }
 
   if steps[next].notifies.has(node) { "is notified by" } else { "is paused by" }
+}
+
+fn reordered(steps: [Step], order: [u32]) -> List<Step> {
+  claim result.size == order.size
+  claim every at, index in order {
+    index < steps.size
+      and result[at].fact == steps[index].fact
+      and result[at].line == steps[index].line
+      and result[at].retries == steps[index].retries
+  }
+
+  claim if is_ordering(order, steps.size) {
+    every at, index in order {
+      every other in 0..order.size {
+        result[at].requires.has(other) == steps[index].requires.has(order[other])
+          and result[at].notifies.has(other) == steps[index].notifies.has(order[other])
+          and result[at].pauses.has(other) == steps[index].pauses.has(order[other])
+      }
+    }
+  }
+
+  var positions = List.filled(steps.size, Size(0))
+  for position, index in order {
+    invariant every done in 0..position {
+      order[done] < steps.size
+        and positions[order[done]] < position
+        and order[positions[order[done]]] == order[done]
+    }
+
+    positions[index] = position
+  }
+
+  prove if is_ordering(order, steps.size) {
+    every index in 0..steps.size {
+      every at in 0..order.size { (positions[index] == at) == (Int(order[at]) == index) }
+    }
+  }
+
+  order.map(index => {
+    step = steps[index]
+    Step {
+      ..step,
+      requires: step.requires.map(other => positions[other]),
+      notifies: step.notifies.map(other => positions[other]),
+      pauses: step.pauses.map(other => positions[other]),
+    }
+  })
+}
+
+// The passes' proofs rest on this check, and not on how the steps were sorted.
+fn checked(take steps: List<Step>) -> Plan? {
+  claim if result is some(plan) { plan.steps == steps }
+
+  var positions = Map<Fact, Size>()
+  for at, step in steps {
+    // Without this, the proof is only found now and then.
+    invariant every done in 0..at {
+      positions.get(steps[done].fact) == done
+        and every service in steps[done].pauses { can_pause(steps, done, service) }
+    }
+
+    if step.requires.any(required => required >= at) { return none }
+    if not step.notifies.all(service => at < service < steps.size) { return none }
+    if not step.pauses.all(service => at < service < steps.size) { return none }
+    for service in step.pauses {
+      item = steps[service].fact.item
+      if item.kind is not :service or positions.has(Fact { item, state: :stopped }) { return none }
+    }
+
+    if step.retries > 0 and step.fact.item.kind is :service { return none }
+    if positions.put(step.fact, at) is not none { return none }
+  }
+
+  if not has_stops_requirements(steps, positions) { return none }
+  Plan { steps, positions }
+}
+
+fn has_stops_requirements(steps: [Step], positions: Map<Fact, Size>) -> Bool {
+  proved require every at, step in steps { positions.get(step.fact) == at }
+  claim if result {
+    every step in steps { awaits_stops(steps, step) }
+  }
+
+  for step in steps {
+    if step.pauses.is_empty() { continue }
+    requires = Set.of(step.requires)
+    has_all = step.pauses.all(service => {
+      stop = positions.get(Fact { ..steps[service].fact, state: :stopped }) else return true
+      steps[stop].requires.all(required => requires.has(required))
+    })
+
+    if not has_all { return false }
+  }
+
+  true
 }
