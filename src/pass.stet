@@ -102,7 +102,7 @@ pub fn run(plan: Plan, edit machine: Machine) -> List<Turn> {
       }
     }
   } by {
-    pause_awaits_stop(context_at(plan, old machine, result, at), turn)
+    pause_meets_inherited_requirements(context_at(plan, old machine, result, at), turn)
   }
 
   // Whatever requires a step that failed or was blocked is blocked.

@@ -7,7 +7,7 @@ proof fn listing_loses_no_restart(context: Context, turn: Turn) {
   claim loses_no_restart(context, turn)
 }
 
-proof fn pause_awaits_stop(context: Context, turn: Turn) {
+proof fn pause_meets_inherited_requirements(context: Context, turn: Turn) {
   require context.plan.steps.has(context.step), pauses_only_in_need(context, turn)
   claim every declared in context.plan.steps {
     if declared.fact.state is :stopped and tries_to_pause(turn, declared.fact.item) {

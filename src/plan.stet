@@ -1,4 +1,8 @@
-// Puts a description's declarations in the order in which each pass takes them.
+// Puts a description's declarations in the order in which each pass takes them. The stages
+// follow `Plan.of` in the order that they run.
+//
+// A pause makes a service's declared stop early, so the pausing declaration inherits the
+// requirements of that `stopped` declaration.
 
 part plan_terms
 
@@ -11,7 +15,7 @@ import ./syntax { Mistake, Reference }
 pub data Step {
   line: Int,
   fact: Fact,
-  requires: List<Size>,
+  requires: List<Size>,  // its own requirements, and then those that it inherits
   notifies: List<Size>,
   pauses: List<Size>,
   retries: Retries,
@@ -25,7 +29,7 @@ pub type Plan { pub readonly steps: List<Step>, pub readonly positions: Map<Fact
     every service in step.pauses { can_pause(@steps, at, service) }
   }
   // A step requires all that the declared stop of a service that it pauses does.
-  claim every step in @steps { awaits_stops(@steps, step) }
+  claim every step in @steps { inherits_requirements(@steps, step) }
   // A service's own action is never retried.
   claim every step in @steps { step.retries == 0 or step.fact.item.kind is not :service }
   // No fact has two steps.
@@ -70,7 +74,7 @@ pub fn Plan.of(declarations: [Declaration]) -> Plan {
   claim if succeeds {
     every step in result.steps {
       every at, other in result.steps {
-        step.requires.has(at) == says_needs(declarations, step.fact, other.fact.item)
+        step.requires.has(at) == says_requires_or_inherits(declarations, step.fact, other.fact.item)
           and step.notifies.has(at) == says_notifies(declarations, step.fact, other.fact.item)
           and step.pauses.has(at) == says_pauses(declarations, step.fact, other.fact.item)
       }
@@ -91,9 +95,9 @@ pub fn Plan.of(declarations: [Declaration]) -> Plan {
     }
   }
 
-  written = linked(merged(declarations))
-  steps = with_stops_requirements(written)
-  order = waits(steps).reverse_toposort() catch cycle { fail circle(written, cycle.nodes) }
+  drafts = linked(merged(declarations))
+  steps = with_inherited_requirements(drafts)
+  order = waits(steps).reverse_toposort() catch cycle { fail circle(drafts, cycle.nodes) }
   plan = checked(reordered(steps, order))
     else panic("the steps are sorted, and those that agree are merged")
 
@@ -103,10 +107,11 @@ pub fn Plan.of(declarations: [Declaration]) -> Plan {
     any step in plan.steps { step.fact == one.fact }
   }
 
-  proof needs_what_is_said(declarations, kept, written)
+  proof inherits_what_is_said(declarations, kept, drafts)
   prove every at, step in plan.steps {
     every other in 0..plan.steps.size {
-      step.requires.has(other) == says_needs(declarations, step.fact, plan.steps[other].fact.item)
+      step.requires.has(other)
+          == says_requires_or_inherits(declarations, step.fact, plan.steps[other].fact.item)
         and step.notifies.has(other) == names(kept[order[at]].notifies, plan.steps[other].fact.item)
         and step.pauses.has(other) == names(kept[order[at]].pauses, plan.steps[other].fact.item)
     }
@@ -161,13 +166,24 @@ fn merged(declarations: [Declaration]) -> List<Declaration> {
   by_fact.values()
 }
 
-fn linked(declarations: [Declaration]) -> List<Step> {
+// A step as it's written, before it has inherited any requirements.
+type Draft {
+  line: Int,
+  fact: Fact,
+  own_requires: List<Size>,
+  notifies: List<Size>,
+  pauses: List<Size>,
+  retries: Retries,
+}
+
+// Turns the names in each declaration's clauses into positions.
+fn linked(declarations: [Declaration]) -> List<Draft> {
   claim if succeeds {
     result.size == declarations.size and every at, declaration in declarations {
       result[at].fact == declaration.fact
         and result[at].line == declaration.line
         and result[at].retries == declaration.retries
-        and resolves(declaration.requires, result[at].requires, declarations)
+        and resolves(declaration.requires, result[at].own_requires, declarations)
         and resolves(declaration.notifies, result[at].notifies, declarations)
         and resolves(declaration.pauses, result[at].pauses, declarations)
     }
@@ -194,19 +210,19 @@ fn linked(declarations: [Declaration]) -> List<Step> {
   }
 
   declarations.map(declaration => {
-    requires = resolved(declaration.requires, by_item)
+    own_requires = resolved(declaration.requires, by_item)
     notifies = resolved(declaration.notifies, by_item)
     pauses = resolved(declaration.pauses, by_item)
 
     // Without this step, the proof needs a long search.
-    prove resolves(declaration.requires, requires, declarations)
+    prove resolves(declaration.requires, own_requires, declarations)
       and resolves(declaration.notifies, notifies, declarations)
       and resolves(declaration.pauses, pauses, declarations)
 
-    Step {
+    Draft {
       line: declaration.line,
       fact: declaration.fact,
-      requires,
+      own_requires,
       notifies,
       pauses,
       retries: declaration.retries,
@@ -238,36 +254,48 @@ fn resolved(references: [Reference], by_item: Map<Item, List<Size>>) -> List<Siz
   indexes.keys()
 }
 
-fn with_stops_requirements(steps: [Step]) -> List<Step> {
-  claim result.size == steps.size and every at, step in steps {
-    result[at] == Step { ..step, requires: result[at].requires }
-      and every index: Size { result[at].requires.has(index) == needs(steps, step, index) }
+fn with_inherited_requirements(drafts: [Draft]) -> List<Step> {
+  claim result.size == drafts.size and every at, draft in drafts {
+    result[at].line == draft.line
+      and result[at].fact == draft.fact
+      and result[at].notifies == draft.notifies
+      and result[at].pauses == draft.pauses
+      and result[at].retries == draft.retries
+      and every index: Size {
+        result[at].requires.has(index) == requires_or_inherits(drafts, draft, index)
+      }
   }
 
-  steps.map(step => Step { ..step, requires: all_requirements(steps, step) })
+  drafts.map(draft => {
+    Draft { line, fact, notifies, pauses, retries, .. } = draft
+    requires = own_and_inherited_requirements(drafts, draft)
+    Step { line, fact, requires, notifies, pauses, retries }
+  })
 }
 
-// A pause makes those stops early, so their requirements follow the step's own.
-fn all_requirements(steps: [Step], step: Step) -> List<Size> {
-  claim every index: Size { result.has(index) == needs(steps, step, index) }
+fn own_and_inherited_requirements(drafts: [Draft], draft: Draft) -> List<Size> {
+  claim every index: Size {
+    result.has(index) == requires_or_inherits(drafts, draft, index)
+  }
 
-  var requires = Set.of(step.requires)
-  stops = declared_stops(steps, step)
+  var requires = Set.of(draft.own_requires)
+  stops = declared_stops(drafts, draft)
   for at, stop in stops {
     invariant every index: Size {
       requires.has(index)
-        == (step.requires.has(index) or any done in stops[..at] { steps[done].requires.has(index) })
+        == (draft.own_requires.has(index)
+          or any done in stops[..at] { drafts[done].own_requires.has(index) })
     }
 
-    requires.extend(steps[stop].requires)
+    requires.extend(drafts[stop].own_requires)
   }
 
   requires.keys()
 }
 
-// Returns the `stopped` declarations of the services that a step pauses, in its `pauses` order.
-fn declared_stops(steps: [Step], step: Step) -> List<Size> {
-  step.pauses.filter(service => steps[service].fact.state is :stopped)
+// Returns the `stopped` declarations of the services that a draft pauses, in its `pauses` order.
+fn declared_stops(drafts: [Draft], draft: Draft) -> List<Size> {
+  draft.pauses.filter(service => drafts[service].fact.state is :stopped)
 }
 
 // Has an edge from each step to those that it requires, or is notified or paused by, in their
@@ -284,29 +312,28 @@ fn waits(steps: [Step]) -> graph.Graph {
   })
 }
 
-// These steps have only their own requirements, as they're written.
-fn circle(steps: [Step], nodes: [u32]) -> Mistake {
+fn circle(drafts: [Draft], nodes: [u32]) -> Mistake {
   var message = "these wait for each other in a circle, so none can go first"
   for at, node in nodes {
-    step = steps[node]
+    draft = drafts[node]
     next = nodes[(at + 1) % nodes.size]
-    message.add("\n  line {step.line}: {syntax.item_text(step.fact.item)}")
-    message.add(" {relation(steps, node, next)} {syntax.item_text(steps[next].fact.item)}")
+    message.add("\n  line {draft.line}: {syntax.item_text(draft.fact.item)}")
+    message.add(" {relation(drafts, node, next)} {syntax.item_text(drafts[next].fact.item)}")
   }
 
-  Mistake { line: steps[nodes[0]].line, message }
+  Mistake { line: drafts[nodes[0]].line, message }
 }
 
-// Says why the step `node` waits for the step `next`.
-fn relation(steps: [Step], node: Size, next: Size) -> Text {
-  if steps[node].requires.has(next) { return "requires" }
-  for stop in declared_stops(steps, steps[node]) {
-    if steps[stop].requires.has(next) {
-      return "pauses {syntax.item_text(steps[stop].fact.item)}, whose stop requires"
+// Says why the draft `node` waits for the draft `next`.
+fn relation(drafts: [Draft], node: Size, next: Size) -> Text {
+  if drafts[node].own_requires.has(next) { return "requires" }
+  for stop in declared_stops(drafts, drafts[node]) {
+    if drafts[stop].own_requires.has(next) {
+      return "pauses {syntax.item_text(drafts[stop].fact.item)}, whose stop requires"
     }
   }
 
-  if steps[next].notifies.has(node) { "is notified by" } else { "is paused by" }
+  if drafts[next].notifies.has(node) { "is notified by" } else { "is paused by" }
 }
 
 fn reordered(steps: [Step], order: [u32]) -> List<Step> {
@@ -380,14 +407,14 @@ fn checked(take steps: List<Step>) -> Plan? {
     if positions.put(step.fact, at) is not none { return none }
   }
 
-  if not has_stops_requirements(steps, positions) { return none }
+  if not all_inherit_requirements(steps, positions) { return none }
   Plan { steps, positions }
 }
 
-fn has_stops_requirements(steps: [Step], positions: Map<Fact, Size>) -> Bool {
+fn all_inherit_requirements(steps: [Step], positions: Map<Fact, Size>) -> Bool {
   proved require every at, step in steps { positions.get(step.fact) == at }
   claim if result {
-    every step in steps { awaits_stops(steps, step) }
+    every step in steps { inherits_requirements(steps, step) }
   }
 
   for step in steps {

@@ -16,7 +16,8 @@ spec fn can_pause(steps: [Step], at: Int, service: Int) -> Bool {
     and every index, other in steps { index >= at or other.fact != Fact { item, state: :stopped } }
 }
 
-spec fn awaits_stops(steps: [Step], step: Step) -> Bool {
+// Whether the step requires all that the declared stops of the services that it pauses do.
+spec fn inherits_requirements(steps: [Step], step: Step) -> Bool {
   every service in step.pauses {
     every stop in steps {
       if stop.fact.state is :stopped and steps.get(service)?.fact.item == stop.fact.item {
@@ -53,7 +54,7 @@ spec fn says_pauses(declarations: [Declaration], fact: Fact, item: Item) -> Bool
 }
 
 // Whether the fact requires the item, or pauses a service whose `stopped` declaration does.
-spec fn says_needs(declarations: [Declaration], fact: Fact, item: Item) -> Bool {
+spec fn says_requires_or_inherits(declarations: [Declaration], fact: Fact, item: Item) -> Bool {
   says_requires(declarations, fact, item) or any stop in declarations {
     stop.fact.state is :stopped
       and says_pauses(declarations, fact, stop.fact.item)
@@ -93,27 +94,30 @@ spec fn resolves(references: [Reference], indexes: [Size], declarations: [Declar
     }
 }
 
-spec fn needs(steps: [Step], step: Step, index: Size) -> Bool {
-  step.requires.has(index) or any service in step.pauses {
-    steps.get(service) is some(stop) and stop.fact.state is :stopped and stop.requires.has(index)
+spec fn requires_or_inherits(drafts: [Draft], draft: Draft, index: Size) -> Bool {
+  draft.own_requires.has(index) or any service in draft.pauses {
+    drafts.get(service) is some(stop)
+      and stop.fact.state is :stopped
+      and stop.own_requires.has(index)
   }
 }
 
-proof fn needs_what_is_said(declarations: [Declaration], kept: [Declaration], steps: [Step]) {
+proof fn inherits_what_is_said(declarations: [Declaration], kept: [Declaration], drafts: [Draft]) {
   require every declaration in declarations {
     any one in kept { one.fact == declaration.fact }
   }
 
-  require steps.size == kept.size and every at, one in kept {
+  require drafts.size == kept.size and every at, one in kept {
     is_merger(one, declarations)
-      and steps[at].fact == one.fact
-      and resolves(one.requires, steps[at].requires, kept)
-      and resolves(one.pauses, steps[at].pauses, kept)
+      and drafts[at].fact == one.fact
+      and resolves(one.requires, drafts[at].own_requires, kept)
+      and resolves(one.pauses, drafts[at].pauses, kept)
   }
 
-  claim every step in steps {
-    every index, other in steps {
-      needs(steps, step, index) == says_needs(declarations, step.fact, other.fact.item)
+  claim every draft in drafts {
+    every index, other in drafts {
+      requires_or_inherits(drafts, draft, index)
+        == says_requires_or_inherits(declarations, draft.fact, other.fact.item)
     }
   }
 }
