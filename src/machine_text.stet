@@ -26,10 +26,6 @@ pub fn parse(text: Str) -> Parsed {
   Parsed { machine, listed, mentions }
 }
 
-fn mention(line: Line, item: Item, role: Role) -> Mention {
-  Mention { line: line.number, item, role }
-}
-
 fn read_item(entry: Entry, edit machine: Machine) {
   head = entry.head
   fact = head.fact(0, entry.block)
@@ -49,14 +45,10 @@ fn read_item(entry: Entry, edit machine: Machine) {
 const failure_form =
   "expected `fail ACTION NAME`, then `always`, `once` or `N times`, and then any reason in quotes"
 
-const failure_clause_form =
-  "expected `while`, `unless` or `leaves`, and then a file, a setting or a service"
-
 fn read_failure(entry: Entry, edit machine: Machine, edit mentions: List<Mention>) {
   head = entry.head
   [_, verb, _, ..] = head.words[..] else fail head.mistake(failure_form)
-  action = read_action(head, verb)
-  mentions.push(mention(head, action.item(), :action))
+  action = read_action(head, verb, edit mentions)
   (times, rest): (Times?, [Text]) = match head.words[3..] {
     ["always", ..] => (none, head.words[4..])
     ["once", ..] => (1, head.words[4..])
@@ -70,61 +62,73 @@ fn read_failure(entry: Entry, edit machine: Machine, edit mentions: List<Mention
   }
 
   reason = if rest.is_empty() { "" } else { head.text_at(head.words.size - 1) }
-  var failure = Failure { times, reason, conditions: [], leaves: [] }
-  refuse_block(entry, "`while`, `unless` and `leaves`")
-  for clause in entry.clauses {
-    fact = clause.fact(1) else fail clause.mistake(failure_clause_form)
-    match clause.words[0] {
-      "while" | "unless" => {
-        failure.conditions.push(Condition { is_while: clause.words[0] == "while", fact })
-        mentions.push(mention(clause, fact.item, :condition))
-      }
-      "leaves" => {
-        failure.leaves.push(fact)
-        mentions.push(mention(clause, fact.item, :effect))
-      }
-      else => fail clause.mistake(failure_clause_form)
-    }
-  }
-
-  machine.failures[action] = failure
+  (conditions, leaves) = read_clauses(entry, :failure, edit mentions)
+  machine.failures[action] = Failure { times, reason, conditions, leaves }
 }
 
 fn read_side_effects(entry: Entry, edit machine: Machine, edit mentions: List<Mention>) {
   head = entry.head
   [_, verb, _] = head.words[..] else fail head.mistake("expected `after ACTION NAME`")
-  action = read_action(head, verb)
-  mentions.push(mention(head, action.item(), :action))
+  action = read_action(head, verb, edit mentions)
   if machine.side_effects.has(action) {
     fail head.mistake("`after {syntax.action_text(action)}` is listed twice")
   }
 
-  machine.side_effects[action] = read_leaves(entry, edit mentions)
+  (_, leaves) = read_clauses(entry, :side_effects, edit mentions)
+  machine.side_effects[action] = leaves
 }
 
-fn refuse_block(entry: Entry, allowed: Str) {
-  if entry.block is not none {
-    fail entry.head.mistake("only {allowed} lines go under this, as in `leaves file PATH = TEXT`")
-  }
-}
-
-fn read_leaves(entry: Entry, edit mentions: List<Mention>) -> List<Fact> {
-  refuse_block(entry, "`leaves`")
-  entry.clauses.map(clause => {
-    if clause.words[0] == "leaves" and clause.fact(1) is some(fact) {
-      mentions.push(mention(clause, fact.item, :effect))
-      return fact
-    }
-
-    fail clause.mistake("expected `leaves`, and then a file, a setting or a service")
-  })
-}
-
-fn read_action(line: Line, verb_name: Str) -> Action {
+fn read_action(line: Line, verb_name: Str, edit mentions: List<Mention>) -> Action {
   verb = Verb.from_name(verb_name)
     else fail line.mistake("an action is one of {Verb.all.map(known => known.name).join(", ")}")
 
-  Action { verb, name: line.item(verb.kind, name_at: 2).name }
+  item = line.item(verb.kind, name_at: 2)
+  mentions.push(Mention { line: line.number, item, role: :action })
+  Action { verb, name: item.name }
+}
+
+table ScriptKind | clause_names: Str {
+  failure        | "`while`, `unless` and `leaves`"
+  side_effects   | "`leaves`"
+}
+
+table clause_form(kind: ScriptKind) -> Str {
+  :failure      => "expected `while`, `unless` or `leaves`, and then a file, a setting or a service"
+  :side_effects => "expected `leaves`, and then a file, a setting or a service"
+}
+
+// Reads the lines under a `fail` or an `after`. Only a `fail` can have conditions.
+fn read_clauses(
+  entry: Entry,
+  kind: ScriptKind,
+  edit mentions: List<Mention>,
+) -> (List<Condition>, List<Fact>) {
+  if entry.block is not none {
+    fail entry.head.mistake(
+      "only {kind.clause_names} lines go under this, as in `leaves file PATH = TEXT`"
+    )
+  }
+
+  var conditions = List<Condition>(), leaves = List<Fact>()
+  for clause in entry.clauses {
+    keyword = clause.words[0]
+    if kind is :side_effects and keyword != "leaves" { fail clause.mistake(clause_form(kind)) }
+    fact = clause.fact(1) else fail clause.mistake(clause_form(kind))
+    role: Role = match keyword {
+      "while" | "unless" => :condition
+      "leaves" => :effect
+      else => fail clause.mistake(clause_form(kind))
+    }
+
+    mentions.push(Mention { line: clause.number, item: fact.item, role })
+    if role is :condition {
+      conditions.push(Condition { is_while: keyword == "while", fact })
+    } else {
+      leaves.push(fact)
+    }
+  }
+
+  (conditions, leaves)
 }
 
 fn read_times(line: Line, digits: Str) -> Times {

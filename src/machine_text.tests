@@ -127,6 +127,18 @@ test "a condition goes under a failure, and nowhere else" {
   expect parse("{above}{each("while", "unless")} service b running") fails Mistake { line: 2, .. }
 }
 
+test "a wrong line under a fail or an after is told what can go there" {
+  (text, start) = each(
+    ("fail start a once\n  makes file /a absent", "expected `while`, `unless` or `leaves`, and"),
+    ("fail start a once\n  makes service b", "expected `service NAME running`"),
+    ("fail start a once\n  | x", "only `while`, `unless` and `leaves` lines go"),
+    ("after start a\n  makes service b", "expected `leaves`, and"),
+    ("after start a\n  | x", "only `leaves` lines go"),
+  )
+
+  expect parse(text) fails Mistake(mistake) and mistake.message.starts_with(start)
+}
+
 // Pieces of text that mean something to the format, or that an editor or a terminal treats oddly.
 const odd_pieces: List<Text> = [
   " ",
