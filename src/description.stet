@@ -36,17 +36,17 @@ fn read_declaration(entry: Entry) -> Declaration {
   var declaration = Declaration { line: head.number, fact }
   for clause in entry.clauses {
     match clause.words[..] {
-      ["requires", kind, _] => declaration.requires.push(read_reference(clause, kind))
-      ["notifies", "service", _] => declaration.notifies.push(read_reference(clause, "service"))
-      ["pauses", ..] if fact.item.kind is :service => {
+      [:text("requires"), _, _] => declaration.requires.push(read_reference(clause))
+      [:text("notifies"), :text("service"), _] => declaration.notifies.push(read_reference(clause))
+      [:text("pauses"), ..] if fact.item.kind is :service => {
         fail clause.mistake("only a file or a setting can pause a service")
       }
-      ["pauses", "service", _] => declaration.pauses.push(read_reference(clause, "service"))
-      ["retries", ..] if fact.item.kind is :service => {
+      [:text("pauses"), :text("service"), _] => declaration.pauses.push(read_reference(clause))
+      [:text("retries"), ..] if fact.item.kind is :service => {
         fail clause.mistake("only a file or a setting can have retries")
       }
-      ["retries", count] => {
-        declaration.retries = max(declaration.retries, read_retries(clause, count))
+      [:text("retries"), count] => {
+        declaration.retries = max(declaration.retries, read_retries(clause, count.spelling()))
       }
       else => fail clause.mistake(clause_form)
     }
@@ -55,8 +55,9 @@ fn read_declaration(entry: Entry) -> Declaration {
   declaration
 }
 
-fn read_reference(clause: Line, kind_name: Str) -> Reference {
-  kind = Kind.from_name(kind_name) else fail clause.mistake("expected file, setting or service")
+fn read_reference(clause: Line) -> Reference {
+  kind = Kind.from_name(clause.words[1].spelling())
+    else fail clause.mistake("expected file, setting or service")
   Reference { line: clause.number, item: clause.item(kind, name_at: 2) }
 }
 

@@ -4,7 +4,7 @@ import ./items { Action, Fact, Item, Verb }
 import ./machine { Condition, Failure, Machine, Times }
 import ./syntax { Entry, Line }
 import ./warnings { Mention, Role }
-import ./words
+import ./words { Word }
 
 // `listed` has each item with an entry, even as absent, and `mentions` has those that the script
 // names, in the order of their lines. They aren't part of the machine, which is the same however
@@ -14,7 +14,7 @@ pub data Parsed { machine: Machine, listed: Set<Item>, mentions: List<Mention> }
 pub fn parse(text: Str) -> Parsed {
   var machine = Machine {}, mentions = List<Mention>()
   for entry in syntax.entries(text) {
-    match entry.head.words[0] {
+    match entry.head.words[0].spelling() {
       "fail" => read_failure(entry, edit machine, edit mentions)
       "after" => read_side_effects(entry, edit machine, edit mentions)
       else => read_item(entry, edit machine)
@@ -48,11 +48,11 @@ const failure_form =
 fn read_failure(entry: Entry, edit machine: Machine, edit mentions: List<Mention>) {
   head = entry.head
   [_, verb, _, ..] = head.words[..] else fail head.mistake(failure_form)
-  action = read_action(head, verb, edit mentions)
-  (times, rest): (Times?, [Text]) = match head.words[3..] {
-    ["always", ..] => (none, head.words[4..])
-    ["once", ..] => (1, head.words[4..])
-    [count, "times" | "time", ..] => (read_times(head, count), head.words[5..])
+  action = read_action(head, verb.spelling(), edit mentions)
+  (times, rest): (Times?, [Word]) = match head.words[3..] {
+    [:text("always"), ..] => (none, head.words[4..])
+    [:text("once"), ..] => (1, head.words[4..])
+    [count, :text("times" | "time"), ..] => (read_times(head, count.spelling()), head.words[5..])
     else => fail head.mistake(failure_form)
   }
 
@@ -69,7 +69,7 @@ fn read_failure(entry: Entry, edit machine: Machine, edit mentions: List<Mention
 fn read_side_effects(entry: Entry, edit machine: Machine, edit mentions: List<Mention>) {
   head = entry.head
   [_, verb, _] = head.words[..] else fail head.mistake("expected `after ACTION NAME`")
-  action = read_action(head, verb, edit mentions)
+  action = read_action(head, verb.spelling(), edit mentions)
   if machine.side_effects.has(action) {
     fail head.mistake("`after {syntax.action_text(action)}` is listed twice")
   }
@@ -111,7 +111,7 @@ fn read_clauses(
 
   var conditions = List<Condition>(), leaves = List<Fact>()
   for clause in entry.clauses {
-    keyword = clause.words[0]
+    keyword = clause.words[0].spelling()
     if kind is :side_effects and keyword != "leaves" { fail clause.mistake(clause_form(kind)) }
     fact = clause.fact(1) else fail clause.mistake(clause_form(kind))
     role: Role = match keyword {

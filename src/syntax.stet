@@ -1,13 +1,12 @@
 // What descriptions and machine models have in common: entries with indented lines, and facts.
 
 import ./items { Action, Fact, Item, Kind, State }
-import ./words
+import ./words { Word }
 
 // Something wrong in an input file.
 pub data Mistake { line: Int, message: Text }
 
-// `signs` has the position in `words` of each `=` that wasn't in quotes.
-pub data Line { number: Int, words: List<Text>, signs: List<Size> = [] }
+pub data Line { number: Int, words: List<Word> }
 
 // A line at the margin, and what's indented under it. The lines that begin with `|` are its block,
 // and the others are its clauses.
@@ -55,13 +54,13 @@ pub fn entries(text: Str) -> List<Entry> {
     }
 
     split = words.split(raw) catch e { fail Mistake { line: number, message: e.message } }
-    if split.words.is_empty() {
+    if split.is_empty() {
       if raw.starts_with("#") { has_entry_ended = true }
       if raw.is_blank() and found.last()?.block is not none { has_block_ended = true }
       continue
     }
 
-    line = Line { number, words: split.words, signs: split.signs }
+    line = Line { number, words: split }
     if is_indented {
       entry_above(edit found, number, has_entry_ended).clauses.push(line)
     } else {
@@ -90,11 +89,10 @@ fn is_plain_path(name: Str) -> Bool {
 
 // Reads the word at `at` as a name, a value or a reason.
 pub fn Line.text_at(self, at: Size) -> Text {
-  if @signs.has(at) {
-    fail @mistake("an `=` can't be a name, a value or a reason, unless it's in quotes")
-  }
+  :text(text) = @words[at]
+    else fail @mistake("an `=` can't be a name, a value or a reason, unless it's in quotes")
 
-  @words[at]
+  text
 }
 
 pub fn Line.item(self, kind: Kind, name_at: Size) -> Item {
@@ -115,16 +113,16 @@ table forms(kind: Kind) -> Str {
 
 // Reads the fact that begins at this line's word `first`. Returns none if that word isn't a kind.
 pub fn Line.fact(self, first: Size, block: Text? = none) -> Fact? {
-  kind = try Kind.from_name(try @words.get(first))
+  kind = try Kind.from_name(try @words.get(first)?.spelling())
   if @words.size == first + 1 { fail @mistake("expected {forms(kind)}") }
   item = @item(kind, first + 1)
   state: State = match (kind, @words[first + 2..], block) {
     (:file, [], some(text)) => :text(text)
-    (:file | :setting, ["=", _], none) => :text(@text_at(first + 3))
-    (:file | :setting, ["absent"], none) => :absent
-    (:service, ["running"], none) => :running
-    (:service, ["stopped"], none) => :stopped
-    (:service, ["stale"], none) => :stale
+    (:file | :setting, [:sign | :text("="), _], none) => :text(@text_at(first + 3))
+    (:file | :setting, [:text("absent")], none) => :absent
+    (:service, [:text("running")], none) => :running
+    (:service, [:text("stopped")], none) => :stopped
+    (:service, [:text("stale")], none) => :stale
     else => fail @mistake("expected {forms(kind)}")
   }
 

@@ -6,11 +6,11 @@ fn fact_of(text: Str) -> Fact? {
 test "indented lines belong to the entry above them" {
   expect entries("\u{feff}# top\r\na b\r\n\r\n  c # why\r\n\t| # kept\r\n  |\r\n  |  d\r\ne") == [
     Entry {
-      head: Line { number: 2, words: ["a", "b"] },
-      clauses: [Line { number: 4, words: ["c"] }],
+      head: Line { number: 2, words: [:text("a"), :text("b")] },
+      clauses: [Line { number: 4, words: [:text("c")] }],
       block: "# kept\n\n d\n",
     },
-    Entry { head: Line { number: 8, words: ["e"] } },
+    Entry { head: Line { number: 8, words: [:text("e")] } },
   ]
 }
 
@@ -107,6 +107,7 @@ test "a mistake gives its line" {
 test "each form of fact is read" {
   expect fact_of("file /a\n  | x\n  | y")?.state == :text("x\ny\n")
   expect fact_of("file /a = \"\"")?.state == :text("")
+  expect fact_of(`setting a "=" b`)?.state == :text("b")
   expect fact_of("setting a = absent")?.state == :text("absent")
   expect fact_of(each("file /a absent", "setting a absent"))?.state == :absent
   expect fact_of("service a stale")?.state == :stale

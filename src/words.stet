@@ -13,13 +13,20 @@ const blanks = ascii_set(" \t")
 const word_ends = ascii_set(" \t=\"")
 const quote_or_backslash = ascii_set("\"\\")
 
-// `signs` has the position in `words` of each `=` that wasn't in quotes.
-pub data Split { words: List<Text>, signs: List<Size> }
+// A sign is an `=` that wasn't in quotes.
+pub type Word = sign | text(Text)
+
+pub fn Word.spelling(self) -> Str {
+  match self {
+    :sign => "="
+    :text(text) => text
+  }
+}
 
 // An `=` is a word by itself, and a `#` where a word would begin starts a comment. Away from the
 // margin, one that touches more text is refused, since that may have been meant as text.
-pub fn split(line: Str) -> Split {
-  var scanner = scan.new(line), words = List<Text>(), signs = List<Size>()
+pub fn split(line: Str) -> List<Word> {
+  var scanner = scan.new(line), words = List<Word>()
   loop {
     scanner.skip_while(blanks)
     is_at_margin = scanner.offset() == 0
@@ -28,22 +35,19 @@ pub fn split(line: Str) -> Split {
         fail WordError.tight_comment
       }
 
-      return Split { words, signs }
+      return words
     }
 
     if scanner.eat("=") {
-      signs.push(words.size)
-      words.push("=")
+      words.push(:sign)
       continue
     }
 
-    words.push(
-      if scanner.eat("\"") {
-        read_quoted(edit scanner)
-      } else {
-        scanner.eat_until_one_of(word_ends)
-      }
-    )
+    if scanner.eat("\"") {
+      words.push(:text(read_quoted(edit scanner)))
+    } else {
+      words.push(:text(scanner.eat_until_one_of(word_ends)))
+    }
 
     if scanner.peek() is some(next) and next is not ' ' | '\t' | '=' { fail WordError.touching }
   }

@@ -1,11 +1,15 @@
+fn spellings(line: Str) -> List<Text> { split(line).map(word => copy word.spelling()) }
+
 test "words are split at blanks and around =, up to a comment" {
-  expect split(" setting\ta=b#c  # why").words == ["setting", "a", "=", "b#c"]
-  expect split("# only a comment").words == []
+  expect spellings(" setting\ta=b#c  # why") == ["setting", "a", "=", "b#c"]
+  expect spellings("# only a comment") == []
 }
 
 test "quotes hold blanks, signs and escapes" {
-  expect split(`"a = #b"="" "\n\t\r\"\\\u{2744}"`).words == ["a = #b", "=", "", "\n\t\r\"\\❄"]
+  expect spellings(`"a = #b"="" "\n\t\r\"\\\u{2744}"`) == ["a = #b", "=", "", "\n\t\r\"\\❄"]
 }
+
+test "an = is a sign unless it's in quotes" { expect split(`= "="`) == [:sign, :text("=")] }
 
 test "a broken word is refused" {
   expect split(`a "b`) fails :open_quote
@@ -16,8 +20,7 @@ test "a broken word is refused" {
 }
 
 fn words_of(pieces: [Text]) -> List<Text>? {
-  found = split(pieces.join("")) catch _ { return none }
-  found.words
+  spellings(pieces.join("")) catch _ { return none }
 }
 
 fn check_comment(line: [Text]) {
@@ -54,6 +57,6 @@ test "a word is quoted only if it has to be" {
 
 test "any text reads back, and is safe to print" (text: Text) {
   line = "{word(text)} {quoted(text)}"
-  expect split(line) == Split { words: [text, text], signs: [] }
+  expect split(line) == [:text(text), :text(text)]
   expect not line.chars.any(c => c.is_unsafe_to_print())
 }
