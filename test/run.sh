@@ -18,6 +18,15 @@ shown_after() {
   awk -v command="\$ tmp/main $1" '/^```/ { on = 0 } on; $0 == command { on = 1 }' "$project/README.md"
 }
 
+# README.md shows each example's file, in the block after the line that ends with its name.
+for file in *.wanted *.machine; do
+  awk -v name="examples/$file:" '
+    named && /^```/ { if (on) exit; on = 1; next }
+    on
+    $NF == name { named = 1 }
+  ' "$project/README.md" | diff - "$file"
+done
+
 expect_exit 0 "$PROGRAM" station.wanted station.machine
 shown_after 'examples/station.wanted examples/station.machine' | diff - out
 expect_exit 3 "$PROGRAM" fight.wanted fight.machine
