@@ -99,7 +99,7 @@ fn lines_made_true(wanted: Str, found: Str) -> List<Int> {
   })
 }
 
-test "a step is made true if it didn't hold before the action, and does after its last leaves line" {
+test "a step comes true if it didn't hold before the action, and does after all its leaves lines" {
   wanted = "setting a = 2\nsetting a = 1"
   script = "after set a\n  leaves setting a = 1\n  leaves setting a = 1"
   expect lines_made_true(wanted, script) == [2]

@@ -165,7 +165,7 @@ test "the plan's check refuses steps that are out of order or repeated" {
   expect checked([first, first]) is none
 }
 
-test "the plan's check refuses a pause of a setting, or of a service whose turn to stop has passed" {
+test "the plan's check refuses a pause of a setting, or of a service whose stop has had its turn" {
   [a, b, up, down] = plan_of(
     "setting a = 1\nsetting b = 1\nservice s running\nservice s stopped"
   ).steps[..] else panic("four")
